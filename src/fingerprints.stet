@@ -1,0 +1,32 @@
+// A pair's fingerprint is the first bits of its hash. So a long fingerprint can be shortened
+// without the pair, and fingerprints of any width sort in the same order as their hashes.
+
+// The most bits for which the number of possible hashes still fits in an Int.
+pub const hash_bits = 62
+
+pub type Hash = Int where 0 <= it < 1 << hash_bits
+pub type Fingerprint = Int where 0 <= it < 1 << hash_bits
+
+// The number of bits in a fingerprint.
+pub type Width = Int where 1 <= it <= hash_bits
+
+pub fn of(hash: Hash, width: Width) -> Fingerprint { hash >> (hash_bits - width) }
+
+pub fn shorten(fingerprint: Fingerprint, from: Width, to: Width) -> Fingerprint {
+  require to <= from
+
+  fingerprint >> (from - to)
+}
+
+// A fingerprint that a merge has shortened is the very one that a lookup will ask for.
+pub proof fn shortening_needs_no_pair(hash: Hash, from: Width, to: Width) {
+  require to <= from
+  claim shorten(of(hash, from), from, to) == of(hash, to)
+}
+
+test of {
+  0, 1                    => 0
+  0b1011 << 58, 3         => 0b101
+  (1 << hash_bits) - 1, 8 => 255
+  12_345, hash_bits       => 12_345
+}

@@ -1,0 +1,22 @@
+// A pair is a member and a profile that they have passed on. As text, it's a line of two words.
+import siphash
+import ./fingerprints { Hash, hash_bits }
+
+pub data Pair { member: [u8], profile: [u8] }
+
+// Each store has a random key, so that nobody can choose ids that hide someone else's profile.
+pub type HashKey = [u8; 16]
+
+pub fn parse(line: [u8]) -> Pair? {
+  var words = line.words()
+  member = try words.next()
+  profile = try words.next()
+  if words.next() is not none { return none }
+  Pair { member, profile }
+}
+
+// Stores hold nothing but these hashes, so a change here would make them forget every pair.
+pub fn Pair.hash(self, key: HashKey) -> Hash {
+  member_hash = siphash.siphash13(key, 0, @member)
+  Int(siphash.siphash13(key, member_hash, @profile) >> (64 - hash_bits))
+}
