@@ -38,13 +38,15 @@ pub fn encoded_size(bits: RemainderBits) -> Size {
   packed_size(bits) + 2 * slot_set.encoded_size + 8 + 4
 }
 
-pub fn Draft.encode_to(self, edit out: List<u8>, bits: RemainderBits, place: Place) {
-  start = out.size
+pub fn Draft.encode(self, bits: RemainderBits, place: Place) -> List<u8> {
+  var out = List<u8>()
+  out.reserve(encoded_size(bits))
   pack(@remainders, bits, edit out)
   @occupied.encode_to(edit out)
   @run_ends.encode_to(edit out)
   out.put_le64(u64(@spill))
-  out.put_le32(checksum(out[start..], place))
+  out.put_le32(checksum(out, place))
+  out
 }
 
 // Returns none if the bytes aren't a block that was written for this place.

@@ -13,16 +13,10 @@ fn sample(bits: RemainderBits) -> Draft {
   draft
 }
 
-fn encoded(draft: Draft, bits: RemainderBits) -> List<u8> {
-  var bytes = List<u8>()
-  draft.encode_to(edit bytes, bits, place)
-  bytes
-}
-
 test "a block reads back, at every size of remainder" {
   bits = each(0..=56)
   draft = sample(bits)
-  block = decode(encoded(draft, bits), bits, place) else panic("the block was refused")
+  block = decode(draft.encode(bits, place), bits, place) else panic("the block was refused")
   expect block.occupied == draft.occupied and block.run_ends == draft.run_ends
   expect block.spill == 700
   for slot, remainder in draft.remainders { expect block.remainder(slot) == Int(remainder) }
@@ -40,11 +34,11 @@ test "the format, worked by hand" {
   }
 
   expected.put_le32(crc.crc32c(96, expected))
-  expect encoded(draft, 3) == expected
+  expect draft.encode(3, place) == expected
 }
 
 test "a change to any byte is noticed" {
-  bytes = encoded(sample(2), 2)
+  bytes = sample(2).encode(2, place)
   for at in 0..bytes.size {
     var damaged = copy bytes
     damaged[at] ^= u8(1) << (at % 8)
@@ -53,7 +47,7 @@ test "a change to any byte is noticed" {
 }
 
 test "a block that's short, blank, moved or from another file is refused" {
-  bytes = encoded(sample(2), 2)
+  bytes = sample(2).encode(2, place)
   expect decode(bytes[1..], 2, place) is none
   expect decode(List.filled(bytes.size, u8(0)), 2, place) is none
   expect decode(bytes, 2, Place { ..place, index: 4 }) is none

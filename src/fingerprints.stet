@@ -1,5 +1,6 @@
 // A pair's fingerprint is the first bits of its hash. So a long fingerprint can be shortened
 // without the pair, and fingerprints of any width sort in the same order as their hashes.
+import splitmix
 
 // The most bits for which the number of possible hashes still fits in an Int.
 pub const hash_bits = 62
@@ -22,6 +23,14 @@ pub fn shorten(fingerprint: Fingerprint, from: Width, to: Width) -> Fingerprint 
 pub proof fn shortening_needs_no_pair(hash: Hash, from: Width, to: Width) {
   require to <= from
   claim shorten(of(hash, from), from, to) == of(hash, to)
+}
+
+// A count and a digest of some fingerprints, to tell whether any has been lost or changed.
+pub data Tally { count: Size = 0, digest: u64 = 0 }
+
+pub fn Tally.add(edit self, fingerprint: Fingerprint) {
+  @count += 1
+  @digest = @digest +% splitmix.mix(u64(fingerprint))
 }
 
 test of {

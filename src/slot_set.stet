@@ -11,6 +11,8 @@ pub fn SlotSet.new() -> SlotSet { SlotSet { words: [0; word_count] } }
 
 pub fn SlotSet.add(edit self, slot: Slot) { @words[slot / 64] |= u64(1) << (slot % 64) }
 
+pub fn SlotSet.remove(edit self, slot: Slot) { @words[slot / 64] &= ~(u64(1) << (slot % 64)) }
+
 pub fn SlotSet.has(self, slot: Slot) -> Bool { (@words[slot / 64] >> (slot % 64)) & 1 == 1 }
 
 pub fn SlotSet.count(self) -> Int { @words.sum(word => word.count_ones()) }
@@ -71,4 +73,7 @@ test "a slot set agrees with a sorted list" (slots: List<Slot>, probe: Slot) {
   var visited = List<Slot>()
   set.for_each(slot => visited.push(slot))
   expect visited == members
+
+  set.remove(probe)
+  expect not set.has(probe) and set.count() == members.count(member => member != probe)
 }

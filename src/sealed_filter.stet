@@ -1,0 +1,82 @@
+// A quotient filter in a file, which never changes once it's written.
+import io
+import ./blocks { Block, Place }
+import ./damage { Damaged }
+import ./filter_writer { Header, Writer }
+import ./fingerprints { Fingerprint, Hash }
+import ./layouts { Layout }
+import ./slot_set { slots_per_block }
+
+// It keeps the block that it read last, so lookups are quickest in the order of their hashes.
+pub type SealedFilter { pub readonly header: Header, file: io.File, cached: (Int, Block)? = none }
+
+// Writes a filter of the fingerprints that `next` returns, in sorted batches, until it returns
+// none. The file is durable when this returns.
+pub fn create<E>(path: Path, layout: Layout, next: fn() -> List<Fingerprint>? fails E) -> Header {
+  var writer = Writer.new(layout, salt: u32(Random.below(1 << 32)))
+  io.save_with(path, write => {
+    while next() is some(batch) { writer.add(batch, write) }
+    writer.finish(write)
+  })
+
+  writer.header
+}
+
+pub fn open(path: Path, header: Header) -> SealedFilter {
+  file = io.open(path)
+  if file.size() != header.file_size() { fail Damaged { file: file.name } }
+  SealedFilter { header, file }
+}
+
+// Returns true for every hash whose fingerprint is in the filter.
+pub fn SealedFilter.has(edit self, hash: Hash) -> Bool {
+  (home, remainder) = @header.layout.split(fingerprints.of(hash, @header.layout.width))
+  var slot = @run_start(home) else return false
+  loop {
+    block = @block(slot / slots_per_block)
+    if block.remainder(slot % slots_per_block) == remainder { return true }
+    if block.run_ends.has(slot % slots_per_block) { return false }
+    slot += 1
+  }
+}
+
+// Returns the first slot of the run that has this home. Runs are in the order of their homes, so
+// after a block's spill, the nth run end belongs to its nth occupied slot.
+fn SealedFilter.run_start(edit self, home: Int) -> Int? {
+  index = home / slots_per_block
+  if index >= @header.block_count { return none }
+  block = @block(index)
+  if not block.occupied.has(home % slots_per_block) { return none }
+
+  after_spill = index * slots_per_block + block.spill
+  earlier_runs = block.occupied.rank(home % slots_per_block)
+  max(home, @skip_runs(after_spill, earlier_runs))
+}
+
+// Returns the slot just past the first `count` run ends from `start` on.
+fn SealedFilter.skip_runs(edit self, start: Int, count: Int) -> Int {
+  if count == 0 { return start }
+  var index = start / slots_per_block
+  var rank = @block(index).run_ends.rank(start % slots_per_block) + count - 1
+  loop {
+    run_ends = @block(index).run_ends
+    if run_ends.select(rank) is some(end) { return index * slots_per_block + end + 1 }
+    rank -= run_ends.count()
+    index += 1
+  }
+}
+
+fn SealedFilter.block(edit self, index: Int) -> edit Block fails Damaged | io.Error {
+  if @cached?.0 != index { @cached = (index, @read_block(index)) }
+  edit cached = @cached else panic("a block has just been cached")
+  cached.1
+}
+
+fn SealedFilter.read_block(self, index: Size) -> Block {
+  size = @header.block_size()
+  bytes = @file.read_exact(index * size, size) else fail @damaged()
+  place = Place { salt: @header.salt, index }
+  blocks.decode(bytes, @header.layout.remainder_bits(), place) else fail @damaged()
+}
+
+fn SealedFilter.damaged(self) -> Damaged { Damaged { file: @file.name } }
