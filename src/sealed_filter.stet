@@ -72,11 +72,11 @@ fn SealedFilter.block(edit self, index: Int) -> edit Block fails Damaged | io.Er
   cached.1
 }
 
-fn SealedFilter.read_block(self, index: Size) -> Block {
+pub fn SealedFilter.read_block(self, index: Size) -> Block {
   size = @header.block_size()
   bytes = @file.read_exact(index * size, size) else fail @damaged()
   place = Place { salt: @header.salt, index }
   blocks.decode(bytes, @header.layout.remainder_bits(), place) else fail @damaged()
 }
 
-fn SealedFilter.damaged(self) -> Damaged { Damaged { file: @file.name } }
+pub fn SealedFilter.damaged(self) -> Damaged { Damaged { file: @file.name } }

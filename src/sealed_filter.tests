@@ -2,6 +2,7 @@ import random
 import system { FakeDisk }
 import ./fingerprints { Width, hash_bits }
 import ./layouts { Load }
+import ./readout { Readout }
 
 with Fs, Disk, FileInfo, FileControl = FakeDisk.new()
 
@@ -14,12 +15,13 @@ fn SealedFilter.has_fingerprint(edit self, fingerprint: Fingerprint) -> Bool {
   @has(fingerprint << (hash_bits - @header.layout.width))
 }
 
-// Asks about every fingerprint that there could be.
+// Asks about every fingerprint that there could be, and reads them all out.
 fn expect_holds_exactly(prints: [Fingerprint], layout: Layout) {
   var filter = filter_of(prints, layout)
   model = Set.of(prints)
   expect filter.header.tally.count == model.size
   for print in 0..1 << layout.width { expect filter.has_fingerprint(print) == model.has(print) }
+  expect Readout.new(filter, layout.width).list().join([]) == model.keys().sorted()
 }
 
 fn random_prints(count: Size, width: Width, seed: u64 = 1) -> List<Fingerprint> {
