@@ -1,0 +1,92 @@
+// The manifest is the one file that says what a store holds. A change takes effect when the
+// manifest is replaced, and a file that it doesn't list counts for nothing.
+import bytes { Bytes }
+import crc
+import ./filter_writer { Header }
+import ./fingerprints { Width, hash_bits }
+import ./hash_log { Extent }
+import ./layouts { Load }
+import ./pairs { HashKey }
+import ./rates { OneIn, Rate }
+import ./seasons { Kept, Season }
+
+pub type PairCount = Size where it >= 1
+
+pub data Settings {
+  one_in: OneIn,
+  expected_pairs: PairCount,
+  seasons: Kept,
+  seal_at: PairCount,
+  load: Load,
+}
+
+pub data LogFile { id: Size, season: Season, extent: Extent = Extent {} }
+pub data FilterFile { id: Size, season: Season, header: Header }
+
+// An id that has been listed is never used again, so a name always means the same file.
+pub data Manifest {
+  settings: Settings,
+  key: HashKey,
+  next_id: Size = 1,
+  log: LogFile? = none,
+  filters: List<FilterFile> = [],
+}
+
+Manifest is Bytes { is_saved = true }
+
+pub fn LogFile.name(self) -> Text { "{@id}.log" }
+
+pub fn FilterFile.name(self) -> Text { "{@id}.filter" }
+pub fn FilterFile.count(self) -> Size { @header.tally.count }
+pub fn FilterFile.width(self) -> Width { @header.layout.width }
+pub fn FilterFile.rate(self) -> Rate { rates.of_filter(@count(), @width()) }
+
+// Whether this names a log or a filter that the store has no use for.
+pub fn Manifest.is_leftover(self, name: Str) -> Bool {
+  // A file that holds pairs is never cleared away.
+  claim every filter in @filters {
+    if filter.name() == name { not result }
+  }
+
+  claim if @log is some(log) and log.name() == name { not result }
+
+  (id, some("log" | "filter")) = name.cut('.') else return false
+  id.to_u64() is not none
+    and not (@log is some(log) and log.name() == name)
+    and not @filters.any(filter => filter.name() == name)
+}
+
+pub fn Manifest.logged_count(self) -> Size { @log?.extent.count else 0 }
+
+pub fn Manifest.sealed_count(self) -> Int { @filters.sum(filter => filter.count()) }
+
+// The estimated rate at which the whole store hides profiles wrongly.
+pub fn Manifest.rate(self) -> Rate { @sealed_rate() + rates.of_filter(@logged_count(), hash_bits) }
+
+pub fn Manifest.limit(self) -> Rate { rates.one_in(@settings.one_in) }
+
+// Returns the width to seal the open filter at, when it has `count` hashes. That leaves room for
+// the expected number of pairs, or for as many again as the store has, if that's more.
+pub fn Manifest.width_to_seal(self, count: Size) -> Width {
+  // Sealing keeps the store within its limit, unless even whole hashes are too short for that.
+  claim result == hash_bits or @sealed_rate() + rates.of_filter(count, result) <= @limit()
+
+  planned = max(@settings.expected_pairs, @sealed_count() + count)
+  rates.affordable_width(planned, @sealed_rate(), @limit()) else hash_bits
+}
+
+fn Manifest.sealed_rate(self) -> Rate { @filters.sum(filter => filter.rate()) }
+
+pub fn Manifest.encode(self) -> List<u8> {
+  claim decode(result) == self
+
+  var saved = bytes.encode(self)
+  saved.put_le32(crc.crc32c(0, saved))
+  saved
+}
+
+pub fn decode(saved: [u8]) -> Manifest? {
+  body = try saved.slice(0, saved.size - 4)
+  if saved.le32(body.size) != crc.crc32c(0, body) { return none }
+  bytes.try_decode<Manifest>(body)
+}

@@ -1,0 +1,17 @@
+// Manifests for tests that need no files.
+import ./filter_writer { Header }
+import ./fingerprints { Tally, Width }
+import ./layouts
+import ./manifests { FilterFile, Manifest, Settings }
+import ./rates { OneIn }
+import ./seasons { Season }
+
+pub fn filter_file(id: Size, count: Size, width: Width, season: Season = 0) -> FilterFile {
+  header = Header { layout: layouts.fitting(count, width, 90), salt: 0, tally: Tally { count } }
+  FilterFile { id, season, header }
+}
+
+pub fn manifest_of(filters: [FilterFile], one_in: OneIn = 1024) -> Manifest {
+  settings = Settings { one_in, expected_pairs: 1024, seasons: 4, seal_at: 100, load: 90 }
+  Manifest { settings, key: [7; 16], next_id: 100, filters }
+}
