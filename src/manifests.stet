@@ -2,6 +2,7 @@
 // manifest is replaced, and a file that it doesn't list counts for nothing.
 import bytes { Bytes }
 import crc
+import time { Date }
 import ./filter_writer { Header }
 import ./fingerprints { Width, hash_bits }
 import ./hash_log { Extent }
@@ -36,10 +37,18 @@ Manifest is Bytes { is_saved = true }
 
 pub fn LogFile.name(self) -> Text { "{@id}.log" }
 
-pub fn FilterFile.name(self) -> Text { "{@id}.filter" }
+pub fn filter_name(id: Size) -> Text { "{id}.filter" }
+
+pub fn FilterFile.name(self) -> Text { filter_name(@id) }
 pub fn FilterFile.count(self) -> Size { @header.tally.count }
 pub fn FilterFile.width(self) -> Width { @header.layout.width }
 pub fn FilterFile.rate(self) -> Rate { rates.of_filter(@count(), @width()) }
+
+pub fn Manifest.take_id(edit self) -> Size { replace(edit @next_id, @next_id + 1) }
+
+pub fn Manifest.is_expired(self, season: Season, today: Date) -> Bool {
+  seasons.is_expired(season, today, @settings.seasons)
+}
 
 // Whether this names a log or a filter that the store has no use for.
 pub fn Manifest.is_leftover(self, name: Str) -> Bool {

@@ -1,0 +1,130 @@
+// A store that's open for changing. Every change has the same three steps: write new data durably,
+// replace the manifest, and remove the files that it no longer lists. So a crash leaves the old
+// state or the new one, and there's nothing to recover.
+//
+// Don't use a Store again after a change has failed, as either manifest may be on the disk.
+import file_changes
+import file_trees
+import io
+import ./building
+import ./damage { Damaged }
+import ./hash_log
+import ./fingerprints { Hash }
+import ./manifests { FilterFile, LogFile, Manifest, Settings }
+import ./open_filter { OpenFilter }
+import ./pairs { HashKey }
+import ./rates
+import ./seasons { Season }
+
+pub table Refusal  | message: Literal {
+  no_store         | "that folder has no store in it"
+  not_empty        | "a new store needs an empty folder"
+  limit_too_strict | "no fingerprints are long enough for that many pairs at that rate"
+}
+
+pub type Store { folder: Path, pub readonly manifest: Manifest, _lock: io.Lock }
+
+pub fn create(folder: Path, settings: Settings) {
+  if rates.affordable_width(settings.expected_pairs, 0, rates.one_in(settings.one_in)) is none {
+    fail Refusal.limit_too_strict
+  }
+
+  io.make_folders(folder)
+  _lock = io.lock("{folder}/")
+  if io.list_names(folder).any(name => not file_trees.is_unfinished(name)) {
+    fail Refusal.not_empty
+  }
+
+  var key: HashKey = [0; 16]
+  key.copy_from(Random.bytes(key.size))
+  save_manifest(folder, Manifest { settings, key })
+}
+
+// Waits until no other command is changing the store.
+pub fn open(folder: Path) -> Store {
+  lock = io.lock("{folder}/") catch io.Error { reason: :missing, .. } { fail Refusal.no_store }
+  manifest = load_manifest(folder)
+  _ = file_changes.remove_temps(folder)
+  Store { folder, manifest, _lock: lock }
+}
+
+pub fn load_manifest(folder: Path) -> Manifest {
+  path: Path = "{folder}/manifest"
+  saved = io.read(path) catch io.Error { reason: :missing, .. } { fail Refusal.no_store }
+  manifests.decode(saved) else fail Damaged { file: path.display() }
+}
+
+fn save_manifest(folder: Path, manifest: Manifest) {
+  io.save("{folder}/manifest", manifest.encode())
+}
+
+// Records each hash that `feed` passes on. All of them are durable when this returns. If it fails,
+// some may have been recorded, and it does no harm to record those again.
+pub fn Store.record<E>(
+  edit self,
+  season: Season,
+  feed: fn(fn(Hash) fails Damaged | io.Error) fails E | Damaged | io.Error,
+) {
+  if @manifest.log?.season != season { @seal_log() }
+
+  var filter = @open_filter(), unlogged = List<Hash>()
+  feed(hash => {
+    if filter.add(hash) { unlogged.push(hash) }
+    if filter.count >= @manifest.settings.seal_at {
+      @seal(filter, season)
+      filter = OpenFilter.new(@manifest.settings.seal_at)
+      unlogged.clear()
+    }
+  })
+
+  @append(unlogged, season)
+}
+
+fn Store.open_filter(self) -> OpenFilter {
+  log = @manifest.log else return OpenFilter.new()
+  hash_log.replay(@path(log.name()), log.extent)
+}
+
+// It commits even if no hash is new, as the last command may have died before its commit was
+// durable.
+fn Store.append(edit self, hashes: [Hash], season: Season) {
+  var next = copy @manifest
+  if not hashes.is_empty() {
+    var log = @manifest.log else LogFile { id: next.take_id(), season }
+    log.extent = hash_log.append(@path(log.name()), log.extent, hashes)
+    next.log = log
+  }
+
+  @commit(next)
+}
+
+fn Store.seal_log(edit self) {
+  if @manifest.log is some(log) { @seal(@open_filter(), log.season) }
+}
+
+// The sealed filter takes the log's place, so `filter` has to hold all that the log does.
+fn Store.seal(edit self, filter: OpenFilter, season: Season) {
+  var next = copy @manifest
+  id = next.take_id()
+  width = next.width_to_seal(filter.count)
+  header = building.seal(filter, width, next.settings.load, @filter_path(id))
+  next.filters.push(FilterFile { id, season, header })
+  next.log = none
+  @commit(next)
+}
+
+fn Store.commit(edit self, take next: Manifest) {
+  // No file is removed until a manifest that does without it is safely on the disk.
+  claim before io.remove(_, _) { io.save(durable: true) returned _ }
+
+  save_manifest(@folder, next)
+  @manifest = next
+  for name in io.list_names(@folder) {
+    // If a power cut brings a leftover back, the next commit removes it.
+    if @manifest.is_leftover(name) { io.remove(@path(name), durable: false) }
+  }
+}
+
+fn Store.path(self, name: Str) -> Path { "{@folder}/{name}" }
+
+fn Store.filter_path(self, id: Size) -> Path { @path(manifests.filter_name(id)) }

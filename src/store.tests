@@ -1,0 +1,57 @@
+import system { FakeDisk }
+import time { Date }
+import ./snapshot
+
+with Fs, Disk, FileInfo, FileControl = FakeDisk.new()
+
+const small = Settings { one_in: 1_000_000, expected_pairs: 100, seasons: 1, seal_at: 4, load: 90 }
+const winter = Date { year: 2027, month: 1, day: 8 }
+const spring = Date { year: 2027, month: 4, day: 1 }
+
+fn hashes_of(numbers: [Int]) -> List<Hash> { numbers.map(number => Hash(number << 50)) }
+
+fn record_numbers(numbers: [Int], today: Date = winter) {
+  var store = open("db")
+  store.record(seasons.of(today), add => for hash in hashes_of(numbers) { add(hash) })
+}
+
+fn found(numbers: [Int], today: Date = winter) -> List<Bool> {
+  var view = snapshot.as_of("db", today)
+  view.has_each(hashes_of(numbers))
+}
+
+test "hashes go to the log, until there are enough to seal" {
+  create("db", small)
+  record_numbers([3, 1, 3])
+  record_numbers([1, 2])
+  expect io.list_names("db") == ["1.log", "manifest"]
+  expect found([4, 3, 2, 1]) == [false, true, true, true]
+
+  record_numbers([4, 5])
+  expect io.list_names("db") == ["2.filter", "3.log", "manifest"]
+  expect found([6, 5, 4, 3, 2, 1]) == [false, true, true, true, true, true]
+}
+
+test "a new season seals the last one's log" {
+  create("db", small)
+  record_numbers([1])
+  record_numbers([2], spring)
+  expect io.list_names("db") == ["2.filter", "3.log", "manifest"]
+  expect found([1, 2]) == [true, true]
+  expect found([1, 2], spring) == [false, true]
+}
+
+test "a commit clears away what a crash left, and nothing else" {
+  create("db", small)
+  for name in ["1.log", "7.filter", "notes.txt"] { io.save("db/{name}", "left here") }
+  record_numbers([1])
+  expect io.list_names("db") == ["1.log", "manifest", "notes.txt"]
+  expect found([1]) == [true]
+}
+
+test "a store is never made over another, nor with a limit that it can't keep" {
+  expect open("db") fails Refusal.no_store
+  expect create("db", Settings { ..small, one_in: 1 << 60 }) fails Refusal.limit_too_strict
+  create("db", small)
+  expect create("db", small) fails Refusal.not_empty
+}
