@@ -11,7 +11,7 @@ import ./pairs { HashKey }
 import ./rates { OneIn, Rate }
 import ./seasons { Kept, Season }
 
-pub type PairCount = Size where it >= 1
+pub type PairCount = Int where 1 <= it <= 1 << 56  // The largest Size.
 
 pub data Settings {
   one_in: OneIn,

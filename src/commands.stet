@@ -1,0 +1,82 @@
+// What each command reads and prints.
+import io
+import time { Date }
+import ./fingerprints { Hash }
+import ./pairs { HashKey }
+import ./seasons
+import ./snapshot
+import ./store
+
+// Candidates are answered this many at a time, which bounds the memory that a check needs.
+const batch_size = 1 << 20
+
+// Reading stops at such a line. The lines before it are still recorded or answered.
+pub data BadLine { number: Int }
+
+// Candidates that are waiting for an answer. Each one's line ends at its entry in `ends`.
+type Batch { text: List<u8> = [], ends: List<Size> = [], hashes: List<Hash> = [] }
+
+pub fn record(folder: Path, input: Path?, today: Date) {
+  // Nobody is told that pairs are recorded until the store has committed them.
+  claim before say(_) { store.Store.record returned _ }
+
+  var opened = store.open(folder), count = 0, bad_line: BadLine? = none
+  key = opened.manifest.key
+  opened.record(seasons.of(today), add => {
+    bad_line = read_pairs(input, key, (_, hash) => {
+      add(hash)
+      count += 1
+    })
+  })
+
+  say("recorded {count.with_noun("pair", "pairs")}")
+  if bad_line is some(line) { fail line }
+}
+
+pub fn check(folder: Path, input: Path?, today: Date) {
+  var batch = Batch {}
+  bad_line = read_pairs(input, store.load_manifest(folder).key, (line, hash) => {
+    batch.add(line, hash)
+    if batch.hashes.size == batch_size { print_safe(folder, replace(edit batch, Batch {}), today) }
+  })
+
+  print_safe(folder, batch, today)
+  if bad_line is some(line) { fail line }
+}
+
+// The store is read only now, so pairs that were recorded while the batch was arriving count too.
+fn print_safe(folder: Path, batch: Batch, today: Date) {
+  var view = snapshot.as_of(folder, today), output = List<u8>(), start = 0
+  for index, is_seen in view.has_each(batch.hashes) {
+    if not is_seen { output.extend(batch.text[start..batch.ends[index]]) }
+    start = batch.ends[index]
+  }
+
+  io.write_stdout(output)
+}
+
+fn Batch.add(edit self, line: [u8], hash: Hash) {
+  @text.extend(line)
+  @text.push('\n')
+  @ends.push(@text.size)
+  @hashes.push(hash)
+}
+
+// Passes on each pair's line and hash. Returns the line that it stopped at, if it was a bad one.
+fn read_pairs<E>(input: Path?, key: HashKey, handle: fn([u8], Hash) fails E) -> BadLine? {
+  var number = 0
+  io.reader_or_stdin(input).each_line(line => {
+    number += 1
+    if pairs.parse(line) is some(pair) {
+      handle(line, pair.hash(key))
+    } else if not line.trim().is_empty() {
+      fail BadLine { number }
+    }
+  }) catch BadLine(line) {
+    return line
+  }
+
+  none
+}
+
+fn say(line: Str) { io.write_stdout("{line}\n") }

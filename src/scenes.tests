@@ -1,0 +1,16 @@
+// Helpers for tests that run the real main on a simulated machine.
+import server/scenarios { run_command }
+
+// Runs a command that has to succeed quietly, and returns what it printed.
+pub fn output_of(arguments: Str, input: Str = "") -> Text {
+  outcome = run_command(arguments, input: input)
+  expect (outcome.exit_code, outcome.stderr) == (0, "")
+  outcome.stdout
+}
+
+// Returns a line for each number from `from` up to `to`, each with a different pair.
+pub fn pair_lines(from: Int, to: Int) -> Text {
+  var lines = ""
+  for number in from..to { lines.add("m{number % 3} p{number / 3}\n") }
+  lines
+}
