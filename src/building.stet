@@ -25,16 +25,25 @@ pub fn merge(
   load: Load,
   path: Path,
 ) -> Header {
+  claim if succeeds {
+    result.layout.width == min((old first).header.layout.width, (old second).header.layout.width)
+      and result.tally.count <= (old first).header.tally.count + (old second).header.tally.count
+  }
+
+  count = first.header.tally.count + second.header.tally.count
   width = min(first.header.layout.width, second.header.layout.width)
-  layout = layouts.fitting(first.header.tally.count + second.header.tally.count, width, load)
+  layout = layouts.fitting(count, width, load)
   var left_source = Readout.new(first, width), left = List<Fingerprint>()
   var right_source = Readout.new(second, width), right = List<Fingerprint>()
-  create_verified(path, layout, () => {
+  header = create_verified(path, layout, () => {
     if left.is_empty() { left = left_source.next() else [] }
     if right.is_empty() { right = right_source.next() else [] }
     if left.is_empty() and right.is_empty() { return none }
     take_smallest(edit left, edit right)
   })
+
+  if header.tally.count > count { panic("a merge has made up fingerprints") }
+  header
 }
 
 // Takes fingerprints in order from the fronts of two sorted batches. It stops when either runs out,

@@ -46,6 +46,10 @@ pub fn FilterFile.rate(self) -> Rate { rates.of_filter(@count(), @width()) }
 
 pub fn Manifest.take_id(edit self) -> Size { replace(edit @next_id, @next_id + 1) }
 
+pub fn Manifest.remove(edit self, filter: FilterFile) {
+  @filters.remove(@filters.find(filter) else panic("only a listed filter is replaced"))
+}
+
 pub fn Manifest.is_expired(self, season: Season, today: Date) -> Bool {
   seasons.is_expired(season, today, @settings.seasons)
 }

@@ -11,9 +11,11 @@ import ./damage { Damaged }
 import ./hash_log
 import ./fingerprints { Hash }
 import ./manifests { FilterFile, LogFile, Manifest, Settings }
+import ./merge_plan { Merge, Sizes }
 import ./open_filter { OpenFilter }
 import ./pairs { HashKey }
 import ./rates
+import ./sealed_filter { SealedFilter }
 import ./seasons { Season }
 
 pub table Refusal  | message: Literal {
@@ -44,8 +46,12 @@ pub fn create(folder: Path, settings: Settings) {
 pub fn open(folder: Path) -> Store {
   lock = io.lock("{folder}/") catch io.Error { reason: :missing, .. } { fail Refusal.no_store }
   manifest = load_manifest(folder)
+  var store = Store { folder, manifest, _lock: lock }
+
+  // What a killed command left may take up the room that this one needs.
   _ = file_changes.remove_temps(folder)
-  Store { folder, manifest, _lock: lock }
+  if io.list_names(folder).any(name => manifest.is_leftover(name)) { store.commit(manifest) }
+  store
 }
 
 pub fn load_manifest(folder: Path) -> Manifest {
@@ -80,6 +86,12 @@ pub fn Store.record<E>(
   @append(unlogged, season)
 }
 
+// Seals the log, and merges each season into as few filters as the limit allows.
+pub fn Store.compact(edit self) {
+  @seal_log()
+  @merge_all(:any_sizes)
+}
+
 fn Store.open_filter(self) -> OpenFilter {
   log = @manifest.log else return OpenFilter.new()
   hash_log.replay(@path(log.name()), log.extent)
@@ -111,6 +123,36 @@ fn Store.seal(edit self, filter: OpenFilter, season: Season) {
   next.filters.push(FilterFile { id, season, header })
   next.log = none
   @commit(next)
+  @merge_all(:similar)
+}
+
+fn Store.merge_all(edit self, sizes: Sizes) {
+  while merge_plan.next(@manifest, sizes) is some(merge) { @merge(merge) }
+}
+
+fn Store.merge(edit self, merge: Merge) {
+  proved require merge_plan.is_allowed(@manifest, merge)
+
+  // No pair changes its season, and what's committed is within the limit.
+  claim before Store.commit(_, committed) {
+    committed.filters.last() is some(merged)
+      and merged.season == merge.smaller.season
+      and merged.season == merge.larger.season
+      and committed.rate() <= (old self).manifest.limit()
+  }
+
+  Merge { smaller, larger } = merge
+  var next = copy @manifest
+  id = next.take_id()
+  header = building.merge(@sealed(smaller), @sealed(larger), next.settings.load, @filter_path(id))
+  next.remove(smaller)
+  next.remove(larger)
+  next.filters.push(FilterFile { id, season: larger.season, header })
+  @commit(next)
+}
+
+fn Store.sealed(self, file: FilterFile) -> SealedFilter {
+  sealed_filter.open(@filter_path(file.id), file.header)
 }
 
 fn Store.commit(edit self, take next: Manifest) {

@@ -41,7 +41,7 @@ test "a new season seals the last one's log" {
   expect found([1, 2], spring) == [false, true]
 }
 
-test "a commit clears away what a crash left, and nothing else" {
+test "what a crash left is cleared away, and nothing else" {
   create("db", small)
   for name in ["1.log", "7.filter", "notes.txt"] { io.save("db/{name}", "left here") }
   record_numbers([1])
@@ -54,4 +54,26 @@ test "a store is never made over another, nor with a limit that it can't keep" {
   expect create("db", Settings { ..small, one_in: 1 << 60 }) fails Refusal.limit_too_strict
   create("db", small)
   expect create("db", small) fails Refusal.not_empty
+}
+
+fn filter_counts() -> List<Int> {
+  load_manifest("db").filters.map(filter => Int(filter.count()))
+}
+
+test "full filters merge as they're sealed, and compacting merges the rest" {
+  create("db", Settings { ..small, expected_pairs: 1000 })
+  numbers = List.filled_by(31, number => Int(number))
+  record_numbers(numbers)
+  expect filter_counts() == [16, 8, 4]
+
+  var store = open("db")
+  store.compact()
+  expect filter_counts() == [31] and io.list_names("db").size == 2
+  expect not found(numbers).has(false)
+}
+
+test "a merge stores a pair once, however often it was recorded" {
+  create("db", small)
+  for _ in 0..3 { record_numbers([1, 2, 3, 4]) }
+  expect filter_counts() == [4]
 }

@@ -1,0 +1,40 @@
+// Decides which filters to merge.
+//
+// Merging filters of one width leaves the store's rate as it was. Merging a wider one with a
+// narrower one shortens its fingerprints, and each bit that they lose doubles what they hide.
+import ./manifests { FilterFile, Manifest }
+import ./rates { Rate }
+
+// Merging only filters of a similar size rewrites each fingerprint about once for each time that
+// its season doubles.
+pub type Sizes = similar | any_sizes
+
+pub data Merge { smaller: FilterFile, larger: FilterFile }
+
+// Returns the next merge to make, taking small filters first.
+pub fn next(manifest: Manifest, sizes: Sizes) -> Merge? {
+  claim if result is some(merge) { is_allowed(manifest, merge) }
+
+  by_size = manifest.filters.sorted_by(filter => filter.count())
+  for position, larger in by_size {
+    for smaller in by_size[..position] {
+      if sizes is :similar and larger.count() * 2 > smaller.count() * 3 { continue }
+      merge = Merge { smaller, larger }
+      if is_allowed(manifest, merge) { return merge }
+    }
+  }
+
+  none
+}
+
+pub fn is_allowed(manifest: Manifest, merge: Merge) -> Bool {
+  merge.smaller.season == merge.larger.season
+    and rates.can_afford(manifest.rate(), rate_after(manifest, merge), manifest.limit())
+}
+
+// This supposes that the two filters share no fingerprint. If they do, the rate comes out lower.
+fn rate_after(manifest: Manifest, merge: Merge) -> Rate {
+  Merge { smaller, larger } = merge
+  merged = rates.of_filter(smaller.count() + larger.count(), min(smaller.width(), larger.width()))
+  manifest.rate() + merged - smaller.rate() - larger.rate()
+}
