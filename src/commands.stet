@@ -2,9 +2,12 @@
 import io
 import time { Date }
 import ./fingerprints { Hash }
+import ./layouts { Load }
+import ./manifests { Manifest }
 import ./pairs { HashKey }
 import ./seasons
 import ./snapshot
+import ./status { counted }
 import ./store
 
 // Candidates are answered this many at a time, which bounds the memory that a check needs.
@@ -29,7 +32,11 @@ pub fn record(folder: Path, input: Path?, today: Date) {
     })
   })
 
-  say("recorded {count.with_noun("pair", "pairs")}")
+  say("recorded {counted(count, "pair")}")
+  if opened.manifest.rate() > opened.manifest.limit() {
+    io.print_error("seen: warning: the store has outgrown its limit on wrongly hidden profiles")
+  }
+
   if bad_line is some(line) { fail line }
 }
 
@@ -42,6 +49,32 @@ pub fn check(folder: Path, input: Path?, today: Date) {
 
   print_safe(folder, batch, today)
   if bad_line is some(line) { fail line }
+}
+
+pub fn compact(folder: Path) {
+  var opened = store.open(folder)
+  opened.compact()
+  say("compacted to {filters_and_size(opened.manifest)}")
+}
+
+pub fn resize(folder: Path, load: Load) {
+  var opened = store.open(folder)
+  opened.resize(load)
+  say("resized to {filters_and_size(opened.manifest)}")
+}
+
+pub fn show_status(folder: Path, today: Date) {
+  say(status.describe(store.load_manifest(folder), today))
+}
+
+pub fn verify(folder: Path) {
+  manifest = snapshot.verify(folder)
+  say("verified {counted(manifest.sealed_count() + manifest.logged_count(), "fingerprint")}")
+}
+
+fn filters_and_size(manifest: Manifest) -> Text {
+  size = manifest.filters.sum(filter => filter.header.file_size())
+  "{counted(size, "byte")} in {counted(manifest.filters.size, "filter")}"
 }
 
 // The store is read only now, so pairs that were recorded while the batch was arriving count too.

@@ -16,6 +16,10 @@ type Command =
   // record the pairs in FILE, or standard input
   | record(store: cli.File, file: cli.FileOrDash?, When)
   | check(store: cli.File, file: cli.FileOrDash?, When)  // print the pairs that are safe to show
+  | status(store: cli.File, When)  // list the seasons and filters, and estimate the rate
+  | verify(store: cli.File)  // read every file, and report any damage
+  | compact(store: cli.File)  // merge each season as far as the limit allows
+  | resize(store: cli.File, load: Load)  // rewrite the filters to be LOAD percent full
 
 data Init {
   one_in: OneIn = 1000,                     // wrongly hide at most one profile in N
@@ -45,6 +49,10 @@ fn run(command: Command) {
     :init(folder, options) => store.create(folder.path(), options.settings())
     :record(folder, file, when) => commands.record(folder.path(), file?.path(), when.date())
     :check(folder, file, when) => commands.check(folder.path(), file?.path(), when.date())
+    :status(folder, when) => commands.show_status(folder.path(), when.date())
+    :verify(folder) => commands.verify(folder.path())
+    :compact(folder) => commands.compact(folder.path())
+    :resize(folder, load) => commands.resize(folder.path(), load)
   }
 }
 

@@ -74,7 +74,7 @@ test "no pair is offered if a file is damaged or gone" with scenarios {
     var bytes = read_file_bytes(path) else panic("the store has no such file")
     bytes[bytes.size / 2] ^= 1
     write_file(path, bytes)
-    expect run_command("check db", input: pair_lines(0, 4))
+    expect run_command(each("check db", "verify db", "compact db"), input: pair_lines(0, 4))
       == CommandResult { exit_code: 3, stderr: "seen: \"{path}\" is damaged\n" }
 
     remove_file(path)
@@ -91,5 +91,42 @@ test "a check hides a pair that was recorded while it waited for its input" with
     _ = output_of("record db", "ann bo")
     check.close_input()
     expect check.wait_for_exit(1s) == 0 and check.stdout() == "ann cy\n"
+  })
+}
+
+test "status follows a store as it's compacted and resized" with scenarios {
+  with_store(() => {
+    _ = output_of("init big --expected-pairs 10000 --seal-at 400")
+    expect output_of("status big") == "wrongly hidden: none (the limit is 1 in 1,000)\n"
+
+    _ = output_of("record big --today 2026-01-01", "ann bo")
+    expect output_of("record big", pair_lines(0, 1000)) == "recorded 1,000 pairs\n"
+    expect output_of("status big").lines() == [
+      "2026-Q1 (expired)",
+      "  2.filter: 1 fingerprint of 25 bits, in 1,356 bytes",
+      "2027-Q1",
+      "  5.filter: 800 fingerprints of 25 bits, in 2,328 bytes",
+      "  6.log: 200 pairs, not yet sealed",
+      "wrongly hidden: 1 in 41,890 (the limit is 1 in 1,000)",
+    ]
+
+    expect output_of("compact big") == "compacted to 4,656 bytes in 2 filters\n"
+    expect output_of("resize big 25") == "resized to 9,644 bytes in 2 filters\n"
+    expect output_of("verify big") == "verified 1,001 fingerprints\n"
+    expect output_of("check big", pair_lines(0, 1001)) == pair_lines(1000, 1001)
+  })
+}
+
+// This limit has room for just four whole hashes.
+test "a store that outgrows its limit warns and stops merging, but still records" with scenarios {
+  with_store(() => {
+    _ = output_of("init tiny --one-in {1 << 60} --expected-pairs 1 --seal-at 2")
+    expect run_command("record tiny", input: pair_lines(0, 8)) == CommandResult {
+      stdout: "recorded 8 pairs\n",
+      stderr: "seen: warning: the store has outgrown its limit on wrongly hidden profiles\n",
+    }
+
+    expect output_of("compact tiny").ends_with(" in 3 filters\n")
+    expect output_of("check tiny", pair_lines(0, 9)) == pair_lines(8, 9)
   })
 }

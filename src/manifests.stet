@@ -50,6 +50,13 @@ pub fn Manifest.remove(edit self, filter: FilterFile) {
   @filters.remove(@filters.find(filter) else panic("only a listed filter is replaced"))
 }
 
+// The seasons that have any pairs, oldest first.
+pub fn Manifest.seasons(self) -> List<Season> {
+  var held = Set.of(@filters.map(filter => filter.season))
+  if @log is some(log) { held.add(log.season) }
+  held.keys().sorted()
+}
+
 pub fn Manifest.is_expired(self, season: Season, today: Date) -> Bool {
   seasons.is_expired(season, today, @settings.seasons)
 }

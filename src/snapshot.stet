@@ -6,15 +6,23 @@ import ./fingerprints { Hash }
 import ./hash_log
 import ./manifests { Manifest }
 import ./open_filter { OpenFilter }
+import ./readout
 import ./sealed_filter { SealedFilter }
 import ./seasons { Season }
 import ./store
 
-pub type Snapshot { pub readonly manifest: Manifest, open: OpenFilter, sealed: List<SealedFilter> }
+pub type Snapshot { manifest: Manifest, open: OpenFilter, sealed: List<SealedFilter> }
 
 // Opens the seasons that haven't expired by `today`.
 pub fn as_of(folder: Path, today: Date) -> Snapshot {
   of_seasons(folder, (manifest, season) => not manifest.is_expired(season, today))
+}
+
+// Reads every file of every season, and fails if one is damaged. Returns the manifest that it used.
+pub fn verify(folder: Path) -> Manifest {
+  whole = of_seasons(folder, (_, _) => true)
+  for filter in take whole.sealed { readout.verify(filter) }
+  whole.manifest
 }
 
 fn of_seasons(folder: Path, is_wanted: fn(Manifest, Season) -> Bool) -> Snapshot {

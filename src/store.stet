@@ -8,8 +8,9 @@ import file_trees
 import io
 import ./building
 import ./damage { Damaged }
-import ./hash_log
 import ./fingerprints { Hash }
+import ./hash_log
+import ./layouts { Load }
 import ./manifests { FilterFile, LogFile, Manifest, Settings }
 import ./merge_plan { Merge, Sizes }
 import ./open_filter { OpenFilter }
@@ -90,6 +91,20 @@ pub fn Store.record<E>(
 pub fn Store.compact(edit self) {
   @seal_log()
   @merge_all(:any_sizes)
+}
+
+// Rewrites each sealed filter at a new load, which later filters get too. They're committed one at
+// a time, so that the disk needs room for only one copy.
+pub fn Store.resize(edit self, load: Load) {
+  @commit(Manifest { ..@manifest, settings: Settings { ..@manifest.settings, load } })
+  for index in 0..@manifest.filters.size {
+    var next = copy @manifest
+    id = next.take_id()
+    file = @manifest.filters[index]
+    header = building.resize(@sealed(file), load, @filter_path(id))
+    next.filters[index] = FilterFile { ..file, id, header }
+    @commit(next)
+  }
 }
 
 fn Store.open_filter(self) -> OpenFilter {

@@ -1,0 +1,34 @@
+// Describes a store for its operator.
+import time { Date }
+import ./manifests { FilterFile, Manifest }
+import ./rates
+import ./seasons { Season }
+
+pub fn describe(manifest: Manifest, today: Date) -> Text {
+  var lines = List<Text>()
+  for season in manifest.seasons() {
+    mark = if manifest.is_expired(season, today) { " (expired)" } else { "" }
+    lines.push("{seasons.name(season)}{mark}")
+    for filter in manifest.filters {
+      if filter.season == season { lines.push("  {describe_filter(filter)}") }
+    }
+
+    if manifest.log is some(log) and log.season == season {
+      lines.push("  {log.name()}: {counted(log.extent.count, "pair")}, not yet sealed")
+    }
+  }
+
+  lines.push(
+    "wrongly hidden: {rates.describe(manifest.rate())} (the limit is 1 in {manifest.settings.one_in.with_commas()})"
+  )
+  lines.join("\n")
+}
+
+pub fn counted(count: Int, noun: Str) -> Text {
+  "{count.with_commas()} {noun}{if count == 1 { "" } else { "s" }}"
+}
+
+fn describe_filter(filter: FilterFile) -> Text {
+  contents = "{counted(filter.count(), "fingerprint")} of {filter.width()} bits"
+  "{filter.name()}: {contents}, in {counted(filter.header.file_size(), "byte")}"
+}
