@@ -63,6 +63,13 @@ pub fn resize(folder: Path, load: Load) {
   say("resized to {filters_and_size(opened.manifest)}")
 }
 
+pub fn expire(folder: Path, today: Date) {
+  var opened = store.open(folder)
+  expired = opened.manifest.seasons().filter(season => opened.manifest.is_expired(season, today))
+  opened.delete_expired(today)
+  for season in expired { say("deleted {seasons.name(season)}") }
+}
+
 pub fn show_status(folder: Path, today: Date) {
   say(status.describe(store.load_manifest(folder), today))
 }

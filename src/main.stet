@@ -20,6 +20,7 @@ type Command =
   | verify(store: cli.File)  // read every file, and report any damage
   | compact(store: cli.File)  // merge each season as far as the limit allows
   | resize(store: cli.File, load: Load)  // rewrite the filters to be LOAD percent full
+  | expire(store: cli.File)  // delete the seasons that have expired
 
 data Init {
   one_in: OneIn = 1000,                     // wrongly hide at most one profile in N
@@ -53,6 +54,8 @@ fn run(command: Command) {
     :verify(folder) => commands.verify(folder.path())
     :compact(folder) => commands.compact(folder.path())
     :resize(folder, load) => commands.resize(folder.path(), load)
+    // It has no --today, since a mistyped year would delete every season.
+    :expire(folder) => commands.expire(folder.path(), time.date(Clock.now()))
   }
 }
 

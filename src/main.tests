@@ -130,3 +130,34 @@ test "a store that outgrows its limit warns and stops merging, but still records
     expect output_of("check tiny", pair_lines(0, 9)) == pair_lines(8, 9)
   })
 }
+
+test "expire deletes the files of expired seasons, and no others" with scenarios {
+  with_store(() => {
+    _ = output_of("record db --today 2026-10-01", pair_lines(0, 3))
+    _ = output_of("record db --today 2026-09-30", pair_lines(3, 6))
+    _ = output_of("record db --today 2025-01-01", pair_lines(6, 7))
+    expect output_of("expire db") == "deleted 2025-Q1\ndeleted 2026-Q3\n"
+    expect output_of("expire db") == ""
+
+    expect ["1.filter", "2.filter", "3.log"].map(name => read_file_bytes("db/{name}") is not none)
+      == [true, false, false]
+    expect output_of("check db", pair_lines(0, 7)) == pair_lines(3, 7)
+  })
+}
+
+test "a clock that jumps ahead and back never lets a pair through afterward" with scenarios {
+  with_store(() => {
+    _ = output_of("record db", "ann bo")
+    move_clock(24h * 3650)
+    _ = output_of("record db", "ann cy")
+    _ = output_of("compact db")
+    expect output_of("check db --today 2027-03-02", "ann bo\nann cy") == ""
+
+    expect output_of("expire db") == "deleted 2027-Q1\n"
+    move_clock(24h * -3650)
+    expect run_command("check db", input: "ann bo") == CommandResult {
+      exit_code: 2,
+      stderr: "seen: a season that hadn't expired by that day has been deleted; is the date right?\n",
+    }
+  })
+}

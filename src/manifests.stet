@@ -31,6 +31,7 @@ pub data Manifest {
   next_id: Size = 1,
   log: LogFile? = none,
   filters: List<FilterFile> = [],
+  last_deleted: Season? = none,  // the latest season that has had pairs deleted
 }
 
 Manifest is Bytes { is_saved = true }
@@ -59,6 +60,52 @@ pub fn Manifest.seasons(self) -> List<Season> {
 
 pub fn Manifest.is_expired(self, season: Season, today: Date) -> Bool {
   seasons.is_expired(season, today, @settings.seasons)
+}
+
+// Whether the store still has every pair that should be hidden on this day.
+pub fn Manifest.is_complete(self, today: Date) -> Bool {
+  deleted = @last_deleted else return true
+  @is_expired(deleted, today)
+}
+
+pub fn Manifest.without_expired(self, today: Date) -> Manifest {
+  // Just what has expired goes, and the store can still answer for today.
+  claim keeps_unexpired(self, result, today)
+  claim every filter in result.filters { not @is_expired(filter.season, today) }
+  claim if result.log is some(log) { not @is_expired(log.season, today) }
+  claim if @is_complete(today) { result.is_complete(today) }
+
+  // Even if the clock was wrong, the store doesn't answer for a day that needs what was deleted.
+  claim every day: Date {
+    if result.is_complete(day) { @is_complete(day) and keeps_unexpired(self, result, day) }
+  }
+
+  var next = Manifest {
+    ..self,
+    filters: @filters.filter(filter => not @is_expired(filter.season, today)),
+  }
+
+  for filter in @filters {
+    if @is_expired(filter.season, today) { next.note_deleted(filter.season) }
+  }
+
+  if @log is some(log) and @is_expired(log.season, today) {
+    next.log = none
+    next.note_deleted(log.season)
+  }
+
+  next
+}
+
+spec fn keeps_unexpired(before: Manifest, after: Manifest, day: Date) -> Bool {
+  (if before.log is some(log) and not before.is_expired(log.season, day) { after.log == log })
+    and every filter in before.filters {
+      before.is_expired(filter.season, day) or after.filters.has(filter)
+    }
+}
+
+fn Manifest.note_deleted(edit self, season: Season) {
+  @last_deleted = max(@last_deleted else season, season)
 }
 
 // Whether this names a log or a filter that the store has no use for.

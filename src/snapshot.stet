@@ -15,7 +15,11 @@ pub type Snapshot { manifest: Manifest, open: OpenFilter, sealed: List<SealedFil
 
 // Opens the seasons that haven't expired by `today`.
 pub fn as_of(folder: Path, today: Date) -> Snapshot {
-  of_seasons(folder, (manifest, season) => not manifest.is_expired(season, today))
+  claim if succeeds { result.manifest.is_complete(today) }
+
+  view = of_seasons(folder, (manifest, season) => not manifest.is_expired(season, today))
+  if not view.manifest.is_complete(today) { fail store.Refusal.season_deleted }
+  view
 }
 
 // Reads every file of every season, and fails if one is damaged. Returns the manifest that it used.

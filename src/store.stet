@@ -6,6 +6,7 @@
 import file_changes
 import file_trees
 import io
+import time { Date }
 import ./building
 import ./damage { Damaged }
 import ./fingerprints { Hash }
@@ -23,6 +24,7 @@ pub table Refusal  | message: Literal {
   no_store         | "that folder has no store in it"
   not_empty        | "a new store needs an empty folder"
   limit_too_strict | "no fingerprints are long enough for that many pairs at that rate"
+  season_deleted   | "a season that hadn't expired by that day has been deleted; is the date right?"
 }
 
 pub type Store { folder: Path, pub readonly manifest: Manifest, _lock: io.Lock }
@@ -106,6 +108,8 @@ pub fn Store.resize(edit self, load: Load) {
     @commit(next)
   }
 }
+
+pub fn Store.delete_expired(edit self, today: Date) { @commit(@manifest.without_expired(today)) }
 
 fn Store.open_filter(self) -> OpenFilter {
   log = @manifest.log else return OpenFilter.new()
