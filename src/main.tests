@@ -1,6 +1,7 @@
 // These tests run the real main on a simulated machine, whose clock starts on 2027-03-01.
 import server/scenarios {
-  CommandResult, move_clock, read_file_bytes, remove_file, run_command, start_command, write_file,
+  CommandResult, check_all_or_nothing, check_concurrent, move_clock, power_loss, read_file_bytes,
+  remove_file, run_command, start_command, write_file,
 }
 import ./scenes { output_of, pair_lines }
 
@@ -159,5 +160,125 @@ test "a clock that jumps ahead and back never lets a pair through afterward" wit
       exit_code: 2,
       stderr: "seen: a season that hadn't expired by that day has been deleted; is the date right?\n",
     }
+  })
+}
+
+// With few pairs, steps often record the same one again.
+type PairNumber = Int where 0 <= it < 20
+
+type Step =
+  | record(PairNumber, PairNumber)
+  | compact
+  | resize(Load)
+  | expire
+  | next_season
+  | power_cut
+
+type Steps = List<Step> where it.size <= 20
+
+test "a store agrees with a plain list of when each pair was recorded" (steps: Steps)
+    with scenarios {
+  with_store(() => {
+    var season = 0, recorded = List<(Int, Int)>()
+    for step in steps {
+      match step {
+        :record(from, count) => {
+          _ = output_of("record db", pair_lines(from, from + count))
+          for number in from..from + count { recorded.push((number, season)) }
+        }
+        :compact => _ = output_of("compact db")
+        :resize(load) => _ = output_of("resize db {load}")
+        :expire => _ = output_of("expire db")
+        :next_season => {
+          move_clock(24h * 91)
+          season += 1
+        }
+        :power_cut => power_loss()
+      }
+
+      var safe = ""
+      for number in 0..40 {
+        is_hidden = recorded.has((number, season)) or recorded.has((number, season - 1))
+        if not is_hidden { safe += pair_lines(number, number + 1) }
+      }
+
+      expect output_of("check db", pair_lines(0, 40)) == safe
+    }
+  })
+}
+
+// Each command that changes a store, arranged so that it has work to do in `with_used_store`.
+table Change     | arguments: Str {
+  log            | "record db one"
+  seal_and_merge | "record db several"
+  new_season     | "record db one --today 2027-04-01"
+  compact        | "compact db"
+  resize         | "resize db 50"
+  expire         | "expire db"
+}
+
+// The store has an expired filter, and a filter and a log that hold the pairs in the file `old`.
+fn with_used_store(scene: fn()) {
+  with_store(() => {
+    write_file("old", pair_lines(0, 4))
+    write_file("one", pair_lines(4, 5))
+    write_file("several", pair_lines(5, 8))
+    write_file("all", pair_lines(0, 9))
+    _ = output_of("record db --today 2026-01-01", "ann bo")
+    _ = output_of("record db old")
+    scene()
+  })
+}
+
+test "no kill, power cut or disk failure loses a recorded pair" with scenarios {
+  change = each(Change.all)
+  with_used_store(() => {
+    outcome = simulate(() => run_command(change.arguments))
+    power_loss()
+    expect output_of("check db old") == ""
+    if outcome.stdout.starts_with("recorded") { expect_recorded(change) }
+
+    // The store needs no repair, and the command can simply be run again.
+    _ = output_of("verify db")
+    again = output_of(change.arguments)
+    power_loss()
+    expect output_of("check db old") == ""
+    if again.starts_with("recorded") { expect_recorded(change) }
+    expect output_of("check db", "ann cy") == "ann cy\n"
+  })
+}
+
+fn expect_recorded(change: Change) {
+  expect output_of(change.arguments.replace("record", "check")) == ""
+}
+
+// This also crashes the second run. A record that seals commits as it goes, so it's left out.
+test "a change that's interrupted twice has still happened wholly or not at all" with scenarios {
+  change = each(Change.all.filter(change => change is not :seal_and_merge))
+  with_used_store(() => check_all_or_nothing(change.arguments, reads: ["check db all"]))
+}
+
+test "two changes at once act as if one ran after the other" (first: Change, second: Change)
+    with scenarios {
+  with_used_store(() => check_concurrent(first.arguments, second.arguments, reads: [
+    "check db all", "verify db",
+  ]))
+}
+
+test "a check hides recorded pairs at every moment of a change" with scenarios {
+  change = each(Change.all)
+  (paused, other) = each((change.arguments, "check db old"), ("check db old", change.arguments))
+  with_used_store(() => check_concurrent(paused, other, reads: ["check db all"]))
+}
+
+test "an interrupted init leaves an empty store or none" with scenarios {
+  with_used_store(() => {
+    outcome = simulate(() => run_command("init new"))
+    power_loss()
+    if outcome.exit_code != 0 and read_file_bytes("new/manifest") is none {
+      _ = output_of("init new")
+    }
+
+    expect output_of("check new old") == pair_lines(0, 4)
   })
 }
