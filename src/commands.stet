@@ -79,6 +79,10 @@ pub fn verify(folder: Path) {
   say("verified {counted(manifest.sealed_count() + manifest.logged_count(), "fingerprint")}")
 }
 
+pub fn generate(skip: Size, count: Size) {
+  io.with_stdout(write => for number in skip..skip + count { write(pairs.made_up(u64(number))) })
+}
+
 fn filters_and_size(manifest: Manifest) -> Text {
   size = manifest.filters.sum(filter => filter.header.file_size())
   "{counted(size, "byte")} in {counted(manifest.filters.size, "filter")}"

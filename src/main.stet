@@ -21,6 +21,7 @@ type Command =
   | compact(store: cli.File)  // merge each season as far as the limit allows
   | resize(store: cli.File, load: Load)  // rewrite the filters to be LOAD percent full
   | expire(store: cli.File)  // delete the seasons that have expired
+  | generate(count: Size, Generate)  // print made-up pairs, all different, and the same each time
 
 data Init {
   one_in: OneIn = 1000,                     // wrongly hide at most one profile in N
@@ -34,7 +35,12 @@ data When {
   today: Date?,  // act as if it were this day
 }
 
+data Generate {
+  skip: Size = 0,  // start after the first N pairs
+}
+
 Command is cli.Cli
+Generate is cli.Cli
 Init is cli.Cli
 When is cli.Cli { today as "--today YYYY-MM-DD" }
 
@@ -56,6 +62,7 @@ fn run(command: Command) {
     :resize(folder, load) => commands.resize(folder.path(), load)
     // It has no --today, since a mistyped year would delete every season.
     :expire(folder) => commands.expire(folder.path(), time.date(Clock.now()))
+    :generate(count, options) => commands.generate(options.skip, count)
   }
 }
 

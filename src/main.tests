@@ -163,6 +163,15 @@ test "a clock that jumps ahead and back never lets a pair through afterward" wit
   })
 }
 
+test "made-up pairs repeat from run to run, and can be recorded" with scenarios {
+  with_store(() => {
+    expect output_of("generate 0") == ""
+    expect output_of("record db", output_of("generate 5")) == "recorded 5 pairs\n"
+    safe = output_of("check db", output_of("generate 8"))
+    expect safe.lines().size == 3 and safe == output_of("generate 3 --skip 5")
+  })
+}
+
 // With few pairs, steps often record the same one again.
 type PairNumber = Int where 0 <= it < 20
 

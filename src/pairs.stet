@@ -1,5 +1,6 @@
 // A pair is a member and a profile that they have passed on. As text, it's a line of two words.
 import siphash
+import splitmix
 import ./fingerprints { Hash, hash_bits }
 
 pub data Pair { member: [u8], profile: [u8] }
@@ -19,4 +20,10 @@ pub fn parse(line: [u8]) -> Pair? {
 pub fn Pair.hash(self, key: HashKey) -> Hash {
   member_hash = siphash.siphash13(key, 0, @member)
   Int(siphash.siphash13(key, member_hash, @profile) >> (64 - hash_bits))
+}
+
+// Returns the line of a made-up pair. Mixing is one-to-one, so no two numbers give the same pair.
+pub fn made_up(number: u64) -> Text {
+  mixed = splitmix.mix(number +% splitmix.increment)
+  "m{mixed >> 32} p{u32.wrap(mixed)}\n"
 }
