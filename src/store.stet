@@ -175,8 +175,11 @@ fn Store.sealed(self, file: FilterFile) -> SealedFilter {
 }
 
 fn Store.commit(edit self, take next: Manifest) {
-  // No file is removed until a manifest that does without it is safely on the disk.
+  // No file is removed until the new manifest is safely on the disk.
   claim before io.remove(_, _) { io.save(durable: true) returned _ }
+  claim before io.remove(_, _) {
+    last save_manifest(_, saved) returned _ and saved == old next
+  }
 
   save_manifest(@folder, next)
   @manifest = next
