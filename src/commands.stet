@@ -11,7 +11,7 @@ import ./status { counted }
 import ./store
 
 // Candidates are answered this many at a time, which bounds the memory that a check needs.
-const batch_size = 1 << 20
+const usual_batch_size = 1 << 20
 
 // Reading stops at such a line. The lines before it are still recorded or answered.
 pub data BadLine { number: Int }
@@ -40,7 +40,7 @@ pub fn record(folder: Path, input: Path?, today: Date) {
   if bad_line is some(line) { fail line }
 }
 
-pub fn check(folder: Path, input: Path?, today: Date) {
+pub fn check(folder: Path, input: Path?, today: Date, batch_size: Size = usual_batch_size) {
   var batch = Batch {}
   bad_line = read_pairs(input, store.load_manifest(folder).key, (line, hash) => {
     batch.add(line, hash)
