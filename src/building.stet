@@ -7,12 +7,24 @@ import ./open_filter { OpenFilter }
 import ./readout { Readout }
 import ./sealed_filter { SealedFilter }
 
+// Whether a filter was written to `path`, and that file was then found to match `header`.
+pub spec fn is_read_back(path: Path, header: Header) -> Bool {
+  (any sealed_filter.create(to, _, _) returned written { to == path and written == header })
+    and after sealed_filter.create(_, _, _) returned _ {
+      any readout.verify(filter) returned _ { filter.is_file(path, header) }
+    }
+}
+
 pub fn seal(filter: OpenFilter, width: Width, load: Load, path: Path) -> Header {
+  claim if succeeds { is_read_back(path, result) }
+
   var batch: List<Fingerprint>? = filter.sorted_hashes().map(hash => fingerprints.of(hash, width))
   create_verified(path, layouts.fitting(filter.count, width, load), () => batch.take())
 }
 
 pub fn resize(take filter: SealedFilter, load: Load, path: Path) -> Header {
+  claim if succeeds { is_read_back(path, result) }
+
   layout = layouts.fitting(filter.header.tally.count, filter.header.layout.width, load)
   var source = Readout.new(filter, layout.width)
   create_verified(path, layout, () => source.next())
@@ -25,6 +37,7 @@ pub fn merge(
   load: Load,
   path: Path,
 ) -> Header {
+  claim if succeeds { is_read_back(path, result) }
   claim if succeeds {
     result.layout.width == min((old first).header.layout.width, (old second).header.layout.width)
       and result.tally.count <= (old first).header.tally.count + (old second).header.tally.count
@@ -77,6 +90,8 @@ fn create_verified<E>(
   layout: Layout,
   next: fn() -> List<Fingerprint>? fails E,
 ) -> Header {
+  claim if succeeds { is_read_back(path, result) }
+
   header = sealed_filter.create(path, layout, next)
   readout.verify(sealed_filter.open(path, header))
   header

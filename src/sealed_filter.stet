@@ -22,7 +22,13 @@ pub fn create<E>(path: Path, layout: Layout, next: fn() -> List<Fingerprint>? fa
   writer.header
 }
 
+pub spec fn SealedFilter.is_file(self, path: Path, header: Header) -> Bool {
+  @file.name == path.display() and @header == header
+}
+
 pub fn open(path: Path, header: Header) -> SealedFilter {
+  claim if succeeds { result.is_file(path, header) }
+
   file = io.open(path)
   if file.size() != header.file_size() { fail Damaged { file: file.name } }
   SealedFilter { header, file }

@@ -1,4 +1,4 @@
-import system { FakeDisk }
+import system { FakeDisk, OpenFile }
 import time { Date }
 import ./snapshot
 
@@ -76,4 +76,67 @@ test "a merge stores a pair once, however often it was recorded" {
   create("db", small)
   for _ in 0..3 { record_numbers([1, 2, 3, 4]) }
   expect filter_counts() == [4]
+}
+
+// A disk that says that it has written a filter's blocks, but has changed a bit of the last one.
+// A manifest or a log in these tests is shorter than any block.
+data LyingDisk {}
+
+LyingDisk is Disk {
+  fn write_at(self, file: OpenFile, at: Int, data: [u8]) -> Disk.write_at {
+    var written = copy data
+    if written.size >= 1000 { written[written.size - 100] ^= 1 }
+    Disk.write_at(file, at, written)
+  }
+
+  forward open,
+    open_like,
+    open_to_change,
+    open_above,
+    save_target,
+    draft,
+    draft_in_turn,
+    draft_like,
+    create_to_replace,
+    publish,
+    copy_range,
+    read_at,
+    read_at_yielding,
+    sync,
+    sync_yielding,
+    resize,
+    reserve,
+    truncate_and_reopen,
+    size,
+    stat_file,
+    lock,
+    is_locked,
+    sync_parent,
+    unlink,
+    keep_open,
+    free_space,
+    close,
+    real_path
+}
+
+type Rewrite = seal | merge | resize
+
+test "a new filter that doesn't read back replaces nothing" {
+  create("db", Settings { ..small, expected_pairs: 1000 })
+  numbers = List.filled_by(13, number => Int(number))
+  record_numbers(numbers)
+  before = load_manifest("db")
+  expect filter_counts() == [8, 4] and before.logged_count() == 1
+
+  var store = open("db")
+  with Disk = LyingDisk {} {
+    match each(Rewrite.all) {
+      :seal => expect store.seal_log() fails Damaged { .. }
+      :merge => expect store.merge_all(:any_sizes) fails Damaged { .. }
+      :resize => expect store.resize(small.load) fails Damaged { .. }
+    }
+  }
+
+  expect snapshot.verify("db") == before
+  expect not found(numbers).has(false)
 }
