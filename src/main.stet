@@ -10,6 +10,9 @@ import ./rates { OneIn }
 import ./seasons { Kept }
 import ./store { Refusal }
 
+// Once a store is made, its manifest is replaced only by a commit, which has rules of its own.
+claim never uses store.save_manifest except [store.create, store.Store.commit]
+
 // Remembers which profiles each member has passed on. A pair is a line: MEMBER PROFILE.
 type Command =
   | init(store: cli.File, Init)  // make a store in a new or empty folder

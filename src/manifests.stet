@@ -48,7 +48,49 @@ pub fn FilterFile.rate(self) -> Rate { rates.of_filter(@count(), @width()) }
 pub fn Manifest.take_id(edit self) -> Size { replace(edit @next_id, @next_id + 1) }
 
 pub fn Manifest.remove(edit self, filter: FilterFile) {
+  claim is_permutation(@filters + [filter], old @filters)
+
   @filters.remove(@filters.find(filter) else panic("only a listed filter is replaced"))
+}
+
+// The log belongs to one season at a time.
+pub fn Manifest.can_log(self, season: Season) -> Bool { @log is none or @log?.season == season }
+
+// Whether `next` may replace this manifest without any harm to a pair, whatever the change was.
+// Pairs hash and expire as before, no id is given out again, and no file just drops out.
+pub spec fn Manifest.may_become(self, next: Manifest) -> Bool {
+  next.key == @key
+    and next.settings == Settings { ..@settings, load: next.settings.load }
+    and next.next_id >= @next_id
+    and (if @last_deleted is some(season) { next.has_deleted(season) })
+    and (every file in @filters {
+      next.filters.has(file) or @is_accounted_for(file.season, next)
+    })
+    and (every file in next.filters { @filters.has(file) or @next_id <= file.id < next.next_id })
+    and match (@log, next.log) {
+      (none, none) => true
+      (none, some(started)) => @next_id <= started.id < next.next_id
+      (some(log), none) => @is_accounted_for(log.season, next)
+      (some(log), some(longer)) => longer.id == log.id
+        and longer.season == log.season
+        and longer.extent.count >= log.extent.count
+    }
+}
+
+// A file may go only if its season gets a new filter, or is noted as deleted.
+spec fn Manifest.is_accounted_for(self, season: Season, next: Manifest) -> Bool {
+  next.has_deleted(season)
+    or any file in next.filters { file.id >= @next_id and file.season == season }
+}
+
+spec fn Manifest.has_deleted(self, season: Season) -> Bool {
+  @last_deleted is some(latest) and season <= latest
+}
+
+// Whether `next` has `made`, with a new id, in place of the filters `used`, and every other as it
+// was.
+pub spec fn Manifest.replaces(self, used: [FilterFile], made: FilterFile, next: Manifest) -> Bool {
+  made.id == @next_id and is_permutation(next.filters + used, @filters + [made])
 }
 
 // The seasons that have any pairs, oldest first.
@@ -70,7 +112,7 @@ pub fn Manifest.is_complete(self, today: Date) -> Bool {
 
 pub fn Manifest.without_expired(self, today: Date) -> Manifest {
   // Just what has expired goes, and the store can still answer for today.
-  claim keeps_unexpired(self, result, today)
+  claim keeps_unexpired(self, result, today) and @may_become(result)
   claim every filter in result.filters { not @is_expired(filter.season, today) }
   claim if result.log is some(log) { not @is_expired(log.season, today) }
   claim if @is_complete(today) { result.is_complete(today) }

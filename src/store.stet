@@ -9,6 +9,7 @@ import io
 import time { Date }
 import ./building
 import ./damage { Damaged }
+import ./filter_writer { Header }
 import ./fingerprints { Hash }
 import ./hash_log
 import ./layouts { Load }
@@ -99,14 +100,7 @@ pub fn Store.compact(edit self) {
 // a time, so that the disk needs room for only one copy.
 pub fn Store.resize(edit self, load: Load) {
   @commit(Manifest { ..@manifest, settings: Settings { ..@manifest.settings, load } })
-  for index in 0..@manifest.filters.size {
-    var next = copy @manifest
-    id = next.take_id()
-    file = @manifest.filters[index]
-    header = building.resize(@sealed(file), load, @filter_path(id))
-    next.filters[index] = FilterFile { ..file, id, header }
-    @commit(next)
-  }
+  for index in 0..@manifest.filters.size { @resize_filter(index) }
 }
 
 pub fn Store.delete_expired(edit self, today: Date) { @commit(@manifest.without_expired(today)) }
@@ -135,6 +129,26 @@ fn Store.seal_log(edit self) {
 
 // The sealed filter takes the log's place, so `filter` has to hold all that the log does.
 fn Store.seal(edit self, filter: OpenFilter, season: Season) {
+  require @manifest.can_log(season)
+
+  @replace_log(filter, season)
+  @merge_all(:similar)
+}
+
+fn Store.replace_log(edit self, filter: OpenFilter, season: Season) {
+  proved require @manifest.can_log(season)
+
+  // Every filter stays listed, beside the one that was built from `filter`.
+  claim if succeeds { Store.commit returned _ and @manifest.log is none }
+  claim before Store.commit(store, committed) {
+    committed.filters.last() is some(made)
+      and store.manifest.replaces([], made, committed)
+      and made.season == season
+      and any building.seal(source, _, _, path) returned header {
+        identical(source, filter) and store.is_at(made, path, header)
+      }
+  }
+
   var next = copy @manifest
   id = next.take_id()
   width = next.width_to_seal(filter.count)
@@ -142,7 +156,6 @@ fn Store.seal(edit self, filter: OpenFilter, season: Season) {
   next.filters.push(FilterFile { id, season, header })
   next.log = none
   @commit(next)
-  @merge_all(:similar)
 }
 
 fn Store.merge_all(edit self, sizes: Sizes) {
@@ -160,6 +173,18 @@ fn Store.merge(edit self, merge: Merge) {
       and committed.rate() <= (old self).manifest.limit()
   }
 
+  // Just the two filters that were read make way, for the one that was built from them.
+  claim before Store.commit(store, committed) {
+    committed.filters.last() is some(made)
+      and store.manifest.replaces([merge.smaller, merge.larger], made, committed)
+      and committed.log == store.manifest.log
+      and any building.merge(first, second, _, path) returned header {
+        store.is_opened(merge.smaller, first)
+          and store.is_opened(merge.larger, second)
+          and store.is_at(made, path, header)
+      }
+  }
+
   Merge { smaller, larger } = merge
   var next = copy @manifest
   id = next.take_id()
@@ -170,11 +195,47 @@ fn Store.merge(edit self, merge: Merge) {
   @commit(next)
 }
 
+fn Store.resize_filter(edit self, index: Size) {
+  require index < @manifest.filters.size
+
+  // Just the filter that was read makes way, for the one that was built from it, in its season.
+  spec used = (old self).manifest.filters[index]
+  claim before Store.commit(store, committed) {
+    committed.filters.get(index) is some(made)
+      and store.manifest.replaces([used], made, committed)
+      and committed.log == store.manifest.log
+      and made.season == used.season
+      and any building.resize(source, _, path) returned header {
+        store.is_opened(used, source) and store.is_at(made, path, header)
+      }
+  }
+
+  var next = copy @manifest
+  id = next.take_id()
+  file = @manifest.filters[index]
+  header = building.resize(@sealed(file), next.settings.load, @filter_path(id))
+  next.filters[index] = FilterFile { ..file, id, header }
+  @commit(next)
+}
+
+spec fn Store.is_opened(self, file: FilterFile, filter: SealedFilter) -> Bool {
+  filter.is_file(@path(file.name()), file.header)
+}
+
+spec fn Store.is_at(self, file: FilterFile, path: Path, header: Header) -> Bool {
+  @path(file.name()) == path and file.header == header
+}
+
 fn Store.sealed(self, file: FilterFile) -> SealedFilter {
   sealed_filter.open(@filter_path(file.id), file.header)
 }
 
 fn Store.commit(edit self, take next: Manifest) {
+  proved require @manifest.may_become(next)
+  claim if succeeds {
+    @manifest == old next and save_manifest(@folder, old next) returned _
+  }
+
   // No file is removed until the new manifest is safely on the disk.
   claim before io.remove(_, _) { io.save(durable: true) returned _ }
   claim before io.remove(_, _) {
