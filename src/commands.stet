@@ -21,19 +21,22 @@ type Batch { text: List<u8> = [], ends: List<Size> = [], hashes: List<Hash> = []
 
 pub fn record(folder: Path, input: Path?, today: Date) {
   // Nobody is told that pairs are recorded until the store has committed them.
-  claim before say(_) { store.Store.record returned _ }
+  claim before say(_) {
+    any store.Recording.finish(finished) returned _ { finished.season == seasons.of(today) }
+  }
 
-  var opened = store.open(folder), count = 0, bad_line: BadLine? = none
-  key = opened.manifest.key
-  opened.record(seasons.of(today), add => {
-    bad_line = read_pairs(input, key, (_, hash) => {
-      add(hash)
-      count += 1
-    })
+  var recording = store.open(folder).start_recording(seasons.of(today)), count = 0
+  key = recording.store.manifest.key
+  bad_line = read_pairs(input, key, (_, hash) => {
+    claim if succeeds { store.Recording.add(hash: hash) returned _ }
+
+    recording.add(hash)
+    count += 1
   })
 
+  manifest = recording.finish()
   say("recorded {counted(count, "pair")}")
-  if opened.manifest.rate() > opened.manifest.limit() {
+  if manifest.rate() > manifest.limit() {
     io.print_error("seen: warning: the store has outgrown its limit on wrongly hidden profiles")
   }
 

@@ -28,9 +28,18 @@ pub type OpenFilter {
 // What the claims of this module and of its callers mean by a hash being in the filter.
 pub spec fn OpenFilter.holds(self, hash: Hash) -> Bool { @hashes.has(some(hash)) }
 
+pub spec fn OpenFilter.is_empty(self) -> Bool {
+  every hash: Hash { not @holds(hash) }
+}
+
+// Whether this holds `hash` and all that `earlier` does, and nothing else.
+pub spec fn OpenFilter.is_extension_of(self, earlier: OpenFilter, hash: Hash) -> Bool {
+  every other: Hash { @holds(other) == (other == hash or earlier.holds(other)) }
+}
+
 // Returns an empty filter that can take `room` hashes before it has to grow.
 pub fn OpenFilter.new(room: Size = 0) -> OpenFilter {
-  claim every hash: Hash { not result.holds(hash) }
+  claim result.is_empty()
 
   quotient_bits = max(u64(room + room / 2).bit_width(), min_quotient_bits)
   OpenFilter {
@@ -52,7 +61,7 @@ pub fn OpenFilter.has(self, hash: Hash) -> Bool {
 // Returns false if the hash was there already.
 pub fn OpenFilter.add(edit self, hash: Hash) -> Bool {
   // The hash is in the filter from now on, and no other is lost or made up, even if it grows.
-  claim every other: Hash { @holds(other) == (other == hash or (old self).holds(other)) }
+  claim @is_extension_of(old self, hash)
   claim result == not (old self).holds(hash)
 
   if @has(hash) { return false }
@@ -105,7 +114,7 @@ fn OpenFilter.grow(edit self) {
 
 fn OpenFilter.insert(edit self, hash: Hash) {
   proved require not @holds(hash)
-  claim every other: Hash { @holds(other) == (other == hash or (old self).holds(other)) }
+  claim @is_extension_of(old self, hash)
 
   one_step = 1 << @remainder_bits
   slot = @slot_for(hash)

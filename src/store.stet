@@ -3,6 +3,8 @@
 // state or the new one, and there's nothing to recover.
 //
 // Don't use a Store again after a change has failed, as either manifest may be on the disk.
+part recording
+
 import file_changes
 import file_trees
 import io
@@ -11,7 +13,7 @@ import ./building
 import ./damage { Damaged }
 import ./filter_writer { Header }
 import ./fingerprints { Hash }
-import ./hash_log
+import ./hash_log { Extent }
 import ./layouts { Load }
 import ./manifests { FilterFile, LogFile, Manifest, Settings }
 import ./merge_plan { Merge, Sizes }
@@ -68,28 +70,6 @@ fn save_manifest(folder: Path, manifest: Manifest) {
   io.save("{folder}/manifest", manifest.encode())
 }
 
-// Records each hash that `feed` passes on. All of them are durable when this returns. If it fails,
-// some may have been recorded, and it does no harm to record those again.
-pub fn Store.record<E>(
-  edit self,
-  season: Season,
-  feed: fn(fn(Hash) fails Damaged | io.Error) fails E | Damaged | io.Error,
-) {
-  if @manifest.log?.season != season { @seal_log() }
-
-  var filter = @open_filter(), unlogged = List<Hash>()
-  feed(hash => {
-    if filter.add(hash) { unlogged.push(hash) }
-    if filter.count >= @manifest.settings.seal_at {
-      @seal(filter, season)
-      filter = OpenFilter.new(@manifest.settings.seal_at)
-      unlogged.clear()
-    }
-  })
-
-  @append(unlogged, season)
-}
-
 // Seals the log, and merges each season into as few filters as the limit allows.
 pub fn Store.compact(edit self) {
   @seal_log()
@@ -105,6 +85,17 @@ pub fn Store.resize(edit self, load: Load) {
 
 pub fn Store.delete_expired(edit self, today: Date) { @commit(@manifest.without_expired(today)) }
 
+// Whether `filter` is what the listed log was found to hold.
+spec fn Store.has_replayed(self, filter: OpenFilter) -> Bool {
+  if @manifest.log is some(log) {
+    any hash_log.replay(path, extent) returned replayed {
+      path == @path(log.name()) and extent == log.extent and identical(replayed, filter)
+    }
+  } else {
+    filter.is_empty()
+  }
+}
+
 fn Store.open_filter(self) -> OpenFilter {
   log = @manifest.log else return OpenFilter.new()
   hash_log.replay(@path(log.name()), log.extent)
@@ -113,6 +104,26 @@ fn Store.open_filter(self) -> OpenFilter {
 // It commits even if no hash is new, as the last command may have died before its commit was
 // durable.
 fn Store.append(edit self, hashes: [Hash], season: Season) {
+  proved require @manifest.can_log(season)
+
+  // The hashes go on the end of their season's log, and the manifest then counts them.
+  claim if succeeds { Store.commit returned _ }
+  claim before Store.commit(store, committed) {
+    committed.filters == store.manifest.filters
+      and if hashes.is_empty() {
+        committed.log == store.manifest.log
+      } else {
+        committed.log is some(log)
+          and log.season == season
+          and any hash_log.append(path, from, added) returned to {
+            path == store.path(log.name())
+              and from == (store.manifest.log?.extent else Extent {})
+              and added == hashes
+              and to == log.extent
+          }
+      }
+  }
+
   var next = copy @manifest
   if not hashes.is_empty() {
     var log = @manifest.log else LogFile { id: next.take_id(), season }
@@ -124,12 +135,25 @@ fn Store.append(edit self, hashes: [Hash], season: Season) {
 }
 
 fn Store.seal_log(edit self) {
+  // What's sealed is just what the log held, in the log's own season.
+  claim before Store.seal(store, filter, season) {
+    store.manifest.log?.season == season and store.has_replayed(filter)
+  }
+
   if @manifest.log is some(log) { @seal(@open_filter(), log.season) }
 }
 
 // The sealed filter takes the log's place, so `filter` has to hold all that the log does.
 fn Store.seal(edit self, filter: OpenFilter, season: Season) {
-  require @manifest.can_log(season)
+  proved require @manifest.can_log(season)
+  claim if succeeds {
+    @manifest.log is none
+      and any Store.replace_log(_, sealed, of) returned _ {
+        identical(sealed, filter) and of == season
+      }
+  }
+
+  claim @manifest.can_log(season)
 
   @replace_log(filter, season)
   @merge_all(:similar)
@@ -137,6 +161,8 @@ fn Store.seal(edit self, filter: OpenFilter, season: Season) {
 
 fn Store.replace_log(edit self, filter: OpenFilter, season: Season) {
   proved require @manifest.can_log(season)
+
+  claim @manifest.can_log(season)
 
   // Every filter stays listed, beside the one that was built from `filter`.
   claim if succeeds { Store.commit returned _ and @manifest.log is none }
@@ -159,6 +185,8 @@ fn Store.replace_log(edit self, filter: OpenFilter, season: Season) {
 }
 
 fn Store.merge_all(edit self, sizes: Sizes) {
+  claim @manifest.log == old @manifest.log
+
   while merge_plan.next(@manifest, sizes) is some(merge) { @merge(merge) }
 }
 
@@ -232,9 +260,8 @@ fn Store.sealed(self, file: FilterFile) -> SealedFilter {
 
 fn Store.commit(edit self, take next: Manifest) {
   proved require @manifest.may_become(next)
-  claim if succeeds {
-    @manifest == old next and save_manifest(@folder, old next) returned _
-  }
+  claim @manifest == old next or (fails and @manifest == old @manifest)
+  claim if succeeds { save_manifest(@folder, old next) returned _ }
 
   // No file is removed until the new manifest is safely on the disk.
   claim before io.remove(_, _) { io.save(durable: true) returned _ }

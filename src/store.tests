@@ -11,8 +11,9 @@ const spring = Date { year: 2027, month: 4, day: 1 }
 fn hashes_of(numbers: [Int]) -> List<Hash> { numbers.map(number => Hash(number << 50)) }
 
 fn record_numbers(numbers: [Int], today: Date = winter) {
-  var store = open("db")
-  store.record(seasons.of(today), add => for hash in hashes_of(numbers) { add(hash) })
+  var recording = open("db").start_recording(seasons.of(today))
+  for hash in hashes_of(numbers) { recording.add(hash) }
+  _ = recording.finish()
 }
 
 fn found(numbers: [Int], today: Date = winter) -> List<Bool> {

@@ -1,0 +1,67 @@
+// Takes new hashes into a store. Each goes into the open filter, and from there into a sealed
+// filter when that fills up, or else into the log when the recording is finished.
+part of store
+
+pub type Recording {
+  pub readonly store: Store,
+  pub readonly season: Season,
+  pub readonly filter: OpenFilter,
+  logged: ProofOnly<OpenFilter>,  // what the store's log holds
+  unlogged: List<Hash>,
+}
+  // The open filter has all that the log does, and nothing else that isn't waiting to be logged.
+  claim every hash: Hash {
+    @filter.holds(hash) == (@logged.holds(hash) or @unlogged.has(hash))
+  }
+  claim @store.manifest.can_log(@season)
+
+pub fn Store.start_recording(take self, season: Season) -> Recording {
+  claim if succeeds {
+    result.season == season and result.store.has_replayed(result.logged)
+  }
+
+  if not @manifest.can_log(season) { @seal_log() }
+  filter = @open_filter()
+  Recording { store: self, season, logged: proof_only(filter), filter, unlogged: [] }
+}
+
+// If this fails, some hashes may have been recorded, and it does no harm to record those again.
+pub fn Recording.add(edit self, hash: Hash) {
+  // Either the hash joins the open filter, or it's sealed with all that the filter and the log
+  // held.
+  claim @season == old @season
+  claim before Store.seal(_, sealed, season) {
+    season == old @season and sealed.is_extension_of(old @filter, hash)
+  }
+
+  claim if succeeds and Store.seal returned _ { @store.manifest.log is none and @logged.is_empty() }
+  claim if succeeds and not Store.seal returned _ {
+    @filter.is_extension_of(old @filter, hash)
+      and identical(@logged, old @logged)
+      and @store.manifest == old @store.manifest
+  }
+
+  if @filter.add(hash) { @unlogged.push(hash) }
+  seal_at = @store.manifest.settings.seal_at
+  if @filter.count < seal_at { return }
+
+  @store.seal(@filter, @season)
+  @filter = OpenFilter.new(seal_at)
+  @logged = proof_only(@filter)
+  @unlogged.clear()
+}
+
+// Every hash that was added is durable when this returns.
+pub fn Recording.finish(take self) -> Manifest {
+  // Whatever the open filter has is in the log by now, in the recording's season.
+  claim if succeeds {
+    any Store.append(_, appended, season) returned _ {
+      season == old @season and every hash: Hash {
+        (old @filter).holds(hash) == ((old @logged).holds(hash) or appended.has(hash))
+      }
+    }
+  }
+
+  @store.append(@unlogged, @season)
+  @store.manifest
+}
