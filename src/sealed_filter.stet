@@ -26,6 +26,10 @@ pub spec fn SealedFilter.is_file(self, path: Path, header: Header) -> Bool {
   @file.name == path.display() and @header == header
 }
 
+pub spec fn SealedFilter.is_same_file(self, other: SealedFilter) -> Bool {
+  @file.name == other.file.name and @header == other.header
+}
+
 pub fn open(path: Path, header: Header) -> SealedFilter {
   claim if succeeds { result.is_file(path, header) }
 
@@ -36,6 +40,8 @@ pub fn open(path: Path, header: Header) -> SealedFilter {
 
 // Returns true for every hash whose fingerprint is in the filter.
 pub fn SealedFilter.has(edit self, hash: Hash) -> Bool {
+  claim @is_same_file(old self)
+
   (home, remainder) = @header.layout.split(fingerprints.of(hash, @header.layout.width))
   var slot = @run_start(home) else return false
   loop {

@@ -4,7 +4,7 @@ import io
 import time { Date }
 import ./fingerprints { Hash }
 import ./hash_log
-import ./manifests { Manifest }
+import ./manifests { FilterFile, Manifest }
 import ./open_filter { OpenFilter }
 import ./readout
 import ./sealed_filter { SealedFilter }
@@ -17,9 +17,37 @@ pub type Snapshot { manifest: Manifest, open: OpenFilter, sealed: List<SealedFil
 pub fn as_of(folder: Path, today: Date) -> Snapshot {
   claim if succeeds { result.manifest.is_complete(today) }
 
+  // It has just the files that the folder's manifest lists for those seasons.
+  claim if succeeds { store.load_manifest(folder) returned (result.manifest) }
+  claim if succeeds {
+    are_opened(
+      result.sealed,
+      folder,
+      result.manifest.filters.filter(file => not result.manifest.is_expired(file.season, today)),
+    )
+  }
+
+  claim if succeeds {
+    if result.manifest.log is some(log) and not result.manifest.is_expired(log.season, today) {
+      any hash_log.replay(path, extent) returned replayed {
+        path == store.path_of(folder, log.name())
+          and extent == log.extent
+          and identical(replayed, result.open)
+      }
+    } else {
+      result.open.is_empty()
+    }
+  }
+
   view = of_seasons(folder, (manifest, season) => not manifest.is_expired(season, today))
   if not view.manifest.is_complete(today) { fail store.Refusal.season_deleted }
   view
+}
+
+spec fn are_opened(filters: [SealedFilter], folder: Path, files: [FilterFile]) -> Bool {
+  filters.size == files.size and every index, file in files {
+    filters[index].is_file(store.path_of(folder, file.name()), file.header)
+  }
 }
 
 // Reads every file of every season, and fails if one is damaged. Returns the manifest that it used.
@@ -43,27 +71,65 @@ fn of_seasons(folder: Path, is_wanted: fn(Manifest, Season) -> Bool) -> Snapshot
 fn open_files(folder: Path, manifest: Manifest, is_wanted: fn(Season) -> Bool) -> Snapshot {
   var open = OpenFilter.new()
   if manifest.log is some(log) and is_wanted(log.season) {
-    open = hash_log.replay("{folder}/{log.name()}", log.extent)
+    open = hash_log.replay(store.path_of(folder, log.name()), log.extent)
   }
 
   sealed = manifest.filters
     .filter(file => is_wanted(file.season))
-    .map(file => sealed_filter.open("{folder}/{file.name()}", file.header))
+    .map(file => sealed_filter.open(store.path_of(folder, file.name()), file.header))
   Snapshot { manifest, open, sealed }
 }
 
 // Says for each hash whether it may have been recorded. Each filter is asked in the order of the
 // hashes, so that its file is read from front to back.
 pub fn Snapshot.has_each(edit self, hashes: [Hash]) -> List<Bool> {
+  // A hash passes only if the log doesn't hold it, and each filter was asked and said no.
+  claim if succeeds {
+    result.size == hashes.size and every index, hash in hashes {
+      (old self).is_answer(hash, result[index], (old self).sealed.size)
+    }
+  }
+
   var in_order = List.filled_by(hashes.size, index => (hashes[index], index))
   in_order.sort_by_int(entry => entry.0)
+  prove every entry in in_order { 0 <= entry.1 < hashes.size and hashes[entry.1] == entry.0 }
+  prove every index in 0..hashes.size {
+    any entry in in_order { entry.1 == index }
+  }
 
   var found = hashes.map(hash => @open.has(hash))
-  for edit filter in @sealed {
-    for (hash, index) in in_order {
+  for asked in 0..@sealed.size {
+    invariant @sealed.size == (old self).sealed.size and found.size == hashes.size
+    invariant every at, filter in @sealed { filter.is_same_file((old self).sealed[at]) }
+    invariant every index, hash in hashes { (old self).is_answer(hash, found[index], asked) }
+
+    edit filter = @sealed[asked]
+    for done, (hash, index) in in_order {
+      invariant filter.is_same_file((old self).sealed[asked]) and found.size == hashes.size
+      invariant every at, each in hashes { (old self).is_answer(each, found[at], asked) }
+      invariant every entry in in_order[..done] {
+        found[entry.1] or has_denied((old self).sealed[asked], entry.0)
+      }
+
       if not found[index] { found[index] = filter.has(hash) }
     }
   }
 
   found
+}
+
+// Whether the log and the first `asked` filters have given this answer about the hash.
+spec fn Snapshot.is_answer(self, hash: Hash, is_found: Bool, asked: Int) -> Bool {
+  if is_found {
+    @open.holds(hash) or SealedFilter.has(hash: hash) returned true
+  } else {
+    not @open.holds(hash)
+      and every at, filter in @sealed { at >= asked or has_denied(filter, hash) }
+  }
+}
+
+spec fn has_denied(filter: SealedFilter, hash: Hash) -> Bool {
+  any SealedFilter.has(answerer, about) returned false {
+    answerer.is_same_file(filter) and about == hash
+  }
 }

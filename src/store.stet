@@ -60,6 +60,8 @@ pub fn open(folder: Path) -> Store {
   store
 }
 
+pub fn path_of(folder: Path, name: Str) -> Path { "{folder}/{name}" }
+
 pub fn load_manifest(folder: Path) -> Manifest {
   path: Path = "{folder}/manifest"
   saved = io.read(path) catch io.Error { reason: :missing, .. } { fail Refusal.no_store }
@@ -277,6 +279,6 @@ fn Store.commit(edit self, take next: Manifest) {
   }
 }
 
-fn Store.path(self, name: Str) -> Path { "{@folder}/{name}" }
+fn Store.path(self, name: Str) -> Path { path_of(@folder, name) }
 
 fn Store.filter_path(self, id: Size) -> Path { @path(manifests.filter_name(id)) }
