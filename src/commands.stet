@@ -1,12 +1,13 @@
 // What each command reads and prints.
 import io
 import time { Date }
+import ./batches { Batch }
 import ./fingerprints { Hash }
 import ./layouts { Load }
 import ./manifests { Manifest }
 import ./pairs { HashKey }
 import ./seasons
-import ./snapshot
+import ./snapshot { Snapshot }
 import ./status { counted }
 import ./store
 
@@ -15,9 +16,6 @@ const usual_batch_size = 1 << 20
 
 // Reading stops at such a line. The lines before it are still recorded or answered.
 pub data BadLine { number: Int }
-
-// Candidates that are waiting for an answer. Each one's line ends at its entry in `ends`.
-type Batch { text: List<u8> = [], ends: List<Size> = [], hashes: List<Hash> = [] }
 
 pub fn record(folder: Path, input: Path?, today: Date) {
   // Nobody is told that pairs are recorded until the store has committed them.
@@ -44,10 +42,31 @@ pub fn record(folder: Path, input: Path?, today: Date) {
 }
 
 pub fn check(folder: Path, input: Path?, today: Date, batch_size: Size = usual_batch_size) {
-  var batch = Batch {}
+  // Each line is looked up by its own pair's hash.
+  claim before Batch.add(_, line, hash) {
+    pairs.parse(line) is some(pair)
+      and any store.load_manifest(_) returned manifest { hash == pair.hash(manifest.key) }
+  }
+
+  claim before print_safe(asked, _, day) { asked == folder and day == today }
+  claim never uses Stdout except [print_safe]
+  claim if succeeds or fails BadLine(_) {
+    after Batch.add(_, _, _) returned _ { print_safe returned _ }
+  }
+
+  var batch = Batch.new()
   bad_line = read_pairs(input, store.load_manifest(folder).key, (line, hash) => {
+    // The line joins those that were waiting, and either all of them are answered or none is.
+    claim print_safe.calls.size <= 1
+    claim before print_safe(_, full, _) { full.lines == (old batch).lines + [line] }
+    claim if succeeds {
+      batch.lines == if print_safe returned _ { [] } else { (old batch).lines + [line] }
+    }
+
     batch.add(line, hash)
-    if batch.hashes.size == batch_size { print_safe(folder, replace(edit batch, Batch {}), today) }
+    if batch.hashes.size == batch_size {
+      print_safe(folder, replace(edit batch, Batch.new()), today)
+    }
   })
 
   print_safe(folder, batch, today)
@@ -93,20 +112,23 @@ fn filters_and_size(manifest: Manifest) -> Text {
 
 // The store is read only now, so pairs that were recorded while the batch was arriving count too.
 fn print_safe(folder: Path, batch: Batch, today: Date) {
-  var view = snapshot.as_of(folder, today), output = List<u8>(), start = 0
-  for index, is_seen in view.has_each(batch.hashes) {
-    if not is_seen { output.extend(batch.text[start..batch.ends[index]]) }
-    start = batch.ends[index]
+  // It prints just the lines whose hashes the store, as of today, says that it doesn't have.
+  claim before Snapshot.has_each(asked, hashes) {
+    hashes == batch.hashes and any snapshot.as_of(from, day) returned view {
+      from == folder and day == today and identical(view, asked)
+    }
   }
 
-  io.write_stdout(output)
-}
+  claim if succeeds {
+    any Snapshot.has_each(_, _) returned seen {
+      seen.size == batch.lines.size and io.printed() == batches.unseen(batch.lines, seen)
+    }
+  }
 
-fn Batch.add(edit self, line: [u8], hash: Hash) {
-  @text.extend(line)
-  @text.push('\n')
-  @ends.push(@text.size)
-  @hashes.push(hash)
+  claim before io.write_stdout(_) { Snapshot.has_each returned _ }
+
+  var view = snapshot.as_of(folder, today)
+  io.write_stdout(batch.unseen_lines(view.has_each(batch.hashes)))
 }
 
 // Passes on each pair's line and hash. Returns the line that it stopped at, if it was a bad one.
