@@ -42,34 +42,37 @@ pub fn record(folder: Path, input: Path?, today: Date) {
 }
 
 pub fn check(folder: Path, input: Path?, today: Date, batch_size: Size = usual_batch_size) {
-  // Each line is looked up by its own pair's hash.
-  claim before Batch.add(_, line, hash) {
-    pairs.parse(line) is some(pair)
-      and any store.load_manifest(_) returned manifest { hash == pair.hash(manifest.key) }
+  // Each line is looked up in this store, as of today, by its own pair's hash.
+  claim before print_safe(asked, key, _, day) {
+    asked == folder
+      and day == today
+      and every Batch.add(_, line, hash) returned _ {
+        pairs.parse(line) is some(pair) and hash == pair.hash(key)
+      }
   }
 
-  claim before print_safe(asked, _, day) { asked == folder and day == today }
   claim never uses Stdout except [print_safe]
   claim if succeeds or fails BadLine(_) {
     after Batch.add(_, _, _) returned _ { print_safe returned _ }
   }
 
+  key = store.load_manifest(folder).key
   var batch = Batch.new()
-  bad_line = read_pairs(input, store.load_manifest(folder).key, (line, hash) => {
+  bad_line = read_pairs(input, key, (line, hash) => {
     // The line joins those that were waiting, and either all of them are answered or none is.
     claim print_safe.calls.size <= 1
-    claim before print_safe(_, full, _) { full.lines == (old batch).lines + [line] }
+    claim before print_safe(_, _, full, _) { full.lines == (old batch).lines + [line] }
     claim if succeeds {
       batch.lines == if print_safe returned _ { [] } else { (old batch).lines + [line] }
     }
 
     batch.add(line, hash)
     if batch.hashes.size == batch_size {
-      print_safe(folder, replace(edit batch, Batch.new()), today)
+      print_safe(folder, key, replace(edit batch, Batch.new()), today)
     }
   })
 
-  print_safe(folder, batch, today)
+  print_safe(folder, key, batch, today)
   if bad_line is some(line) { fail line }
 }
 
@@ -111,12 +114,14 @@ fn filters_and_size(manifest: Manifest) -> Text {
 }
 
 // The store is read only now, so pairs that were recorded while the batch was arriving count too.
-fn print_safe(folder: Path, batch: Batch, today: Date) {
+fn print_safe(folder: Path, key: HashKey, batch: Batch, today: Date) {
   // It prints just the lines whose hashes the store, as of today, says that it doesn't have.
   claim before Snapshot.has_each(asked, hashes) {
-    hashes == batch.hashes and any snapshot.as_of(from, day) returned view {
-      from == folder and day == today and identical(view, asked)
-    }
+    hashes == batch.hashes
+      and asked.manifest.key == key
+      and any snapshot.as_of(from, day) returned view {
+        from == folder and day == today and identical(view, asked)
+      }
   }
 
   claim if succeeds {
@@ -128,6 +133,7 @@ fn print_safe(folder: Path, batch: Batch, today: Date) {
   claim before io.write_stdout(_) { Snapshot.has_each returned _ }
 
   var view = snapshot.as_of(folder, today)
+  if view.manifest.key != key { fail store.Refusal.store_replaced }
   io.write_stdout(batch.unseen_lines(view.has_each(batch.hashes)))
 }
 

@@ -95,6 +95,22 @@ test "a check hides a pair that was recorded while it waited for its input" with
   })
 }
 
+// The new store has another key, so it wouldn't know the hashes that the check has worked out.
+test "a check is refused if another store took its folder while it waited" with scenarios {
+  with_store(() => {
+    check = start_command("check db")
+    check.type_text("ann bo\n")
+    expect check.wait_for_exit(1s) is none
+    remove_file("db/manifest")
+    _ = output_of("init db")
+    _ = output_of("record db", "ann bo")
+    check.close_input()
+    exit_code = check.wait_for_exit(1s)
+    expect check.stdout() == ""
+    expect exit_code == 2
+  })
+}
+
 test "status follows a store as it's compacted and resized" with scenarios {
   with_store(() => {
     _ = output_of("init big --expected-pairs 10000 --seal-at 400")

@@ -11,7 +11,7 @@ import ./sealed_filter { SealedFilter }
 import ./seasons { Season }
 import ./store
 
-pub type Snapshot { manifest: Manifest, open: OpenFilter, sealed: List<SealedFilter> }
+pub type Snapshot { pub readonly manifest: Manifest, open: OpenFilter, sealed: List<SealedFilter> }
 
 // Opens the seasons that haven't expired by `today`.
 pub fn as_of(folder: Path, today: Date) -> Snapshot {

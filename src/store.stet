@@ -28,6 +28,7 @@ pub table Refusal  | message: Literal {
   not_empty        | "a new store needs an empty folder"
   limit_too_strict | "no fingerprints are long enough for that many pairs at that rate"
   season_deleted   | "a season that hadn't expired by that day has been deleted; is the date right?"
+  store_replaced   | "another store has taken that folder since the check began"
 }
 
 pub type Store { folder: Path, pub readonly manifest: Manifest, _lock: io.Lock }
