@@ -2,6 +2,7 @@
 // pairs. Each goes through its files in sequence, and reads the new one back before it returns.
 import ./filter_writer { Header }
 import ./fingerprints { Fingerprint, Width }
+import ./interleaving { Interleaving }
 import ./layouts { Layout, Load }
 import ./open_filter { OpenFilter }
 import ./readout { Readout }
@@ -46,43 +47,10 @@ pub fn merge(
   count = first.header.tally.count + second.header.tally.count
   width = min(first.header.layout.width, second.header.layout.width)
   layout = layouts.fitting(count, width, load)
-  var left_source = Readout.new(first, width), left = List<Fingerprint>()
-  var right_source = Readout.new(second, width), right = List<Fingerprint>()
-  header = create_verified(path, layout, () => {
-    if left.is_empty() { left = left_source.next() else [] }
-    if right.is_empty() { right = right_source.next() else [] }
-    if left.is_empty() and right.is_empty() { return none }
-    take_smallest(edit left, edit right)
-  })
-
+  var both = Interleaving.new(Readout.new(first, width), Readout.new(second, width))
+  header = create_verified(path, layout, () => both.next())
   if header.tally.count > count { panic("a merge has made up fingerprints") }
   header
-}
-
-// Takes fingerprints in order from the fronts of two sorted batches. It stops when either runs out,
-// since that filter's next batch may come first. An empty batch means that its filter has ended.
-fn take_smallest(edit left: List<Fingerprint>, edit right: List<Fingerprint>) -> List<Fingerprint> {
-  // No fingerprint is lost or made up.
-  claim is_permutation(result + left + right, old left + old right)
-
-  if left.is_empty() { return replace(edit right, []) }
-  if right.is_empty() { return replace(edit left, []) }
-
-  var merged = List<Fingerprint>(), from_left = 0, from_right = 0
-  merged.reserve(left.size + right.size)
-  while from_left < left.size and from_right < right.size {
-    invariant is_permutation(merged, left[..from_left] + right[..from_right])
-
-    // Which side is next can't be predicted, so this is written without a branch.
-    is_left = left[from_left] <= right[from_right]
-    merged.push(min(left[from_left], right[from_right]))
-    from_left += Int(is_left)
-    from_right += Int(not is_left)
-  }
-
-  left.remove_range(0, from_left)
-  right.remove_range(0, from_right)
-  merged
 }
 
 fn create_verified<E>(

@@ -25,6 +25,12 @@ pub proof fn shortening_needs_no_pair(hash: Hash, from: Width, to: Width) {
   claim shorten(of(hash, from), from, to) == of(hash, to)
 }
 
+pub spec fn are_sorted(fingerprints: [Fingerprint]) -> Bool {
+  every j in 0..fingerprints.size {
+    every i in 0..j { fingerprints[i] <= fingerprints[j] }
+  }
+}
+
 // A count and a digest of some fingerprints, to tell whether any has been lost or changed.
 pub data Tally { count: Size = 0, digest: u64 = 0 }
 

@@ -7,11 +7,18 @@ import ./sealed_filter { SealedFilter }
 import ./slot_set { slots_per_block }
 
 pub type Readout {
-  filter: SealedFilter,
-  width: Width,
+  pub readonly filter: SealedFilter,
+  pub readonly width: Width,
   next_block: Size = 0,
   unfinished_homes: List<Int> = [],  // of the runs that end in a later block
   tally: Tally = Tally {},
+  // all that `next` has returned
+  pub readonly given: ProofOnly<List<Fingerprint>> = proof_only([]),
+}
+
+// Whether every block has been read, and what was in them matches the count and the digest.
+pub spec fn Readout.has_ended(self) -> Bool {
+  @next_block >= @filter.header.block_count and @tally == @filter.header.tally
 }
 
 // The fingerprints come out shortened to `width`, which may make neighbors equal.
@@ -24,10 +31,23 @@ pub fn Readout.new(take filter: SealedFilter, width: Width) -> Readout {
 pub Readout is Iterator {
   // A batch is never empty. It fails in place of ending if what came out isn't what was put in.
   fn next(edit self) -> List<Fingerprint>? fails Damaged | io.Error {
+    claim @given == if succeeds and result is some(batch) { old @given + batch } else { old @given }
+    claim if succeeds {
+      if result is some(batch) { not batch.is_empty() } else { @has_ended() }
+    }
+
+    claim if (old self).has_ended() { succeeds and result is none }
+    claim if succeeds {
+      @tally.count - old @tally.count == @given.size - (old @given).size
+    }
+
     while @next_block < @filter.header.block_count {
       batch = @unpack(@filter.read_block(@next_block), @next_block * slots_per_block)
       @next_block += 1
-      if not batch.is_empty() { return batch }
+      if not batch.is_empty() {
+        @given = proof_only(@given + batch)
+        return batch
+      }
     }
 
     if @tally != @filter.header.tally { fail @filter.damaged() }
@@ -37,8 +57,15 @@ pub Readout is Iterator {
 
 // Fails unless every fingerprint that was written to the filter can be read out of it.
 pub fn verify(take filter: SealedFilter) {
+  claim if succeeds {
+    any Readout.next(source) returned none {
+      source.has_ended() and source.filter.is_same_file(old filter)
+    }
+  }
+
   width = filter.header.layout.width
-  _ = Readout.new(filter, width).count()
+  var source = Readout.new(filter, width)
+  while source.next() is not none {}
 }
 
 fn Readout.unpack(edit self, block: Block, first_slot: Int) -> List<Fingerprint> {
