@@ -6,7 +6,8 @@ import ./interleaving { Interleaving }
 import ./layouts { Layout, Load }
 import ./open_filter { OpenFilter }
 import ./readout { Readout }
-import ./sealed_filter { SealedFilter }
+import ./sealed_filter { SealedFilter, is_written }
+import ./sources { Listed, Source }
 
 // Whether a filter was written to `path`, and that file was then found to match `header`.
 pub spec fn is_read_back(path: Path, header: Header) -> Bool {
@@ -19,16 +20,30 @@ pub spec fn is_read_back(path: Path, header: Header) -> Bool {
 pub fn seal(filter: OpenFilter, width: Width, load: Load, path: Path) -> Header {
   claim if succeeds { is_read_back(path, result) }
 
-  var batch: List<Fingerprint>? = filter.sorted_hashes().map(hash => fingerprints.of(hash, width))
-  create_verified(path, layouts.fitting(filter.count, width, load), () => batch.take())
+  // It's written with the fingerprint of each hash in the open filter, and no other.
+  claim if succeeds {
+    result.layout.width == width
+      and is_written(result, filter.sorted_hashes().map(hash => fingerprints.of(hash, width)))
+  }
+
+  var source = Listed.new(filter.sorted_hashes().map(hash => fingerprints.of(hash, width)))
+  create_verified(path, layouts.fitting(filter.count, width, load), edit source)
 }
 
 pub fn resize(take filter: SealedFilter, load: Load, path: Path) -> Header {
   claim if succeeds { is_read_back(path, result) }
 
+  // It's written with just the fingerprints that the whole of the old filter gave.
+  claim if succeeds {
+    result.layout.width == (old filter).header.layout.width
+      and any create_verified<Readout>(_, _, source) returned _ {
+        source.has_read(old filter, result.layout.width) and is_written(result, source.given())
+      }
+  }
+
   layout = layouts.fitting(filter.header.tally.count, filter.header.layout.width, load)
   var source = Readout.new(filter, layout.width)
-  create_verified(path, layout, () => source.next())
+  create_verified(path, layout, edit source)
 }
 
 // A fingerprint can't be made longer, so the new filter has the narrower of the two widths.
@@ -44,23 +59,30 @@ pub fn merge(
       and result.tally.count <= (old first).header.tally.count + (old second).header.tally.count
   }
 
+  // It's written with just the fingerprints that the whole of the two filters gave.
+  claim if succeeds {
+    any create_verified<Interleaving>(_, _, source) returned _ {
+      (left, right) = source.readouts()
+      left.has_read(old first, result.layout.width)
+        and right.has_read(old second, result.layout.width)
+        and is_written(result, left.given() + right.given())
+    }
+  }
+
   count = first.header.tally.count + second.header.tally.count
   width = min(first.header.layout.width, second.header.layout.width)
   layout = layouts.fitting(count, width, load)
   var both = Interleaving.new(Readout.new(first, width), Readout.new(second, width))
-  header = create_verified(path, layout, () => both.next())
+  header = create_verified(path, layout, edit both)
   if header.tally.count > count { panic("a merge has made up fingerprints") }
   header
 }
 
-fn create_verified<E>(
-  path: Path,
-  layout: Layout,
-  next: fn() -> List<Fingerprint>? fails E,
-) -> Header {
+fn create_verified<S: Source>(path: Path, layout: Layout, edit source: S) -> Header {
+  proved require source.given().is_empty()
   claim if succeeds { is_read_back(path, result) }
 
-  header = sealed_filter.create(path, layout, next)
+  header = sealed_filter.create(path, layout, edit source)
   readout.verify(sealed_filter.open(path, header))
   header
 }

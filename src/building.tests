@@ -3,6 +3,7 @@ import random
 import system { FakeDisk }
 import ./damage { Damaged }
 import ./fingerprints { Hash, hash_bits }
+import ./samples { read_out }
 
 with Fs, Disk, FileInfo, FileControl = FakeDisk.new()
 
@@ -27,7 +28,7 @@ fn expect_holds_exactly(path: Path, header: Header, hashes: [Hash], width: Width
   for hash in hashes { expect filter.has(hash) }
 
   expected = Set.of(hashes.map(hash => Fingerprint(hash / (1 << (hash_bits - width)))))
-  expect Readout.new(filter, width).list().join([]) == expected.keys().sorted()
+  expect read_out(filter) == expected.keys().sorted()
 }
 
 test "a merge keeps every fingerprint of both filters" (first: Sample, second: Sample, load: Load) {

@@ -17,6 +17,13 @@ pub type Writer {
   drafts: List<Draft> = [],  // the blocks that follow those already written
   next_slot: Int = 0,
   previous: Int = -1,
+  stored: ProofOnly<List<Fingerprint>> = proof_only([]),
+}
+  claim @header.tally.is_of(@stored)
+  claim @previous == (@stored.last() else -1)
+
+pub spec fn Writer.has_just(self, fingerprints: [Fingerprint]) -> Bool {
+  every fingerprint: Fingerprint { @stored.has(fingerprint) == fingerprints.has(fingerprint) }
 }
 
 pub fn Writer.new(layout: Layout, salt: u32) -> Writer {
@@ -25,11 +32,16 @@ pub fn Writer.new(layout: Layout, salt: u32) -> Writer {
 
 // Fingerprints have to come in order, from one call to the next too. Repeats are stored once.
 pub fn Writer.add<E>(edit self, sorted: [Fingerprint], write: fn([u8]) fails E) {
-  for fingerprint in sorted {
+  claim if succeeds { @has_just(old @stored + sorted) }
+
+  for done, fingerprint in sorted {
+    invariant @has_just(old @stored + sorted[..done])
+
     if fingerprint < @previous { panic("the fingerprints are out of order") }
     if fingerprint == @previous { continue }
     @previous = fingerprint
     @header.tally.add(fingerprint)
+    @stored = proof_only(@stored + [fingerprint])
 
     (home, remainder) = @header.layout.split(fingerprint)
     while @header.block_count < home / slots_per_block { @write_block(write) }

@@ -34,6 +34,15 @@ pub spec fn are_sorted(fingerprints: [Fingerprint]) -> Bool {
 // A count and a digest of some fingerprints, to tell whether any has been lost or changed.
 pub data Tally { count: Size = 0, digest: u64 = 0 }
 
+pub spec fn Tally.is_of(self, fingerprints: [Fingerprint]) -> Bool {
+  @count == fingerprints.size and @digest == digest_of(fingerprints)
+}
+
+spec fn digest_of(fingerprints: [Fingerprint]) -> u64 {
+  last = fingerprints.last() else return 0
+  digest_of(fingerprints[..fingerprints.size - 1]) +% splitmix.mix(u64(last))
+}
+
 pub fn Tally.add(edit self, fingerprint: Fingerprint) {
   @count += 1
   @digest = @digest +% splitmix.mix(u64(fingerprint))

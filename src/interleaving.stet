@@ -1,31 +1,34 @@
 // Reads two sealed filters out as one, in sorted order.
-import ./fingerprints { Fingerprint, are_sorted }
+import io
+import ./damage { Damaged }
+import ./fingerprints { Fingerprint, Width, are_sorted }
 import ./readout { Readout }
+import ./sealed_filter { Identity }
+import ./sources { Source }
 
 // One of the two filters, and the fingerprints that have been read from it but not yet passed on.
-pub type Side { pub readonly source: Readout, waiting: List<Fingerprint> = [] }
+type Side { source: Readout, waiting: List<Fingerprint> = [] }
 
 pub type Interleaving {
-  pub readonly left: Side,
-  pub readonly right: Side,
-  // all that `next` has returned
-  pub readonly given: ProofOnly<List<Fingerprint>> = proof_only([]),
+  left: Side,
+  right: Side,
+  so_far: ProofOnly<List<Fingerprint>> = proof_only([]),
 }
   // Whatever has been read has been passed on or is waiting, however the batches fell.
   claim is_permutation(
-    @given + @left.waiting + @right.waiting,
-    @left.source.given + @right.source.given,
+    @so_far + @left.waiting + @right.waiting,
+    @left.source.given() + @right.source.given(),
   )
-  claim if are_sorted(@left.source.given) and are_sorted(@right.source.given) {
-    are_sorted(@given) and @left.follows(@given) and @right.follows(@given)
+  claim if are_sorted(@left.source.given()) and are_sorted(@right.source.given()) {
+    are_sorted(@so_far) and @left.follows(@so_far) and @right.follows(@so_far)
   }
 
 // Whether all that's still to come from this side belongs after `given`.
 spec fn Side.follows(self, given: [Fingerprint]) -> Bool {
   are_sorted(@waiting)
-    and is_within(@waiting, @source.given)
+    and is_within(@waiting, @source.given())
     and precedes(given, @waiting)
-    and (@source.has_ended() or is_within(given, @source.given))
+    and (@source.has_ended() or is_within(given, @source.given()))
 }
 
 spec fn precedes(earlier: [Fingerprint], later: [Fingerprint]) -> Bool {
@@ -50,46 +53,56 @@ proof fn still_follows(before: Side, after: Side, given: [Fingerprint], batch: [
 }
 
 pub fn Interleaving.new(take left: Readout, take right: Readout) -> Interleaving {
-  proved require left.given.is_empty() and right.given.is_empty()
+  proved require left.given().is_empty() and right.given().is_empty()
 
   Interleaving { left: Side { source: left }, right: Side { source: right } }
 }
 
-pub fn Interleaving.next(edit self) -> List<Fingerprint>? {
-  claim if succeeds { @given == old @given + (result else []) }
+pub spec fn Interleaving.readouts(self) -> (Readout, Readout) { (@left.source, @right.source) }
+
+pub Interleaving is Source {
+  Input = ((Identity, Width), (Identity, Width))
+
+  spec fn input(self) -> ((Identity, Width), (Identity, Width)) {
+    (@left.source.input(), @right.source.input())
+  }
+
+  spec fn given(self) -> [Fingerprint] { @so_far }
 
   // It ends only when both filters have, and all that they gave has been passed on.
-  claim if succeeds and result is none {
+  spec fn has_ended(self) -> Bool {
     @left.source.has_ended()
       and @right.source.has_ended()
-      and is_permutation(@given, @left.source.given + @right.source.given)
+      and is_permutation(@so_far, @left.source.given() + @right.source.given())
   }
 
-  @left.refill(@given)
-  @right.refill(@given)
-  if @left.waiting.is_empty() and @right.waiting.is_empty() { return none }
+  fn next(edit self) -> List<Fingerprint>? fails Damaged | io.Error {
+    @left.refill(@so_far)
+    @right.refill(@so_far)
+    if @left.waiting.is_empty() and @right.waiting.is_empty() { return none }
 
-  spec (left, right) = (@left, @right)
-  batch = take_smallest(edit @left.waiting, edit @right.waiting)
-  proof if are_sorted(left.source.given) and are_sorted(right.source.given) {
-    still_follows(left, @left, @given, batch)
-    still_follows(right, @right, @given, batch)
+    spec (left, right) = (@left, @right)
+    batch = take_smallest(edit @left.waiting, edit @right.waiting)
+    proof if are_sorted(left.source.given()) and are_sorted(right.source.given()) {
+      still_follows(left, @left, @so_far, batch)
+      still_follows(right, @right, @so_far, batch)
+    }
+
+    @so_far = proof_only(@so_far + batch)
+    batch
   }
-
-  @given = proof_only(@given + batch)
-  batch
 }
 
 fn Side.refill(edit self, given: ProofOnly<List<Fingerprint>>) {
   claim if succeeds and @waiting.is_empty() { @source.has_ended() }
   claim if (old @waiting).is_empty() {
-    @source.given == old @source.given + @waiting
+    @source.given() == old @source.given() + @waiting
   } else {
     identical(self, old self)
   }
 
-  claim if are_sorted(@source.given) { are_sorted(old @source.given) }
-  claim if are_sorted(@source.given) and (old self).follows(given) { @follows(given) }
+  claim if are_sorted(@source.given()) { are_sorted(old @source.given()) }
+  claim if are_sorted(@source.given()) and (old self).follows(given) { @follows(given) }
 
   if @waiting.is_empty() { @waiting = @source.next() else [] }
 }

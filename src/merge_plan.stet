@@ -32,6 +32,27 @@ pub fn is_allowed(manifest: Manifest, merge: Merge) -> Bool {
     and rates.can_afford(manifest.rate(), rate_after(manifest, merge), manifest.limit())
 }
 
+// The store that a merge really leaves has no higher a rate than the plan allowed for.
+pub proof fn stays_within_limit(
+  manifest: Manifest,
+  merge: Merge,
+  made: FilterFile,
+  after: Manifest,
+) {
+  require is_allowed(manifest, merge)
+  require manifest.replaces([merge.smaller, merge.larger], made, after), after.log == manifest.log
+  require made.width() == min(merge.smaller.width(), merge.larger.width())
+  require made.count() <= merge.smaller.count() + merge.larger.count()
+  claim after.rate() <= manifest.limit()
+
+  permutation_sum(
+    after.filters + [merge.smaller, merge.larger],
+    manifest.filters + [made],
+    file => file.rate(),
+  )
+  prove made.rate() <= rates.of_filter(merge.smaller.count() + merge.larger.count(), made.width())
+}
+
 // This supposes that the two filters share no fingerprint. If they do, the rate comes out lower.
 fn rate_after(manifest: Manifest, merge: Merge) -> Rate {
   Merge { smaller, larger } = merge

@@ -3,22 +3,17 @@ import io
 import ./blocks { Block }
 import ./damage { Damaged }
 import ./fingerprints { Fingerprint, Tally, Width }
-import ./sealed_filter { SealedFilter }
+import ./sealed_filter { Identity, SealedFilter }
 import ./slot_set { slots_per_block }
+import ./sources { Source }
 
 pub type Readout {
-  pub readonly filter: SealedFilter,
-  pub readonly width: Width,
+  filter: SealedFilter,
+  width: Width,
   next_block: Size = 0,
   unfinished_homes: List<Int> = [],  // of the runs that end in a later block
   tally: Tally = Tally {},
-  // all that `next` has returned
-  pub readonly given: ProofOnly<List<Fingerprint>> = proof_only([]),
-}
-
-// Whether every block has been read, and what was in them matches the count and the digest.
-pub spec fn Readout.has_ended(self) -> Bool {
-  @next_block >= @filter.header.block_count and @tally == @filter.header.tally
+  so_far: ProofOnly<List<Fingerprint>> = proof_only([]),
 }
 
 // The fingerprints come out shortened to `width`, which may make neighbors equal.
@@ -28,24 +23,31 @@ pub fn Readout.new(take filter: SealedFilter, width: Width) -> Readout {
   Readout { filter, width }
 }
 
-pub Readout is Iterator {
+pub Readout is Source {
+  Input = (Identity, Width)
+
+  spec fn input(self) -> (Identity, Width) { (@filter.identity(), @width) }
+  spec fn given(self) -> [Fingerprint] { @so_far }
+
+  // Every block has been read, and what was in them matches the count and the digest.
+  spec fn has_ended(self) -> Bool {
+    @next_block >= @filter.header.block_count and @tally == @filter.header.tally
+  }
+
   // A batch is never empty. It fails in place of ending if what came out isn't what was put in.
   fn next(edit self) -> List<Fingerprint>? fails Damaged | io.Error {
-    claim @given == if succeeds and result is some(batch) { old @given + batch } else { old @given }
-    claim if succeeds {
-      if result is some(batch) { not batch.is_empty() } else { @has_ended() }
-    }
-
+    claim if fails { @so_far == old @so_far }
+    claim if succeeds and result is some(batch) { not batch.is_empty() }
     claim if (old self).has_ended() { succeeds and result is none }
-    claim if succeeds {
-      @tally.count - old @tally.count == @given.size - (old @given).size
-    }
+
+    // Each fingerprint that's counted is passed on.
+    claim if succeeds { @tally.count == old @tally.count + (result else []).size }
 
     while @next_block < @filter.header.block_count {
       batch = @unpack(@filter.read_block(@next_block), @next_block * slots_per_block)
       @next_block += 1
       if not batch.is_empty() {
-        @given = proof_only(@given + batch)
+        @so_far = proof_only(@so_far + batch)
         return batch
       }
     }
@@ -55,11 +57,16 @@ pub Readout is Iterator {
   }
 }
 
+// Whether it has read the whole of `filter`, shortened to `width`.
+pub spec fn Readout.has_read(self, filter: SealedFilter, width: Width) -> Bool {
+  @has_ended() and @input() == (filter.identity(), width)
+}
+
 // Fails unless every fingerprint that was written to the filter can be read out of it.
 pub fn verify(take filter: SealedFilter) {
   claim if succeeds {
     any Readout.next(source) returned none {
-      source.has_ended() and source.filter.is_same_file(old filter)
+      source.has_read(old filter, (old filter).header.layout.width)
     }
   }
 

@@ -1,9 +1,11 @@
-// Manifests for tests that need no files.
+// Helpers that several modules' tests share.
 import ./filter_writer { Header }
-import ./fingerprints { Tally, Width }
+import ./fingerprints { Fingerprint, Tally, Width }
 import ./layouts
 import ./manifests { FilterFile, Manifest, Settings }
 import ./rates { OneIn }
+import ./readout { Readout }
+import ./sealed_filter { SealedFilter }
 import ./seasons { Season }
 
 pub fn filter_file(id: Size, count: Size, width: Width, season: Season = 0) -> FilterFile {
@@ -14,4 +16,11 @@ pub fn filter_file(id: Size, count: Size, width: Width, season: Season = 0) -> F
 pub fn manifest_of(filters: [FilterFile], one_in: OneIn = 1024) -> Manifest {
   settings = Settings { one_in, expected_pairs: 1024, seasons: 4, seal_at: 100, load: 90 }
   Manifest { settings, key: [7; 16], next_id: 100, filters }
+}
+
+pub fn read_out(take filter: SealedFilter) -> List<Fingerprint> {
+  width = filter.header.layout.width
+  var source = Readout.new(filter, width), all = List<Fingerprint>()
+  while source.next() is some(batch) { all.extend(batch) }
+  all
 }

@@ -6,28 +6,54 @@ import ./filter_writer { Header, Writer }
 import ./fingerprints { Fingerprint, Hash }
 import ./layouts { Layout }
 import ./slot_set { slots_per_block }
+import ./sources { Source }
 
 // It keeps the block that it read last, so lookups are quickest in the order of their hashes.
 pub type SealedFilter { pub readonly header: Header, file: io.File, cached: (Int, Block)? = none }
 
-// Writes a filter of the fingerprints that `next` returns, in sorted batches, until it returns
-// none. The file is durable when this returns.
-pub fn create<E>(path: Path, layout: Layout, next: fn() -> List<Fingerprint>? fails E) -> Header {
-  var writer = Writer.new(layout, salt: u32(Random.below(1 << 32)))
-  io.save_with(path, write => {
-    while next() is some(batch) { writer.add(batch, write) }
-    writer.finish(write)
-  })
+// For claims, which filter this is: its file's name, and the header that it's read by.
+pub data Identity { file: Text, header: Header }
 
-  writer.header
+pub spec fn SealedFilter.identity(self) -> Identity {
+  Identity { file: @file.name, header: @header }
 }
 
 pub spec fn SealedFilter.is_file(self, path: Path, header: Header) -> Bool {
   @file.name == path.display() and @header == header
 }
 
-pub spec fn SealedFilter.is_same_file(self, other: SealedFilter) -> Bool {
-  @file.name == other.file.name and @header == other.header
+// Writes a filter of all the source's fingerprints. The file is durable when this returns.
+pub fn create<S: Source>(path: Path, layout: Layout, edit source: S) -> Header {
+  proved require source.given().is_empty()
+  claim identical(source.input(), (old source).input())
+  claim if succeeds {
+    source.has_ended() and result.layout == layout and is_written(result, source.given())
+  }
+
+  claim if succeeds { io.save_with(path: path, durable: true) returned _ }
+
+  var writer = Writer.new(layout, salt: u32(Random.below(1 << 32)))
+  io.save_with(path, write => write_all(edit writer, edit source, write))
+  writer.header
+}
+
+// Whether the filter with this header was written with just these fingerprints.
+pub spec fn is_written(header: Header, fingerprints: [Fingerprint]) -> Bool {
+  any Writer.finish(writer, _) returned _ {
+    writer.header == header and writer.has_just(fingerprints)
+  }
+}
+
+fn write_all<S: Source>(edit writer: Writer, edit source: S, write: fn([u8]) fails io.Error) {
+  while source.next() is some(batch) {
+    invariant identical(source.input(), (old source).input())
+    invariant writer.header.layout == old writer.header.layout
+    invariant if (old writer).has_just((old source).given()) { writer.has_just(source.given()) }
+
+    writer.add(batch, write)
+  }
+
+  writer.finish(write)
 }
 
 pub fn open(path: Path, header: Header) -> SealedFilter {
@@ -40,7 +66,7 @@ pub fn open(path: Path, header: Header) -> SealedFilter {
 
 // Returns true for every hash whose fingerprint is in the filter.
 pub fn SealedFilter.has(edit self, hash: Hash) -> Bool {
-  claim @is_same_file(old self)
+  claim @identity() == (old self).identity()
 
   (home, remainder) = @header.layout.split(fingerprints.of(hash, @header.layout.width))
   var slot = @run_start(home) else return false

@@ -2,13 +2,14 @@ import random
 import system { FakeDisk }
 import ./fingerprints { Width, hash_bits }
 import ./layouts { Load }
-import ./readout { Readout }
+import ./samples { read_out }
+import ./sources { Listed }
 
 with Fs, Disk, FileInfo, FileControl = FakeDisk.new()
 
 fn filter_of(prints: [Fingerprint], layout: Layout) -> SealedFilter {
-  var batches = Deque.of(prints.sorted().chunks(100).map(batch => copy batch))
-  open("filter", create("filter", layout, () => batches.pop_front()))
+  var source = Listed.new(prints.sorted(), batch_size: 100)
+  open("filter", create("filter", layout, edit source))
 }
 
 fn SealedFilter.has_fingerprint(edit self, fingerprint: Fingerprint) -> Bool {
@@ -21,7 +22,7 @@ fn expect_holds_exactly(prints: [Fingerprint], layout: Layout) {
   model = Set.of(prints)
   expect filter.header.tally.count == model.size
   for print in 0..1 << layout.width { expect filter.has_fingerprint(print) == model.has(print) }
-  expect Readout.new(filter, layout.width).list().join([]) == model.keys().sorted()
+  expect read_out(filter) == model.keys().sorted()
 }
 
 fn random_prints(count: Size, width: Width, seed: u64 = 1) -> List<Fingerprint> {

@@ -100,12 +100,13 @@ pub fn Snapshot.has_each(edit self, hashes: [Hash]) -> List<Bool> {
   var found = hashes.map(hash => @open.has(hash))
   for asked in 0..@sealed.size {
     invariant @sealed.size == (old self).sealed.size and found.size == hashes.size
-    invariant every at, filter in @sealed { filter.is_same_file((old self).sealed[at]) }
+    invariant every at, filter in @sealed { filter.identity() == (old self).sealed[at].identity() }
     invariant every index, hash in hashes { (old self).is_answer(hash, found[index], asked) }
 
     edit filter = @sealed[asked]
     for done, (hash, index) in in_order {
-      invariant filter.is_same_file((old self).sealed[asked]) and found.size == hashes.size
+      invariant filter.identity() == (old self).sealed[asked].identity()
+        and found.size == hashes.size
       invariant every at, each in hashes { (old self).is_answer(each, found[at], asked) }
       invariant every entry in in_order[..done] {
         found[entry.1] or has_denied((old self).sealed[asked], entry.0)
@@ -130,6 +131,6 @@ spec fn Snapshot.is_answer(self, hash: Hash, is_found: Bool, asked: Int) -> Bool
 
 spec fn has_denied(filter: SealedFilter, hash: Hash) -> Bool {
   any SealedFilter.has(answerer, about) returned false {
-    answerer.is_same_file(filter) and about == hash
+    answerer.identity() == filter.identity() and about == hash
   }
 }

@@ -222,7 +222,9 @@ fn Store.merge(edit self, merge: Merge) {
   header = building.merge(@sealed(smaller), @sealed(larger), next.settings.load, @filter_path(id))
   next.remove(smaller)
   next.remove(larger)
-  next.filters.push(FilterFile { id, season: larger.season, header })
+  made = FilterFile { id, season: larger.season, header }
+  next.filters.push(made)
+  proof merge_plan.stays_within_limit(@manifest, merge, made, next)
   @commit(next)
 }
 
