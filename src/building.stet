@@ -74,6 +74,12 @@ pub fn merge(
   layout = layouts.fitting(count, width, load)
   var both = Interleaving.new(Readout.new(first, width), Readout.new(second, width))
   header = create_verified(path, layout, edit both)
+  spec (left, right) = both.readouts()
+  prove every print: Fingerprint {
+    both.given().has(print) == (left.given() + right.given()).has(print)
+  }
+
+  prove is_written(header, left.given() + right.given())
   if header.tally.count > count { panic("a merge has made up fingerprints") }
   header
 }

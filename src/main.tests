@@ -84,6 +84,30 @@ test "no pair is offered if a file is damaged or gone" with scenarios {
   })
 }
 
+test "verify finds damage in any file, even one of an expired season" with scenarios {
+  with_store(() => {
+    _ = output_of("record db --today 2026-01-01", pair_lines(0, 3))
+    _ = output_of("record db", pair_lines(3, 12))
+    _ = output_of("record db --today 2025-01-01", "ann bo")
+    path = "db/{each("1.filter", "4.filter", "5.filter", "6.log")}"
+    var bytes = read_file_bytes(path) else panic("the store has no such file")
+    bytes[bytes.size / 2] ^= 1
+    write_file(path, bytes)
+    expect run_command("verify db")
+      == CommandResult { exit_code: 3, stderr: "seen: \"{path}\" is damaged\n" }
+  })
+}
+
+test "a pair is hidden whatever its ids are made of" with scenarios {
+  with_store(() => {
+    id: List<u8> = each([0], [0xff, 0xfe], copy "zoë".bytes, List.filled(200_000, u8('x')))
+    write_file("passes", concat([id, " bo\nann ", id, "\n"]))
+    write_file("candidates", concat(["ann ", id, "\nann bo\n", id, " bo"]))
+    expect output_of("record db passes") == "recorded 2 pairs\n"
+    expect output_of("check db candidates") == "ann bo\n"
+  })
+}
+
 test "a check hides a pair that was recorded while it waited for its input" with scenarios {
   with_store(() => {
     check = start_command("check db")

@@ -45,6 +45,7 @@ pub fn as_of(folder: Path, today: Date) -> Snapshot {
 }
 
 spec fn are_opened(filters: [SealedFilter], folder: Path, files: [FilterFile]) -> Bool {
+  opaque
   filters.size == files.size and every index, file in files {
     filters[index].is_file(store.path_of(folder, file.name()), file.header)
   }
@@ -52,9 +53,42 @@ spec fn are_opened(filters: [SealedFilter], folder: Path, files: [FilterFile]) -
 
 // Reads every file of every season, and fails if one is damaged. Returns the manifest that it used.
 pub fn verify(folder: Path) -> Manifest {
+  claim if succeeds {
+    every file in result.filters {
+      any readout.verify(filter) returned _ {
+        filter.is_file(store.path_of(folder, file.name()), file.header)
+      }
+    }
+  }
+
+  claim if succeeds and result.log is some(log) {
+    any hash_log.replay(path, extent) returned _ {
+      path == store.path_of(folder, log.name()) and extent == log.extent
+    }
+  }
+
   whole = of_seasons(folder, (_, _) => true)
-  for filter in take whole.sealed { readout.verify(filter) }
+  prove whole.manifest.filters.filter(_ => true) == whole.manifest.filters
+  prove are_opened(whole.sealed, folder, whole.manifest.filters.filter(_ => true))
+  prove are_opened(whole.sealed, folder, whole.manifest.filters)
+  verify_each(take whole.sealed)
   whole.manifest
+}
+
+fn verify_each(take filters: List<SealedFilter>) {
+  claim if succeeds {
+    every filter in old filters { is_verified(filter) }
+  }
+
+  for done, filter in take filters {
+    invariant every at in 0..done { is_verified((old filters)[at]) }
+
+    readout.verify(filter)
+  }
+}
+
+spec fn is_verified(filter: SealedFilter) -> Bool {
+  any readout.verify(read) returned _ { read.identity() == filter.identity() }
 }
 
 fn of_seasons(folder: Path, is_wanted: fn(Manifest, Season) -> Bool) -> Snapshot {
@@ -74,10 +108,14 @@ fn open_files(folder: Path, manifest: Manifest, is_wanted: fn(Season) -> Bool) -
     open = hash_log.replay(store.path_of(folder, log.name()), log.extent)
   }
 
-  sealed = manifest.filters
-    .filter(file => is_wanted(file.season))
-    .map(file => sealed_filter.open(store.path_of(folder, file.name()), file.header))
+  sealed = open_filters(folder, manifest.filters.filter(file => is_wanted(file.season)))
   Snapshot { manifest, open, sealed }
+}
+
+fn open_filters(folder: Path, files: [FilterFile]) -> List<SealedFilter> {
+  claim if succeeds { are_opened(result, folder, files) }
+
+  files.map(file => sealed_filter.open(store.path_of(folder, file.name()), file.header))
 }
 
 // Says for each hash whether it may have been recorded. Each filter is asked in the order of the

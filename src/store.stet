@@ -173,8 +173,10 @@ fn Store.replace_log(edit self, filter: OpenFilter, season: Season) {
     committed.filters.last() is some(made)
       and store.manifest.replaces([], made, committed)
       and made.season == season
-      and any building.seal(source, _, _, path) returned header {
-        identical(source, filter) and store.is_at(made, path, header)
+      and any building.seal(source, width, _, path) returned header {
+        identical(source, filter)
+          and width == store.manifest.width_to_seal(filter.count)
+          and store.is_at(made, path, header)
       }
   }
 

@@ -79,6 +79,24 @@ test "a merge stores a pair once, however often it was recorded" {
   expect filter_counts() == [4]
 }
 
+test "a resize rewrites every filter, and leaves each in its season" {
+  create("db", Settings { ..small, expected_pairs: 1000 })
+  record_numbers(List.filled_by(28, number => Int(number)))
+  record_numbers([100, 101, 102, 103, 104], spring)
+  before = load_manifest("db")
+
+  var store = open("db")
+  store.resize(1)
+  after = load_manifest("db")
+  expect filter_counts() == [16, 8, 4, 4] and after.log == before.log
+  for index, file in after.filters {
+    expect file.season == before.filters[index].season
+    expect file.header.layout.divisor < before.filters[index].header.layout.divisor
+  }
+
+  expect found([0, 27, 100, 104], spring) == [false, false, true, true]
+}
+
 // A disk that says that it has written a filter's blocks, but has changed a bit of the last one.
 // A manifest or a log in these tests is shorter than any block.
 data LyingDisk {}
