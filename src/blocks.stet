@@ -33,6 +33,7 @@ pub type Block {
   bytes: List<u8>,
   bits: RemainderBits,
 }
+  claim @bytes.size == encoded_size(@bits)
 
 pub fn encoded_size(bits: RemainderBits) -> Size {
   packed_size(bits) + 2 * slot_set.encoded_size + 8 + 4

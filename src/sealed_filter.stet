@@ -1,5 +1,6 @@
 // A quotient filter in a file, which never changes once it's written.
 import io
+import ./arrangements { Arrangement }
 import ./blocks { Block, Place }
 import ./damage { Damaged }
 import ./filter_writer { Header, Writer }
@@ -64,13 +65,46 @@ pub fn open(path: Path, header: Header) -> SealedFilter {
   SealedFilter { header, file }
 }
 
+// Whether the block in its cache, and each that has been read since, is as `plan` has it.
+pub spec fn SealedFilter.follows(self, plan: Arrangement) -> Bool {
+  (if @cached is some((index, block)) { plan.has_block(index, block) })
+    and every SealedFilter.read_block(_, index) returned block { plan.has_block(index, block) }
+}
+
 // Returns true for every hash whose fingerprint is in the filter.
 pub fn SealedFilter.has(edit self, hash: Hash) -> Bool {
   claim @identity() == (old self).identity()
+  claim every plan: Arrangement {
+    if (old self).follows(plan) { @follows(plan) }
+  }
+
+  // It never misses, however far the fingerprint was pushed from its home.
+  claim every plan: Arrangement {
+    if succeeds and not result and plan.is_valid() and (old self).follows(plan) {
+      every entry in plan.entries {
+        entry.home >= @header.block_count * slots_per_block
+          or (entry.home, entry.remainder)
+            != @header.layout.split(fingerprints.of(hash, @header.layout.width))
+      }
+    }
+  }
 
   (home, remainder) = @header.layout.split(fingerprints.of(hash, @header.layout.width))
   var slot = @run_start(home) else return false
   loop {
+    invariant slot >= 0
+    invariant every plan: Arrangement {
+      if (old self).follows(plan) { @follows(plan) }
+    }
+
+    invariant every plan: Arrangement {
+      if plan.is_valid() and (old self).follows(plan) {
+        every entry in plan.entries {
+          if entry.home == home and entry.remainder == remainder { plan.leads_to(slot, entry) }
+        }
+      }
+    }
+
     block = @block(slot / slots_per_block)
     if block.remainder(slot % slots_per_block) == remainder { return true }
     if block.run_ends.has(slot % slots_per_block) { return false }
@@ -81,22 +115,77 @@ pub fn SealedFilter.has(edit self, hash: Hash) -> Bool {
 // Returns the first slot of the run that has this home. Runs are in the order of their homes, so
 // after a block's spill, the nth run end belongs to its nth occupied slot.
 fn SealedFilter.run_start(edit self, home: Int) -> Int? {
+  proved require home >= 0
+  claim if succeeds and result is some(start) { start >= home }
+  claim every plan: Arrangement {
+    if (old self).follows(plan) { @follows(plan) }
+  }
+
+  claim every plan: Arrangement {
+    if succeeds
+        and plan.is_valid()
+        and (old self).follows(plan)
+        and home < @header.block_count * slots_per_block {
+      every entry in plan.entries {
+        if entry.home == home { result is some(start) and plan.leads_to(start, entry) }
+      }
+    }
+  }
+
   index = home / slots_per_block
   if index >= @header.block_count { return none }
   block = @block(index)
   if not block.occupied.has(home % slots_per_block) { return none }
 
+  spec occupied = block.occupied
   after_spill = index * slots_per_block + block.spill
   earlier_runs = block.occupied.rank(home % slots_per_block)
-  max(home, @skip_runs(after_spill, earlier_runs))
+  skipped = @skip_runs(after_spill, earlier_runs)
+  prove every plan: Arrangement {
+    if plan.is_valid() and (old self).follows(plan) {
+      every entry in plan.entries {
+        if entry.home == home { plan.leads_to(max(home, skipped), entry) }
+      }
+    }
+  } by {
+    arrangements.ranks_homes(plan, index, occupied, home % slots_per_block)
+    prove every at, entry in plan.entries {
+      if entry.home == home { plan.leads_to(max(home, skipped), entry) }
+    } by {
+      arrangements.skipping_finds_the_run(plan, at, index * slots_per_block, after_spill, skipped)
+    }
+  }
+
+  max(home, skipped)
 }
 
 // Returns the slot just past the first `count` run ends from `start` on.
 fn SealedFilter.skip_runs(edit self, start: Int, count: Int) -> Int {
+  proved require start >= 0
+  claim every plan: Arrangement {
+    if (old self).follows(plan) { @follows(plan) }
+  }
+
+  claim every plan: Arrangement {
+    if succeeds and (old self).follows(plan) {
+      (result == start or plan.is_run_end(result - 1))
+        and plan.run_ends_below(result) == plan.run_ends_below(start) + count
+    }
+  }
+
   if count == 0 { return start }
   var index = start / slots_per_block
   var rank = @block(index).run_ends.rank(start % slots_per_block) + count - 1
   loop {
+    invariant index >= 0
+    invariant every plan: Arrangement {
+      if (old self).follows(plan) {
+        @follows(plan)
+          and plan.run_ends_below(index * slots_per_block) + rank + 1
+            == plan.run_ends_below(start) + count
+      }
+    }
+
     run_ends = @block(index).run_ends
     if run_ends.select(rank) is some(end) { return index * slots_per_block + end + 1 }
     rank -= run_ends.count()
