@@ -1,7 +1,9 @@
 // For claims: where a sealed filter's fingerprints belong, and so what its blocks have to show.
 part proofs/arrangements
 
-import ./blocks { Block }
+import ./blocks { Block, Draft }
+import ./fingerprints { Fingerprint }
+import ./layouts { Layout }
 import ./slot_set { Slot, SlotSet, slots_per_block }
 
 pub spec data Entry { home: Int, remainder: Int, slot: Int }
@@ -18,6 +20,17 @@ pub spec fn Arrangement.is_valid(self) -> Bool {
         @entries[i].home <= @entries[j].home and @entries[i].slot < @entries[j].slot
       }
     }
+}
+
+pub spec fn Arrangement.is_of(self, fingerprints: [Fingerprint], layout: Layout) -> Bool {
+  @entries.size == fingerprints.size and every at, entry in @entries {
+    (entry.home, entry.remainder) == layout.split(fingerprints[at])
+  }
+}
+
+pub spec fn Arrangement.with_entry(self, home: Int, remainder: Int) -> Arrangement {
+  slot = max(home, @end_of(@entries.size))
+  Arrangement { entries: @entries + [Entry { home, remainder, slot }] }
 }
 
 // The slot just past the first `count` entries.
@@ -57,12 +70,27 @@ pub spec fn Arrangement.has_run_ends(self, index: Int, run_ends: SlotSet) -> Boo
 pub spec fn Arrangement.has_block(self, index: Int, block: Block) -> Bool {
   @has_homes(index, block.occupied)
     and @has_run_ends(index, block.run_ends)
-    and @spills(index * slots_per_block, index * slots_per_block + block.spill)
+    and @has_spill(index, block.spill)
     and every entry in @entries {
       if entry.slot >= 0 and entry.slot / slots_per_block == index {
         block.remainder(entry.slot % slots_per_block) == entry.remainder
       }
     }
+}
+
+// This leaves out the spill, which isn't known until the blocks before are full.
+pub spec fn Arrangement.has_draft(self, index: Int, draft: Draft) -> Bool {
+  @has_homes(index, draft.occupied)
+    and @has_run_ends(index, draft.run_ends)
+    and every entry in @entries {
+      if entry.slot >= 0 and entry.slot / slots_per_block == index {
+        Int(draft.remainders[entry.slot % slots_per_block]) == entry.remainder
+      }
+    }
+}
+
+pub spec fn Arrangement.has_spill(self, index: Int, spill: Int) -> Bool {
+  @spills(index * slots_per_block, index * slots_per_block + spill)
 }
 
 pub spec fn Arrangement.homes_below(self, end: Int) -> Int {

@@ -41,12 +41,15 @@ pub fn create<S: Source>(path: Path, layout: Layout, edit source: S) -> Header {
 // Whether the filter with this header was written with just these fingerprints.
 pub spec fn is_written(header: Header, fingerprints: [Fingerprint]) -> Bool {
   any Writer.finish(writer, _) returned _ {
-    writer.header == header and writer.has_just(fingerprints)
+    writer.header == header and writer.is_finished() and writer.has_just(fingerprints)
   }
 }
 
 fn write_all<S: Source>(edit writer: Writer, edit source: S, write: fn([u8]) fails io.Error) {
+  proved require writer.is_open()
+
   while source.next() is some(batch) {
+    invariant writer.is_open()
     invariant identical(source.input(), (old source).input())
     invariant writer.header.layout == old writer.header.layout
     invariant if (old writer).has_just((old source).given()) { writer.has_just(source.given()) }

@@ -101,3 +101,27 @@ pub proof fn skipping_finds_the_run(
     run_ends_between(plan, skipped, slot)
   }
 }
+
+// A new entry marks its home and ends a run, which it may have taken over from the slot before.
+pub proof fn adding_moves_one_run_end(plan: Arrangement, home: Int, remainder: Int) {
+  spec after = plan.with_entry(home, remainder)
+  spec taken = max(home, plan.end_of(plan.entries.size))
+
+  require plan.is_valid(), home >= 0, every entry in plan.entries { entry.home <= home }
+
+  claim after.is_valid()
+  claim if plan.is_home(home) { taken > home }
+  claim every slot in 0..taken + slots_per_block {
+    after.is_home(slot) == (slot == home or plan.is_home(slot))
+  }
+
+  claim every slot in 0..taken + slots_per_block {
+    after.is_run_end(slot)
+      == (slot == taken
+        or (plan.is_run_end(slot) and not (slot == taken - 1 and plan.is_home(home))))
+  }
+
+  prove every at, entry in plan.entries { after.entries[at] == entry }
+  prove after.entries[plan.entries.size].slot == taken
+  prove plan.is_home(home) == (plan.entries.last()?.home == home)
+}
