@@ -28,6 +28,12 @@ pub spec fn Arrangement.is_of(self, fingerprints: [Fingerprint], layout: Layout)
   }
 }
 
+// Whether an entry has this home and remainder, and its home is in one of the first blocks.
+pub spec fn Arrangement.has_within(self, block_count: Int, wanted: (Int, Int)) -> Bool {
+  wanted.0 < block_count * slots_per_block
+    and any entry in @entries { (entry.home, entry.remainder) == wanted }
+}
+
 pub spec fn Arrangement.with_entry(self, home: Int, remainder: Int) -> Arrangement {
   slot = max(home, @end_of(@entries.size))
   Arrangement { entries: @entries + [Entry { home, remainder, slot }] }

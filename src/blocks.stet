@@ -8,6 +8,8 @@
 //
 // A run is the remainders that share a home. Numbers are little-endian. The remainders come first
 // so that even the last can be read with one 64-bit load.
+part proofs/blocks
+
 import crc
 import ./slot_set { Slot, SlotSet, slots_per_block }
 
@@ -39,7 +41,35 @@ pub fn encoded_size(bits: RemainderBits) -> Size {
   packed_size(bits) + 2 * slot_set.encoded_size + 8 + 4
 }
 
+pub spec fn Draft.fits(self, bits: RemainderBits) -> Bool {
+  every remainder in @remainders { remainder >> bits == 0 }
+}
+
+pub spec fn Block.shows(self, draft: Draft) -> Bool {
+  @occupied == draft.occupied
+    and @run_ends == draft.run_ends
+    and @spill == draft.spill
+    and every slot: Slot { @remainder(slot) == Int(draft.remainders[slot]) }
+}
+
+// A block reads back as it was drafted, at every size of remainder.
+pub proof fn reads_back(draft: Draft, bits: RemainderBits, place: Place) {
+  require draft.fits(bits)
+  claim decode(draft.encode(bits, place), bits, place) is some(block) and block.shows(draft)
+
+  bytes = draft.encode(bits, place)
+  if decode(bytes, bits, place) is some(block) {
+    prove every slot: Slot { block.remainder(slot) == Int(draft.remainders[slot]) } by {
+      unpacks(bytes, draft.remainders, bits, slot)
+    }
+  }
+}
+
 pub fn Draft.encode(self, bits: RemainderBits, place: Place) -> List<u8> {
+  proved require @fits(bits)
+  claim result.size == encoded_size(bits) and has_fields(result, self, bits)
+  claim result.load_le32(result.size - 4) == checksum(result[..result.size - 4], place)
+
   var out = List<u8>()
   out.reserve(encoded_size(bits))
   pack(@remainders, bits, edit out)
@@ -72,8 +102,15 @@ fn packed_size(bits: RemainderBits) -> Size { slots_per_block / 8 * bits }
 
 // A block's slots are a multiple of 64, so the last word always comes out full.
 fn pack(remainders: [u64; slots_per_block], bits: RemainderBits, edit out: List<u8>) {
+  proved require out.is_empty() and every remainder in remainders { remainder >> bits == 0 }
+  claim out.size == packed_size(bits) and starts_with_bits(out, bits_of(remainders, bits))
+
   var word = u64(0), used = 0
-  for remainder in remainders {
+  for done, remainder in remainders {
+    invariant out.size * 8 + used == done * bits and out.size % 8 == 0
+    invariant is_packing(out, word, used, bits_of(remainders[..done], bits))
+
+    proof packs_one_more(out, word, used, bits_of(remainders[..done], bits), remainder, bits)
     word |= remainder <<% used
     used += bits
     if used >= 64 {

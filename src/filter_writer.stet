@@ -26,6 +26,7 @@ pub type Writer {
 }
   claim @plan.is_valid() and @plan.is_of(@stored, @header.layout)
   claim @next_slot == @plan.end_of(@plan.entries.size) and @written.size == @header.block_count
+  claim every draft in @written + @drafts { draft.fits(@header.layout.remainder_bits()) }
   claim are_written(@plan, @written)
   claim are_drafted(@plan, @header.block_count, @drafts)
   claim @header.tally.is_of(@stored)
@@ -43,6 +44,28 @@ pub spec fn Writer.is_open(self) -> Bool {
 // Whether every entry is in a block that has been written.
 pub spec fn Writer.is_finished(self) -> Bool {
   every entry in @plan.entries { entry.slot < @header.block_count * slots_per_block }
+}
+
+// What a writer leaves is what `SealedFilter.has` needs in order to find a fingerprint: its entry
+// is within the file, and every block decodes to what the plan has there.
+pub proof fn leaves_findable(writer: Writer, given: [Fingerprint]) {
+  spec header = writer.header
+  spec bits = header.layout.remainder_bits()
+
+  require writer.is_finished(), writer.has_just(given)
+
+  claim writer.plan.is_valid()
+  claim every fingerprint in given {
+    writer.plan.has_within(header.block_count, header.layout.split(fingerprint))
+  }
+
+  claim every index in 0..header.block_count {
+    place = Place { salt: header.salt, index }
+    blocks.decode(writer.written[index].encode(bits, place), bits, place) is some(block)
+      and writer.plan.has_block(index, block)
+  } by {
+    blocks.reads_back(writer.written[index], bits, Place { salt: header.salt, index })
+  }
 }
 
 pub fn Writer.new(layout: Layout, salt: u32) -> Writer {
@@ -128,7 +151,11 @@ fn mark(edit drafts: List<Draft>, home: Slot, slot: Size, remainder: u64) {
 
 fn Writer.write_block<E>(edit self, write: fn([u8]) fails E) {
   claim @header.block_count == old @header.block_count + 1
-  claim any Draft.encode(draft, _, _) returned _ { @written == old @written + [draft] }
+  claim any Draft.encode(draft, bits, place) returned _ {
+    @written == old @written + [draft]
+      and bits == @header.layout.remainder_bits()
+      and place == Place { salt: @header.salt, index: old @header.block_count }
+  }
 
   draft = if @drafts.is_empty() { Draft {} } else { @drafts.remove(0) }
   place = Place { salt: @header.salt, index: @header.block_count }

@@ -82,13 +82,12 @@ pub fn SealedFilter.has(edit self, hash: Hash) -> Bool {
   }
 
   // It never misses, however far the fingerprint was pushed from its home.
+  spec wanted = (old @header).layout.split(fingerprints.of(hash, (old @header).layout.width))
   claim every plan: Arrangement {
-    if succeeds and not result and plan.is_valid() and (old self).follows(plan) {
-      every entry in plan.entries {
-        entry.home >= @header.block_count * slots_per_block
-          or (entry.home, entry.remainder)
-            != @header.layout.split(fingerprints.of(hash, @header.layout.width))
-      }
+    if plan.is_valid()
+        and (old self).follows(plan)
+        and plan.has_within(@header.block_count, wanted) {
+      fails or result
     }
   }
 

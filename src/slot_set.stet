@@ -104,11 +104,26 @@ pub inline fn SlotSet.for_each(self, visit: fn(Slot)) {
   }
 }
 
+pub spec fn SlotSet.is_encoded_at(self, bytes: [u8], at: Int) -> Bool {
+  0 <= at <= bytes.size - encoded_size
+    and every index, word in @words { bytes.load_le64(at + index * 8) == word }
+}
+
 pub fn SlotSet.encode_to(self, edit out: List<u8>) {
-  for word in @words { out.put_le64(word) }
+  claim out.size == old out.size + encoded_size and out[..old out.size] == old out
+  claim @is_encoded_at(out, old out.size)
+
+  for done, word in @words {
+    invariant out.size == old out.size + done * 8 and out[..old out.size] == old out
+    invariant every index in 0..done { out.load_le64(old out.size + index * 8) == @words[index] }
+
+    out.put_le64(word)
+  }
 }
 
 pub fn SlotSet.decode_at(bytes: [u8], at: Size) -> SlotSet {
+  claim result.is_encoded_at(bytes, at)
+
   var set = SlotSet.new()
   for index in 0..word_count { set.words[index] = bytes.load_le64(at + index * 8) }
   set
