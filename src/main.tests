@@ -203,6 +203,22 @@ test "a clock that jumps ahead and back never lets a pair through afterward" wit
   })
 }
 
+// The first version wrote these files. A change to both the writing and the reading of a format
+// would pass the other tests, and yet make a store like this one forget its pairs.
+const first_store = embed "golden/store/"
+
+test "a store that an earlier version wrote still hides its pairs" with scenarios {
+  with_store(() => {
+    for (name, bytes) in first_store { write_file("kept/{name}", bytes) }
+    expect output_of("check kept", pair_lines(0, 620)) == pair_lines(610, 620)
+
+    _ = output_of("record kept", pair_lines(610, 615))
+    _ = output_of("compact kept")
+    expect output_of("check kept --today 2027-12-31", pair_lines(0, 620)) == pair_lines(615, 620)
+    expect output_of("check kept --today 2028-01-01", pair_lines(0, 620)) == pair_lines(0, 620)
+  })
+}
+
 test "made-up pairs repeat from run to run, and can be recorded" with scenarios {
   with_store(() => {
     expect output_of("generate 0") == ""
