@@ -48,8 +48,6 @@ pub fn Batch.unseen_lines(self, seen: [Bool]) -> List<u8> {
 
   var output = List<u8>(), start = 0
   for index, is_seen in seen {
-    invariant start == start_of(@ends, index) and output == unseen(@lines[..index], seen[..index])
-
     if not is_seen { output.extend(@text[start..@ends[index]]) }
     start = @ends[index]
   }

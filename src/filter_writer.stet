@@ -85,12 +85,7 @@ pub fn Writer.add<E>(edit self, sorted: [Fingerprint], write: fn([u8]) fails E) 
 
     (home, remainder) = @header.layout.split(fingerprint)
     prove (@plan.entries.last()?.home else 0) <= home
-    while @header.block_count < home / slots_per_block {
-      invariant @header.block_count <= home / slots_per_block
-
-      @write_block(write)
-    }
-
+    while @header.block_count < home / slots_per_block { @write_block(write) }
     @place(fingerprint, home, remainder)
   }
 }
@@ -167,6 +162,5 @@ fn Writer.write_block<E>(edit self, write: fn([u8]) fails E) {
     next.spill = @next_slot - @header.block_count * slots_per_block
   }
 
-  prove @plan.has_draft(place.index, draft) and @plan.has_spill(place.index, draft.spill)
   write(draft.encode(@header.layout.remainder_bits(), place))
 }

@@ -74,13 +74,6 @@ proof fn appending_gains(before: Extent, had: [u8], after: Extent, added: [u8], 
   require had.size >= before.count * entry_size, after.count == before.count + hashes.size
   require every index, hash in hashes { entry(added, index) == hash }
   claim gains(before, had, after, had[..before.count * entry_size] + added, hashes)
-
-  has = had[..before.count * entry_size] + added
-  prove every index in 0..before.count { entry(has, index) == entry(had, index) }
-  prove every index, hash in hashes { entry(has, before.count + index) == hash }
-  prove every index in before.count..after.count {
-    entry(has, index) == hashes[index - before.count]
-  }
 }
 
 fn encode(hashes: [Hash]) -> List<u8> {
@@ -88,12 +81,7 @@ fn encode(hashes: [Hash]) -> List<u8> {
   claim every index, hash in hashes { entry(result, index) == hash }
 
   var bytes = List<u8>()
-  for done, hash in hashes {
-    invariant bytes.size == done * entry_size
-    invariant every index in 0..done { entry(bytes, index) == hashes[index] }
-
-    bytes.put_le64(u64(hash))
-  }
+  for hash in hashes { bytes.put_le64(u64(hash)) }
 
   bytes
 }

@@ -132,7 +132,6 @@ fn take_smallest(edit left: List<Fingerprint>, edit right: List<Fingerprint>) ->
   merged.reserve(left.size + right.size)
   while from_left < left.size and from_right < right.size {
     invariant is_permutation(merged, left[..from_left] + right[..from_right])
-    invariant if were_sorted { are_sorted(merged) }
     invariant if were_sorted {
       precedes(merged, left[from_left..]) and is_within(merged, left)
     }

@@ -45,11 +45,6 @@ pub proof fn stays_within_limit(
   require made.count() <= merge.smaller.count() + merge.larger.count()
   claim after.rate() <= manifest.limit()
 
-  permutation_sum(
-    after.filters + [merge.smaller, merge.larger],
-    manifest.filters + [made],
-    file => file.rate(),
-  )
   prove made.rate() <= rates.of_filter(merge.smaller.count() + merge.larger.count(), made.width())
 }
 

@@ -53,9 +53,7 @@ pub fn OpenFilter.new(room: Size = 0) -> OpenFilter {
 pub fn OpenFilter.has(self, hash: Hash) -> Bool {
   claim result == @holds(hash)
 
-  slot = @slot_for(hash)
-  proof slot_divides_the_table(@hashes, @remainder_bits, hash, slot)
-  @hash_at(slot) == hash
+  @hash_at(@slot_for(hash)) == hash
 }
 
 // Returns false if the hash was there already.
@@ -82,9 +80,6 @@ pub fn OpenFilter.sorted_hashes(self) -> List<Hash> {
   for slot in 0..@slots.size {
     invariant hashes.size == @hashes[..slot].count(hash => hash is not none)
     invariant every hash: Hash { hashes.has(hash) == @hashes[..slot].has(some(hash)) }
-    invariant every j in 0..hashes.size {
-      every i in 0..j { hashes[i] < hashes[j] }
-    }
 
     if @hash_at(slot) is some(hash) { hashes.push(hash) }
   }
@@ -120,12 +115,8 @@ fn OpenFilter.insert(edit self, hash: Hash) {
   slot = @slot_for(hash)
   distance = slot - (hash >> @remainder_bits)
   entry = distance * one_step + (hash & (one_step - 1))
-  prove entry == entry_for(hash, slot, @remainder_bits)
 
   spec gap = next_gap(@slots, slot)
-  prove is_next_gap(@hashes, slot, gap)
-  proof insertion_keeps_order(@hashes, @remainder_bits, hash, slot, gap)
-  proof insertion_keeps_reach(@hashes, @remainder_bits, hash, slot, gap)
   proof insertion_keeps_hashes(@hashes, hash, slot, gap)
   push_along(edit @slots, slot, entry, one_step)
   proof insertion_keeps_entries(old @slots, @slots, @hashes, @remainder_bits, hash, slot, gap)
@@ -140,10 +131,8 @@ fn push_along(edit slots: List<Int>, start: Size, first: Int, one_step: Int) {
 
   var slot = start, entry = first
   while slot < slots.size {
-    invariant slots.size == (old slots).size and start <= slot <= next_gap(old slots, start)
     invariant entry == pushed_to(old slots, slot, start, first, one_step)
     invariant every i in start..slot { slots[i] == pushed_to(old slots, i, start, first, one_step) }
-    invariant every i in 0..slots.size { start <= i < slot or slots[i] == (old slots)[i] }
 
     displaced = replace(edit slots[slot], entry)
     if displaced == empty { return }
@@ -161,9 +150,6 @@ fn OpenFilter.slot_for(self, hash: Hash) -> Int {
   var slot = hash >> @remainder_bits
   while @hash_at(slot) is some(other) and other < hash {
     invariant home_of(hash, @remainder_bits) <= slot <= @hashes.size
-    invariant every i in home_of(hash, @remainder_bits)..slot {
-      @hashes[i] is some(less) and less < hash
-    }
 
     slot += 1
   }

@@ -45,8 +45,6 @@ pub Readout is Source {
     claim if (old self).has_ended() { succeeds and result is none }
 
     while @next_block < @filter.header.block_count {
-      invariant @given() == (old self).given()
-
       batch = @unpack(@filter.read_block(@next_block), @next_block * slots_per_block)
       @next_block += 1
       if not batch.is_empty() { return batch }
@@ -92,7 +90,6 @@ fn Readout.unpack(edit self, block: Block, first_slot: Int) -> List<Fingerprint>
   var batch = List<Fingerprint>(), slot = 0, finished = 0
   batch.reserve(slots_per_block)
   while slot < slots_per_block and finished < @unfinished_homes.size {
-    invariant @tally.is_of(@unpacked)
     invariant shortened(@unpacked, layout.width, @width) == (old self).given() + batch
 
     home = @unfinished_homes[finished]

@@ -27,9 +27,9 @@ pub fn Store.start_recording(take self, season: Season) -> Recording {
 
 // If this fails, some hashes may have been recorded, and it does no harm to record those again.
 pub fn Recording.add(edit self, hash: Hash) {
-  // Either the hash joins the open filter, or it's sealed with all that the filter and the log
-  // held.
   claim @season == old @season
+
+  // The hash joins the open filter, or is sealed with all that the filter and the log held.
   claim before Store.seal(_, sealed, season) {
     season == old @season and sealed.is_extension_of(old @filter, hash)
   }

@@ -49,9 +49,6 @@ fn write_all<S: Source>(edit writer: Writer, edit source: S, write: fn([u8]) fai
   proved require writer.is_open()
 
   while source.next() is some(batch) {
-    invariant writer.is_open()
-    invariant identical(source.input(), (old source).input())
-    invariant writer.header.layout == old writer.header.layout
     invariant if (old writer).has_just((old source).given()) { writer.has_just(source.given()) }
 
     writer.add(batch, write)
@@ -179,7 +176,6 @@ fn SealedFilter.skip_runs(edit self, start: Int, count: Int) -> Int {
   var index = start / slots_per_block
   var rank = @block(index).run_ends.rank(start % slots_per_block) + count - 1
   loop {
-    invariant index >= 0
     invariant every plan: Arrangement {
       if (old self).follows(plan) {
         @follows(plan)

@@ -115,7 +115,6 @@ pub fn SlotSet.encode_to(self, edit out: List<u8>) {
 
   for done, word in @words {
     invariant out.size == old out.size + done * 8 and out[..old out.size] == old out
-    invariant every index in 0..done { out.load_le64(old out.size + index * 8) == @words[index] }
 
     out.put_le64(word)
   }

@@ -68,8 +68,6 @@ pub fn verify(folder: Path) -> Manifest {
   }
 
   whole = of_seasons(folder, (_, _) => true)
-  prove whole.manifest.filters.filter(_ => true) == whole.manifest.filters
-  prove are_opened(whole.sealed, folder, whole.manifest.filters.filter(_ => true))
   prove are_opened(whole.sealed, folder, whole.manifest.filters)
   verify_each(take whole.sealed)
   whole.manifest
@@ -80,11 +78,7 @@ fn verify_each(take filters: List<SealedFilter>) {
     every filter in old filters { is_verified(filter) }
   }
 
-  for done, filter in take filters {
-    invariant every at in 0..done { is_verified((old filters)[at]) }
-
-    readout.verify(filter)
-  }
+  for filter in take filters { readout.verify(filter) }
 }
 
 spec fn is_verified(filter: SealedFilter) -> Bool {
@@ -130,21 +124,14 @@ pub fn Snapshot.has_each(edit self, hashes: [Hash]) -> List<Bool> {
 
   var in_order = List.filled_by(hashes.size, index => (hashes[index], index))
   in_order.sort_by_int(entry => entry.0)
-  prove every entry in in_order { 0 <= entry.1 < hashes.size and hashes[entry.1] == entry.0 }
-  prove every index in 0..hashes.size {
-    any entry in in_order { entry.1 == index }
-  }
 
   var found = hashes.map(hash => @open.has(hash))
   for asked in 0..@sealed.size {
-    invariant @sealed.size == (old self).sealed.size and found.size == hashes.size
-    invariant every at, filter in @sealed { filter.identity() == (old self).sealed[at].identity() }
+    // `found` is the answer of the log and the filters that have been asked so far.
     invariant every index, hash in hashes { (old self).is_answer(hash, found[index], asked) }
 
     edit filter = @sealed[asked]
     for done, (hash, index) in in_order {
-      invariant filter.identity() == (old self).sealed[asked].identity()
-        and found.size == hashes.size
       invariant every at, each in hashes { (old self).is_answer(each, found[at], asked) }
       invariant every entry in in_order[..done] {
         found[entry.1] or has_denied((old self).sealed[asked], entry.0)

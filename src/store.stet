@@ -164,7 +164,6 @@ fn Store.seal(edit self, filter: OpenFilter, season: Season) {
 
 fn Store.replace_log(edit self, filter: OpenFilter, season: Season) {
   proved require @manifest.can_log(season)
-
   claim @manifest.can_log(season)
 
   // Every filter stays listed, beside the one that was built from `filter`.

@@ -46,14 +46,10 @@ proof fn runs_match_homes(plan: Arrangement, at: Int) {
   claim plan.run_ends_below(plan.entries[at].slot) == plan.homes_below(plan.entries[at].home)
 
   entry = plan.entries[at]
-  prove every slot in plan.end_of(at)..entry.slot { not plan.is_run_end(slot) }
   run_ends_between(plan, plan.end_of(at), entry.slot)
-  if at == 0 {
-    homes_between(plan, 0, entry.home)
-  } else {
+  if at > 0 {
     earlier = plan.entries[at - 1]
     runs_match_homes(plan, at - 1)
-    prove plan.is_run_end(earlier.slot) == (earlier.home != entry.home)
     if earlier.home != entry.home { homes_between(plan, earlier.home + 1, entry.home) }
   }
 }
@@ -71,9 +67,7 @@ proof fn spill_ends_earlier_runs(plan: Arrangement, at: Int, first: Int, after_s
   } else {
     runs_match_homes(plan, at)
     homes_between(plan, first, entry.home)
-    prove after_spill <= entry.slot
     prove every slot in after_spill..entry.slot { not plan.is_run_end(slot) }
-    run_ends_between(plan, after_spill, entry.slot)
   }
 }
 
@@ -120,8 +114,4 @@ pub proof fn adding_moves_one_run_end(plan: Arrangement, home: Int, remainder: I
       == (slot == taken
         or (plan.is_run_end(slot) and not (slot == taken - 1 and plan.is_home(home))))
   }
-
-  prove every at, entry in plan.entries { after.entries[at] == entry }
-  prove after.entries[plan.entries.size].slot == taken
-  prove plan.is_home(home) == (plan.entries.last()?.home == home)
 }

@@ -45,20 +45,7 @@ proof fn loads_bit(bytes: [u8], start: Int, at: Int) {
   require 0 <= start <= bytes.size - 8, 0 <= at < 64
   claim bit_of(bytes.load_le64(start), at) == bit_in(bytes, start * 8 + at)
 
-  prove u8.wrap(bytes.load_le64(start) >> (at / 8 * 8)) == bytes[start + at / 8] by { cases at / 8 }
-
-  byte_has_bit(bytes.load_le64(start), at)
-}
-
-proof fn byte_has_bit(word: u64, at: Int) {
-  require 0 <= at < 64
-  claim bit_of(word, at) == bit_of(u64(u8.wrap(word >> (at / 8 * 8))), at % 8) by bits
-}
-
-proof fn joins_bit(word: u64, used: Int, remainder: u64, at: Int) {
-  require 0 <= used < 64, word >> used == 0, 0 <= at < 64
-  claim bit_of(word | (remainder <<% used), at)
-    == if at < used { bit_of(word, at) } else { bit_of(remainder, at - used) } by bits
+  prove u8.wrap(bytes.load_le64(start) >> (at / 8 * 8)) == bytes[start + at / 8]
 }
 
 proof fn shifts_bit(word: u64, shift: Int, at: Int) {
@@ -86,28 +73,13 @@ proof fn packs_one_more(
   }
 
   start = out.size * 8
-  prove every at in start..min(longer.size, start + 64) {
-    longer[at] == bit_of(joined, at - start)
-  } by {
-    joins_bit(word, used, remainder, at - start)
-  }
+  prove every at in start..min(longer.size, start + 64) { longer[at] == bit_of(joined, at - start) }
 
   if used + bits < 64 {
     prove joined >> (used + bits) == 0 by bits
   } else {
     prove (remainder >> (64 - used)) >> (used + bits - 64) == 0 by bits
     prove (out + joined.le_bytes()).load_le64(out.size) == joined
-    prove every at in start..start + 64 {
-      bit_in(out + joined.le_bytes(), at) == bit_of(joined, at - start)
-    } by {
-      loads_bit(out + joined.le_bytes(), out.size, at - start)
-    }
-
-    prove every at in start + 64..longer.size {
-      longer[at] == bit_of(remainder >> (64 - used), at - start - 64)
-    } by {
-      shifts_bit(remainder, 64 - used, at - start - 64)
-    }
   }
 }
 
@@ -118,12 +90,6 @@ proof fn row_has_bit(remainders: [u64], bits: RemainderBits, slot: Int, at: Int)
   if slot < remainders.size - 1 {
     row_has_bit(remainders[..remainders.size - 1], bits, slot, at)
   }
-}
-
-proof fn same_low_bits(word: u64, remainder: u64, bits: RemainderBits) {
-  require remainder >> bits == 0,
-    every at in 0..64 { at >= bits or bit_of(word, at) == bit_of(remainder, at) }
-  claim word & u64((1 << bits) - 1) == remainder by bits
 }
 
 proof fn unpacks(bytes: [u8], remainders: [u64], bits: RemainderBits, slot: Int) {
@@ -142,6 +108,4 @@ proof fn unpacks(bytes: [u8], remainders: [u64], bits: RemainderBits, slot: Int)
     loads_bit(bytes, first / 8, first % 8 + at)
     row_has_bit(remainders, bits, slot, at)
   }
-
-  same_low_bits(word >> (first % 8), remainders[slot], bits)
 }

@@ -68,8 +68,6 @@ proof fn adding_leaves_written_blocks(
   require home >= written.size * slots_per_block, every entry in plan.entries { entry.home <= home }
   claim plan.with_entry(home, remainder).is_valid()
   claim are_written(plan.with_entry(home, remainder), written)
-
-  arrangements.adding_moves_one_run_end(plan, home, remainder)
 }
 
 proof fn marking_adds_the_entry(
@@ -91,8 +89,6 @@ proof fn marking_adds_the_entry(
   claim are_drafted(plan.with_entry(home, Int(remainder)), first, after)
 
   prove every index in 0..after.size { plan.has_draft(first + index, draft_at(before, index)) }
-  prove draft_at(before, 0).occupied.has(home - start) == plan.is_home(home)
-  prove before.size <= taken / slots_per_block - first + 1
   prove every index, draft in after {
     plan.with_entry(home, Int(remainder)).has_draft(first + index, draft)
   } by {

@@ -126,50 +126,6 @@ proof fn insertion_keeps_entries(
   require stand_for(before, hashes, bits), is_next_gap(hashes, start, gap)
   require is_pushed_along(before, after, start, gap, entry_for(hash, start, bits), 1 << bits)
   claim stand_for(after, inserted(hashes, hash, start, gap), bits)
-
-  prove every i in start + 1..gap + 1 {
-    if hashes[i - 1] is some(moved) {
-      entry_for(moved, i, bits) == entry_for(moved, i - 1, bits) + (1 << bits)
-    }
-  }
-}
-
-proof fn insertion_keeps_order(
-  hashes: [Hash?],
-  bits: RemainderBits,
-  hash: Hash,
-  start: Int,
-  gap: Int,
-) {
-  require are_ascending(hashes), are_reachable(hashes, bits), not hashes.has(some(hash))
-  require belongs_at(hashes, bits, hash, start), is_next_gap(hashes, start, gap)
-  claim are_ascending(inserted(hashes, hash, start, gap))
-
-  slot_divides_the_table(hashes, bits, hash, start)
-}
-
-// A lookup only reads from the hash's home to `slot`, but what it finds is true of the whole table.
-proof fn slot_divides_the_table(hashes: [Hash?], bits: RemainderBits, hash: Hash, slot: Int) {
-  require are_ascending(hashes), are_reachable(hashes, bits), belongs_at(hashes, bits, hash, slot)
-  claim every i in 0..slot {
-    if hashes[i] is some(other) { other < hash }
-  }
-
-  claim every i in slot + 1..hashes.size {
-    if hashes[i] is some(other) { other > hash }
-  }
-}
-
-proof fn insertion_keeps_reach(
-  hashes: [Hash?],
-  bits: RemainderBits,
-  hash: Hash,
-  start: Int,
-  gap: Int,
-) {
-  require are_reachable(hashes, bits)
-  require belongs_at(hashes, bits, hash, start), is_next_gap(hashes, start, gap)
-  claim are_reachable(inserted(hashes, hash, start, gap), bits)
 }
 
 proof fn insertion_keeps_hashes(hashes: [Hash?], hash: Hash, start: Int, gap: Int) {
