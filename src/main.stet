@@ -2,16 +2,22 @@
 import cli
 import io
 import time { Date }
+import ./building
 import ./commands
 import ./damage { Damaged }
 import ./layouts { Load }
 import ./manifests { PairCount, Settings }
 import ./rates { OneIn }
+import ./sealed_filter
 import ./seasons { Kept }
 import ./store { Refusal }
 
 // Once a store is made, its manifest is replaced only by a commit, which has rules of its own.
 claim never uses store.save_manifest except [store.create, store.Store.commit]
+
+// No filter is made without being read back, and no log is sealed except where it's proved whole.
+claim never uses sealed_filter.create except [building.create_verified]
+claim never uses store.Store.replace_log except [store.Store.seal_log, store.Recording.add]
 
 // Remembers which profiles each member has passed on. A pair is a line: MEMBER PROFILE.
 type Command =
