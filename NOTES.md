@@ -15,6 +15,7 @@
 
 ## Other rules
 - A pair has a direction, and ids are compared byte for byte. So `ann bo` hides neither `bo ann` nor `Ann bo`, and `7` isn't `007`.
+- A byte-order mark is dropped at the start of the input. Anywhere else it's part of an id.
 - Blank lines are skipped. At any other line that isn't a pair, a command stops, once it has recorded or answered the lines before it.
 - `check` prints safe lines as they were given, in order and with any repeats. It records nothing.
 - `record` counts repeats in what it prints. Recording a pair again in a later season hides it until that season expires.
@@ -23,6 +24,7 @@
 - Commands that change a store take turns, and a `record` keeps its turn until its input ends.
 - `check` ignores an expired season at once, but only `expire` deletes it, and only by the clock. Until then it counts towards the estimated rate.
 - `check` refuses to answer for a day on which a deleted season hadn't yet expired, as it might after a clock has been wrong.
+- `check` stops with a refusal if another store has taken its folder since it began.
 - A merge that the limit refuses isn't an error. The filters stay apart.
 - There's no repair for a damaged file. Commands that need it fail until the store is restored from a copy, or, for a log or a filter, until its season has expired and been deleted.
 - Apart from the load, settings are fixed by `init`, which refuses a limit that the expected number of pairs couldn't keep.

@@ -39,15 +39,45 @@ Build it with `stet build -o tmp/seen`. A pair is a line of two words, `MEMBER P
 With the default settings and 100 million pairs, a store took 204 MB. Recording them took 47 s and 15 MB of memory. Of 10 million other pairs it hid 3,623, against an estimate of 3,565. With its files in the system's cache, checking those took 3.4 s, and a batch of 1,000 took 12 ms. A store that outgrows `--expected-pairs` needs two or three more bits for new pairs each time that it doubles.
 
 ## How sure it is
-**Proved:**
-- A merge is committed only if the whole store's estimated rate is then within the limit, and only within one season. The formula for that estimate is only tested, against measured rates.
-- The width that's chosen for sealing keeps the store within its limit, unless it's already the whole 62-bit hash.
-- A shortened fingerprint is the one that a lookup computes. A quotient and a remainder give a fingerprint back, at any size of filter. The step that interleaves two filters' fingerprints loses none.
+### Proved
+**A recorded pair isn't offered again.** Each of these stages is proved by itself. No one claim runs from `record` to `check`.
+- The open filter finds, and reads out in order, just the hashes that were added to it, however it grows.
+- Appending to the log adds just the new hashes to its committed part, and syncs them. Replaying it gives just the hashes in that part, if the file doesn't change while it's read.
+- A hash that's recorded joins the open filter, or is sealed along with all that the filter and the log held. What's left at the end is logged in its own season, and the manifest is saved, before `recorded` is printed.
+- A seal writes the fingerprint of every hash in the open filter, and no other.
+- A lookup in a sealed filter never misses a fingerprint that it was written with, if the blocks that it reads are those that were encoded for it. That covers placing, packing and finding them.
+- `check` opens just the log and the filters that the manifest lists for unexpired seasons. A hash passes only if that log lacks it and each of those filters has said no, and is hidden only if one of them said yes.
+- For each batch, `check` prints just the lines that passed, in order. Each was looked up by its own pair's hash, under the key of the store that answered.
+
+**Every fingerprint survives a merge or a resize.**
+- The old filters are read to their ends, and what comes out matches their counts and digests. The new filter is written with just those fingerprints. A merge passes them on in order, if each filter gave its own in order.
+- A shortened fingerprint is the one that a lookup computes.
+- No seal, merge or resize is committed until its file has been read back, and has matched the count and the digest of the fingerprints that it was given.
+
+**Seasons don't mix, and no file drops out.**
+- After a seal, a merge or a resize, the manifest lists the new filter in place of just what it was built from, in the same season, and every other filter as it was.
+- No commit changes the store's key, its limit or how many seasons it keeps. None drops a file unless its season gets a new filter or is noted as deleted.
 - With N seasons kept, a pair's season lasts for at least the 3(N − 1) calendar months after the one that it was recorded in, and has expired by month 3N.
 - Expiry drops just the expired seasons from the manifest, and the store then refuses to be read for a day that would need one.
 - A manifest reads back as it was written. A commit removes files only after it has saved the manifest, and a file that's listed never counts as a leftover.
-- `recorded` is printed only after the store has reported success, and a successful write to the log has been synced.
+- `verify` succeeds only once it has read the log and every listed filter, even of an expired season.
 
-**Checked as it runs:** The manifest, the log and each block of a filter have checksums, which are tested whenever they're read. Every sealed, merged or resized filter is read back, and has to match a count and a digest of what was written before it replaces anything. A merge checks that it has no more fingerprints than its inputs, and the proof of the limit relies on that.
+**The limit is kept.**
+- A merge is committed only if the whole store's estimated rate is then within the limit.
+- A seal uses a width at which the open filter's hashes keep the store within its limit, unless it's already the whole 62-bit hash.
 
-**Only tested:** That a recorded pair is never offered, from end to end. That includes inserting, packing, finding and reading out fingerprints, and so that a whole merge or resize keeps every one. The tests compare the filters and the commands with plain models, try a kill, a power cut and a failing disk at the file operations of each kind of change, run commands two at a time, and kill the real program.
+The proofs don't rule out a panic, or say that a command finishes. They take the standard library's claims as given, and say nothing of what a disk keeps in a crash.
+
+### Checked as it runs
+- The manifest, the log and each block of a filter have checksums, which are tested whenever they're read.
+- That a filter's blocks reach its file, and that reading it out gives every fingerprint in it, rest on the count and the 64-bit digest. It's proved only that those are compared, at each read-back, merge and resize.
+- A filter's writer panics if fingerprints come out of order.
+- A merge checks that it has no more fingerprints than its inputs, and the proof of the limit relies on that.
+
+### Only tested
+- That the stages add up, and that valid commands succeed. The tests compare the filters and the commands with plain models.
+- Splitting the input into pairs, and that every one reaches the store or a batch that's answered. A `check` is compared with its exact answer over small batches, and over two full ones of the real size and a short one.
+- That a lookup fetches each block from the right place in its file, and says no to a fingerprint that isn't there.
+- The formula for the estimated rate, against measured rates.
+- Crashes and commands that run at the same time. The tests try a kill, a power cut and a failing disk at the file operations of each kind of change, and a disk that garbles a new filter. They run commands two at a time, and kill the real program.
+- That a store which the first version wrote, in src/golden/, can still be used.
