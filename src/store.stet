@@ -196,6 +196,7 @@ fn Store.merge_all(edit self, sizes: Sizes) {
 
 fn Store.merge(edit self, merge: Merge) {
   proved require merge_plan.is_allowed(@manifest, merge)
+  claim @manifest.log == old @manifest.log
 
   // No pair changes its season, and what's committed is within the limit.
   claim before Store.commit(_, committed) {
