@@ -135,6 +135,26 @@ test "a check is refused if another store took its folder while it waited" with 
   })
 }
 
+test "a record that outlasts its store leaves the next one in that folder alone" with scenarios {
+  with_store(() => {
+    record = start_command("record db")
+    record.type_text("ann bo\n")
+    expect record.wait_for_exit(1s) is none
+    scenarios.main_host().edit_disk(disk => {
+      with Fs, Disk, FileInfo, FileControl = edit disk {
+        expect Fs.rename(:path("db"), :path("retired")) is :done
+      }
+    })
+
+    _ = output_of("init db")
+    expect output_of("record db", "ann cy") == "recorded 1 pair\n"
+    record.close_input()
+    exit_code = record.wait_for_exit(1s)
+    expect output_of("check db", "ann cy") == ""
+    expect (exit_code, record.stdout()) == (2, "")
+  })
+}
+
 test "status follows a store as it's compacted and resized" with scenarios {
   with_store(() => {
     _ = output_of("init big --expected-pairs 10000 --seal-at 400")
