@@ -1,3 +1,4 @@
+import file_details
 import system { FakeDisk, OpenFile }
 import time { Date }
 import ./snapshot
@@ -95,6 +96,62 @@ test "a resize rewrites every filter, and leaves each in its season" {
   }
 
   expect found([0, 27, 100, 104], spring) == [false, false, true, true]
+}
+
+type Replacement = moved | removed | relinked | overwritten
+type Change = log | seal | compact | resize | expire
+
+fn files_in(folder: Path) -> List<(Text, List<u8>)> {
+  io.list_names(folder).map(name => (copy name, io.read("{folder}/{name}")))
+}
+
+// Puts these files where `db` leads, in place of the store in the folder `first`.
+fn Replacement.put(self, files: [(Text, List<u8>)]) {
+  match self {
+    :moved => io.rename("first", "retired")
+    :removed => io.remove_tree("first")
+    :relinked => {
+      io.make_folders("second")
+      io.remove("db")
+      file_details.make_symlink("second", "db")
+    }
+    :overwritten => {}
+  }
+
+  io.make_folders("first")
+  for (name, bytes) in files { io.save("db/{name}", bytes) }
+}
+
+fn Change.make(self, take recording: Recording) {
+  match self {
+    :log => _ = recording.finish()
+    :seal => for hash in hashes_of([7, 8, 9]) { recording.add(hash) }
+    :compact => recording.store.compact()
+    :resize => recording.store.resize(50)
+    :expire => recording.store.delete_expired(spring)
+  }
+}
+
+test "a change is refused, and touches nothing, once another store has taken its place" {
+  io.make_folders("first")
+  file_details.make_symlink("first", "db")
+  create("db", small)
+  record_numbers([1, 2])
+  earlier = files_in("db")
+  record_numbers([3, 4, 5])
+  create("other", small)
+
+  // Even an exact copy is another store if it's in another folder, which has a lock of its own.
+  replacement = each(Replacement.all)
+  var newcomers: List<List<(Text, List<u8>)>> = [files_in("other"), earlier]
+  if replacement is not :overwritten { newcomers.push(files_in("db")) }
+
+  var recording = open("db").start_recording(seasons.of(winter))
+  recording.add(6)
+  replacement.put(newcomers[each(0..newcomers.size)])
+  before = files_in("db")
+  expect each(Change.all).make(recording) fails Refusal.store_replaced
+  expect files_in("db") == before
 }
 
 // A disk that says that it has written a filter's blocks, but has changed a bit of the last one.
