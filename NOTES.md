@@ -24,7 +24,8 @@
 - Commands that change a store take turns, and a `record` keeps its turn until its input ends.
 - `check` ignores an expired season at once, but only `expire` deletes it, and only by the clock. Until then it counts towards the estimated rate.
 - `check` refuses to answer for a day on which a deleted season hadn't yet expired, as it might after a clock has been wrong.
-- `check` stops with a refusal if another store has taken its folder since it began.
+- `check` stops with a refusal if another store has taken its folder since it began. So does a command that changes the store, even if it's a copy that has been restored, and it leaves the newcomer as it is.
+- STORE may be a symbolic link, but the files in it may not.
 - A merge that the limit refuses isn't an error. The filters stay apart.
 - There's no repair for a damaged file. Commands that need it fail until the store is restored from a copy, or, for a log or a filter, until its season has expired and been deleted.
 - Apart from the load, settings are fixed by `init`, which refuses a limit that the expected number of pairs couldn't keep.

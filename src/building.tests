@@ -1,9 +1,8 @@
-import io
 import random
 import system { FakeDisk }
 import ./damage { Damaged }
 import ./fingerprints { Hash, hash_bits }
-import ./samples { read_out }
+import ./samples { here, read_out }
 
 with Fs, Disk, FileInfo, FileControl = FakeDisk.new()
 
@@ -16,14 +15,14 @@ fn Sample.hashes(self) -> List<Hash> {
   List.filled_by(@count, _ => Hash(rng.below(1 << hash_bits)))
 }
 
-fn Sample.sealed(self, path: Path) -> SealedFilter {
+fn Sample.sealed(self, name: Str) -> SealedFilter {
   var filter = OpenFilter.new()
   for hash in @hashes() { _ = filter.add(hash) }
-  sealed_filter.open(path, seal(filter, @width, 90, path))
+  sealed_filter.open(here(), name, seal(filter, @width, 90, here(), name))
 }
 
-fn expect_holds_exactly(path: Path, header: Header, hashes: [Hash], width: Width) {
-  var filter = sealed_filter.open(path, header)
+fn expect_holds_exactly(name: Str, header: Header, hashes: [Hash], width: Width) {
+  var filter = sealed_filter.open(here(), name, header)
   expect header.layout.width == width
   for hash in hashes { expect filter.has(hash) }
 
@@ -32,7 +31,7 @@ fn expect_holds_exactly(path: Path, header: Header, hashes: [Hash], width: Width
 }
 
 test "a merge keeps every fingerprint of both filters" (first: Sample, second: Sample, load: Load) {
-  header = merge(first.sealed("a"), second.sealed("b"), load, "both")
+  header = merge(first.sealed("a"), second.sealed("b"), load, here(), "both")
   expect_holds_exactly(
     "both",
     header,
@@ -42,14 +41,14 @@ test "a merge keeps every fingerprint of both filters" (first: Sample, second: S
 }
 
 test "every fingerprint survives resizing" (sample: Sample, load: Load) {
-  header = resize(sample.sealed("a"), load, "resized")
+  header = resize(sample.sealed("a"), load, here(), "resized")
   expect_holds_exactly("resized", header, sample.hashes(), sample.width)
 }
 
 test "a filter grows and shrinks to suit its load" {
   sample = Sample { seed: 1, count: 1500, width: 30 }
-  roomy = resize(sample.sealed("a"), 30, "roomy")
-  tight = resize(sealed_filter.open("roomy", roomy), 80, "tight")
+  roomy = resize(sample.sealed("a"), 30, here(), "roomy")
+  tight = resize(sealed_filter.open(here(), "roomy", roomy), 80, here(), "tight")
   expect roomy.block_count == 10 and tight.block_count == 4
   expect_holds_exactly("tight", tight, sample.hashes(), 30)
 }
@@ -61,12 +60,17 @@ test "a merge with a damaged filter fails, and leaves no file" {
   bytes[bytes.size / 2] ^= 1
   io.save("b", bytes)
 
-  expect merge(first, sealed_filter.open("b", header), 90, "both") fails Damaged { file: "b" }
+  expect merge(first, sealed_filter.open(here(), "b", header), 90, here(), "both") fails Damaged {
+    file: "b",
+  }
+
   expect not io.exists("both")
 }
 
 test "a filter whose blocks are whole is still refused if its fingerprints don't tally" {
   var header = Sample { seed: 1, count: 10, width: 30 }.sealed("a").header
   header.tally.digest ^= 1
-  expect resize(sealed_filter.open("a", header), 90, "resized") fails Damaged { file: "a" }
+  expect resize(sealed_filter.open(here(), "a", header), 90, here(), "resized") fails Damaged {
+    file: "a",
+  }
 }

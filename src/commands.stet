@@ -56,7 +56,7 @@ pub fn check(folder: Path, input: Path?, today: Date, batch_size: Size = usual_b
     after Batch.add(_, _, _) returned _ { print_safe returned _ }
   }
 
-  key = store.load_manifest(folder).key
+  key = store.load_manifest(store.open_to_read(folder)).key
   var batch = Batch.new()
   bad_line = read_pairs(input, key, (line, hash) => {
     // The line joins those that were waiting, and either all of them are answered or none is.
@@ -96,11 +96,11 @@ pub fn expire(folder: Path, today: Date) {
 }
 
 pub fn show_status(folder: Path, today: Date) {
-  say(status.describe(store.load_manifest(folder), today))
+  say(status.describe(store.load_manifest(store.open_to_read(folder)), today))
 }
 
 pub fn verify(folder: Path) {
-  manifest = snapshot.verify(folder)
+  manifest = snapshot.verify(store.open_to_read(folder))
   say("verified {counted(manifest.sealed_count() + manifest.logged_count(), "fingerprint")}")
 }
 
@@ -120,7 +120,9 @@ fn print_safe(folder: Path, key: HashKey, batch: Batch, today: Date) {
     hashes == batch.hashes
       and asked.manifest.key == key
       and any snapshot.as_of(from, day) returned view {
-        from == folder and day == today and identical(view, asked)
+        day == today and identical(view, asked) and any store.open_to_read(path) returned opened {
+          path == folder and identical(opened, from)
+        }
       }
   }
 
@@ -132,7 +134,7 @@ fn print_safe(folder: Path, key: HashKey, batch: Batch, today: Date) {
 
   claim before io.write_stdout(_) { Snapshot.has_each returned _ }
 
-  var view = snapshot.as_of(folder, today)
+  var view = snapshot.as_of(store.open_to_read(folder), today)
   if view.manifest.key != key { fail store.Refusal.store_replaced }
   io.write_stdout(batch.unseen_lines(view.has_each(batch.hashes)))
 }

@@ -29,15 +29,15 @@ spec fn entry(contents: [u8], index: Int) -> Int? {
 }
 
 // Writes the hashes just after the committed part. They're durable when this returns.
-pub fn append(path: Path, committed: Extent, hashes: [Hash]) -> Extent {
+pub fn append(folder: io.Folder, name: Str, committed: Extent, hashes: [Hash]) -> Extent {
   claim if succeeds {
     after io.Appender.add(_, _) returned _ { io.Appender.sync returned _ }
   }
 
   // What's synced is the hashes that were committed and the new ones, whatever a crash had left.
-  claim if succeeds {
+  claim if succeeds and folder.name_of(name) returns _ {
     any io.Appender.sync(log) returned _ {
-      log.file.name == path.display() and every found: List<u8> {
+      log.file.name == folder.name_of(name) and every found: List<u8> {
         if found.size >= committed.file_size() {
           gains(committed, found, result, log.contents(found), hashes)
         }
@@ -46,7 +46,7 @@ pub fn append(path: Path, committed: Extent, hashes: [Hash]) -> Extent {
   }
 
   bytes = encode(hashes)
-  var log = io.open_appender(path)
+  var log = folder.open_appender(name)
   log.cut_to(committed.file_size())
   log.add(bytes)
   log.sync()
@@ -86,18 +86,18 @@ fn encode(hashes: [Hash]) -> List<u8> {
   bytes
 }
 
-pub fn replay(path: Path, committed: Extent) -> OpenFilter {
+pub fn replay(folder: io.Folder, name: Str, committed: Extent) -> OpenFilter {
   // The filter gets just the hashes in the committed part, and only if that matches its checksum.
   claim never uses files except [files.read]
   claim every contents: List<u8> {
-    if succeeds and io.holds(path.display(), contents) {
+    if succeeds and io.holds(folder.name_of(name), contents) {
       contents.size >= committed.file_size()
         and crc.crc32c(0, contents[..committed.file_size()]) == committed.checksum
         and every hash: Hash { result.holds(hash) == committed.holds(contents, hash) }
     }
   }
 
-  file = io.open(path)
+  file = folder.open(name)
   damaged = Damaged { file: file.name }
   bytes = file.read_exact(0, committed.file_size()) else fail damaged
   if crc.crc32c(0, bytes) != committed.checksum { fail damaged }

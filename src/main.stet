@@ -19,9 +19,18 @@ claim never uses store.save_manifest except [store.create, store.Store.commit]
 // Files are changed only through an open folder, as a path may come to mean another store. The one
 // exception clears away abandoned saves, which harms no store.
 claim never uses files except [
-  files.read, io.Folder.open_or_create, io.Folder.open_to_edit, io.Folder.lock, io.Folder.save,
-  io.Folder.save_with, io.Folder.remove, io.Folder.open_appender, io.Appender.cut_to,
-  io.Appender.add, io.Appender.sync, file_changes.remove_temps,
+  files.read,
+  io.Folder.open_or_create,
+  io.Folder.open_to_edit,
+  io.Folder.lock,
+  io.Folder.save,
+  io.Folder.save_with,
+  io.Folder.remove,
+  io.Folder.open_appender,
+  io.Appender.cut_to,
+  io.Appender.add,
+  io.Appender.sync,
+  file_changes.remove_temps,
 ]
 
 // No filter is made without being read back, and no log is sealed except where it's proved whole.

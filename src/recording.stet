@@ -45,6 +45,7 @@ pub fn Recording.add(edit self, hash: Hash) {
   seal_at = @store.manifest.settings.seal_at
   if @filter.count < seal_at { return }
 
+  @store.refuse_if_replaced()
   @store.seal(@filter, @season)
   @filter = OpenFilter.new(seal_at)
   @logged = proof_only(@filter)
@@ -62,6 +63,7 @@ pub fn Recording.finish(take self) -> Manifest {
     }
   }
 
+  @store.refuse_if_replaced()
   @store.append(@unlogged, @season)
   @store.manifest
 }

@@ -1,4 +1,5 @@
 // Helpers that several modules' tests share.
+import io
 import ./filter_writer { Header }
 import ./fingerprints { Fingerprint, Tally, Width }
 import ./layouts
@@ -7,6 +8,8 @@ import ./rates { OneIn }
 import ./readout { Readout }
 import ./sealed_filter { SealedFilter }
 import ./seasons { Season }
+
+pub fn here() -> io.Folder { io.Folder.open_to_edit(".") }
 
 pub fn filter_file(id: Size, count: Size, width: Width, season: Season = 0) -> FilterFile {
   header = Header { layout: layouts.fitting(count, width, 90), salt: 0, tally: Tally { count } }

@@ -10,31 +10,41 @@ import ./slot_set { slots_per_block }
 import ./sources { Source }
 
 // It keeps the block that it read last, so lookups are quickest in the order of their hashes.
-pub type SealedFilter { pub readonly header: Header, file: io.File, cached: (Int, Block)? = none }
-
-// For claims, which filter this is: its file's name, and the header that it's read by.
-pub data Identity { file: Text, header: Header }
-
-pub spec fn SealedFilter.identity(self) -> Identity {
-  Identity { file: @file.name, header: @header }
+pub type SealedFilter {
+  pub readonly header: Header,
+  file: io.File,
+  folder: Text,
+  name: Text,
+  cached: (Int, Block)? = none,
 }
 
-pub spec fn SealedFilter.is_file(self, path: Path, header: Header) -> Bool {
-  @file.name == path.display() and @header == header
+// For claims, which filter this is: where its file is, and the header that it's read by.
+pub data Identity { folder: Text, name: Text, header: Header }
+
+pub spec fn SealedFilter.identity(self) -> Identity {
+  Identity { folder: @folder, name: @name, header: @header }
+}
+
+pub spec fn SealedFilter.is_file(self, folder: io.Folder, name: Str, header: Header) -> Bool {
+  @folder == folder.name and @name == name and @header == header
 }
 
 // Writes a filter of all the source's fingerprints. The file is durable when this returns.
-pub fn create<S: Source>(path: Path, layout: Layout, edit source: S) -> Header {
+pub fn create<S: Source>(folder: io.Folder, name: Str, layout: Layout, edit source: S) -> Header {
   proved require source.given().is_empty()
   claim identical(source.input(), (old source).input())
   claim if succeeds {
     source.has_ended() and result.layout == layout and is_written(result, source.given())
   }
 
-  claim if succeeds { io.save_with(path: path, durable: true) returned _ }
+  claim if succeeds {
+    any io.Folder.save_with(into, saved, durable: is_durable) returned _ {
+      identical(into, folder) and saved == name and is_durable
+    }
+  }
 
   var writer = Writer.new(layout, salt: u32(Random.below(1 << 32)))
-  io.save_with(path, write => write_all(edit writer, edit source, write))
+  folder.save_with(name, write => write_all(edit writer, edit source, write))
   writer.header
 }
 
@@ -57,12 +67,14 @@ fn write_all<S: Source>(edit writer: Writer, edit source: S, write: fn([u8]) fai
   writer.finish(write)
 }
 
-pub fn open(path: Path, header: Header) -> SealedFilter {
-  claim if succeeds { result.is_file(path, header) }
+pub fn open(folder: io.Folder, name: Str, header: Header) -> SealedFilter {
+  claim if succeeds {
+    result.is_file(folder, name, header) and result.file.name == folder.name_of(name)
+  }
 
-  file = io.open(path)
+  file = folder.open(name)
   if file.size() != header.file_size() { fail Damaged { file: file.name } }
-  SealedFilter { header, file }
+  SealedFilter { header, file, folder: folder.name, name }
 }
 
 // Whether the block in its cache, and each that has been read since, is as `plan` has it.

@@ -2,14 +2,14 @@ import random
 import system { FakeDisk }
 import ./fingerprints { Width, hash_bits }
 import ./layouts { Load }
-import ./samples { read_out }
+import ./samples { here, read_out }
 import ./sources { Listed }
 
 with Fs, Disk, FileInfo, FileControl = FakeDisk.new()
 
 fn filter_of(prints: [Fingerprint], layout: Layout) -> SealedFilter {
   var source = Listed.new(prints.sorted(), batch_size: 100)
-  open("filter", create("filter", layout, edit source))
+  open(here(), "filter", create(here(), "filter", layout, edit source))
 }
 
 fn SealedFilter.has_fingerprint(edit self, fingerprint: Fingerprint) -> Bool {
@@ -53,12 +53,12 @@ test "the least and greatest fingerprints are kept, at every width" {
 test "a lookup in a damaged block fails, and doesn't miss" {
   var filter = filter_of([5], layouts.fitting(1, 20, 90))
   Fs.files["filter"] = List.filled(filter.header.file_size(), u8(0))
-  filter = open("filter", filter.header)
+  filter = open(here(), "filter", filter.header)
   expect filter.has_fingerprint(5) fails Damaged { file: "filter" }
 }
 
 test "a file that has lost its end is refused" {
   header = filter_of(random_prints(2000, 20), layouts.fitting(2000, 20, 90)).header
   io.save("filter", io.read("filter")[..header.block_size()])
-  expect open("filter", header) fails Damaged { file: "filter" }
+  expect open(here(), "filter", header) fails Damaged { file: "filter" }
 }

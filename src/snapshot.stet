@@ -14,11 +14,14 @@ import ./store
 pub type Snapshot { pub readonly manifest: Manifest, open: OpenFilter, sealed: List<SealedFilter> }
 
 // Opens the seasons that haven't expired by `today`.
-pub fn as_of(folder: Path, today: Date) -> Snapshot {
+pub fn as_of(folder: io.Folder, today: Date) -> Snapshot {
   claim if succeeds { result.manifest.is_complete(today) }
 
   // It has just the files that the folder's manifest lists for those seasons.
-  claim if succeeds { store.load_manifest(folder) returned (result.manifest) }
+  claim if succeeds {
+    any store.load_manifest(from) returned (result.manifest) { identical(from, folder) }
+  }
+
   claim if succeeds {
     are_opened(
       result.sealed,
@@ -29,8 +32,9 @@ pub fn as_of(folder: Path, today: Date) -> Snapshot {
 
   claim if succeeds {
     if result.manifest.log is some(log) and not result.manifest.is_expired(log.season, today) {
-      any hash_log.replay(path, extent) returned replayed {
-        path == store.path_of(folder, log.name())
+      any hash_log.replay(from, name, extent) returned replayed {
+        identical(from, folder)
+          and name == log.name()
           and extent == log.extent
           and identical(replayed, result.open)
       }
@@ -44,26 +48,23 @@ pub fn as_of(folder: Path, today: Date) -> Snapshot {
   view
 }
 
-spec fn are_opened(filters: [SealedFilter], folder: Path, files: [FilterFile]) -> Bool {
+spec fn are_opened(filters: [SealedFilter], folder: io.Folder, files: [FilterFile]) -> Bool {
   opaque
-  filters.size == files.size and every index, file in files {
-    filters[index].is_file(store.path_of(folder, file.name()), file.header)
-  }
+  filters.size == files.size
+    and every index, file in files { filters[index].is_file(folder, file.name(), file.header) }
 }
 
 // Reads every file of every season, and fails if one is damaged. Returns the manifest that it used.
-pub fn verify(folder: Path) -> Manifest {
+pub fn verify(folder: io.Folder) -> Manifest {
   claim if succeeds {
     every file in result.filters {
-      any readout.verify(filter) returned _ {
-        filter.is_file(store.path_of(folder, file.name()), file.header)
-      }
+      any readout.verify(filter) returned _ { filter.is_file(folder, file.name(), file.header) }
     }
   }
 
   claim if succeeds and result.log is some(log) {
-    any hash_log.replay(path, extent) returned _ {
-      path == store.path_of(folder, log.name()) and extent == log.extent
+    any hash_log.replay(from, name, extent) returned _ {
+      identical(from, folder) and name == log.name() and extent == log.extent
     }
   }
 
@@ -85,7 +86,7 @@ spec fn is_verified(filter: SealedFilter) -> Bool {
   any readout.verify(read) returned _ { read.identity() == filter.identity() }
 }
 
-fn of_seasons(folder: Path, is_wanted: fn(Manifest, Season) -> Bool) -> Snapshot {
+fn of_seasons(folder: io.Folder, is_wanted: fn(Manifest, Season) -> Bool) -> Snapshot {
   loop {
     manifest = store.load_manifest(folder)
     return open_files(folder, manifest, season => is_wanted(manifest, season)) catch io.Error(e) {
@@ -96,20 +97,20 @@ fn of_seasons(folder: Path, is_wanted: fn(Manifest, Season) -> Bool) -> Snapshot
   }
 }
 
-fn open_files(folder: Path, manifest: Manifest, is_wanted: fn(Season) -> Bool) -> Snapshot {
+fn open_files(folder: io.Folder, manifest: Manifest, is_wanted: fn(Season) -> Bool) -> Snapshot {
   var open = OpenFilter.new()
   if manifest.log is some(log) and is_wanted(log.season) {
-    open = hash_log.replay(store.path_of(folder, log.name()), log.extent)
+    open = hash_log.replay(folder, log.name(), log.extent)
   }
 
   sealed = open_filters(folder, manifest.filters.filter(file => is_wanted(file.season)))
   Snapshot { manifest, open, sealed }
 }
 
-fn open_filters(folder: Path, files: [FilterFile]) -> List<SealedFilter> {
+fn open_filters(folder: io.Folder, files: [FilterFile]) -> List<SealedFilter> {
   claim if succeeds { are_opened(result, folder, files) }
 
-  files.map(file => sealed_filter.open(store.path_of(folder, file.name()), file.header))
+  files.map(file => sealed_filter.open(folder, file.name(), file.header))
 }
 
 // Says for each hash whether it may have been recorded. Each filter is asked in the order of the

@@ -15,7 +15,7 @@ import ./filter_writer { Header }
 import ./fingerprints { Hash }
 import ./hash_log { Extent }
 import ./layouts { Load }
-import ./manifests { FilterFile, LogFile, Manifest, Settings }
+import ./manifests { FilterFile, LogFile, Manifest, Settings, filter_name }
 import ./merge_plan { Merge, Sizes }
 import ./open_filter { OpenFilter }
 import ./pairs { HashKey }
@@ -28,21 +28,20 @@ pub table Refusal  | message: Literal {
   not_empty        | "a new store needs an empty folder"
   limit_too_strict | "no fingerprints are long enough for that many pairs at that rate"
   season_deleted   | "a season that hadn't expired by that day has been deleted; is the date right?"
-  store_replaced   | "another store has taken that folder since the check began"
+  store_replaced   | "another store has taken that folder since the command began"
 }
 
-pub type Store { folder: Path, pub readonly manifest: Manifest, _lock: io.Lock }
+// `folder` is the one that was locked, wherever `path` has come to lead since.
+pub type Store { path: Path, folder: io.Folder, pub readonly manifest: Manifest, _lock: io.Lock }
 
-pub fn create(folder: Path, settings: Settings) {
+pub fn create(path: Path, settings: Settings) {
   if rates.affordable_width(settings.expected_pairs, 0, rates.one_in(settings.one_in)) is none {
     fail Refusal.limit_too_strict
   }
 
-  io.make_folders(folder)
-  _lock = io.lock("{folder}/")
-  if io.list_names(folder).any(name => not file_trees.is_unfinished(name)) {
-    fail Refusal.not_empty
-  }
+  folder = io.Folder.open_or_create(path)
+  _lock = folder.lock()
+  if folder.list_names().any(name => not file_trees.is_unfinished(name)) { fail Refusal.not_empty }
 
   var key: HashKey = [0; 16]
   key.copy_from(Random.bytes(key.size))
@@ -50,31 +49,37 @@ pub fn create(folder: Path, settings: Settings) {
 }
 
 // Waits until no other command is changing the store.
-pub fn open(folder: Path) -> Store {
-  lock = io.lock("{folder}/") catch io.Error { reason: :missing, .. } { fail Refusal.no_store }
+pub fn open(path: Path) -> Store {
+  folder = io.Folder.open_to_edit(path) catch io.Error { reason: :missing, .. } {
+    fail Refusal.no_store
+  }
+
+  lock = folder.lock()
   manifest = load_manifest(folder)
-  var store = Store { folder, manifest, _lock: lock }
+  var store = Store { path, folder, manifest, _lock: lock }
 
   // What a killed command left may take up the room that this one needs.
-  _ = file_changes.remove_temps(folder)
-  if io.list_names(folder).any(name => manifest.is_leftover(name)) { store.commit(manifest) }
+  _ = file_changes.remove_temps(path)
+  if store.folder.list_names().any(name => manifest.is_leftover(name)) { store.commit(manifest) }
   store
 }
 
-pub fn path_of(folder: Path, name: Str) -> Path { "{folder}/{name}" }
-
-pub fn load_manifest(folder: Path) -> Manifest {
-  path: Path = "{folder}/manifest"
-  saved = io.read(path) catch io.Error { reason: :missing, .. } { fail Refusal.no_store }
-  manifests.decode(saved) else fail Damaged { file: path.display() }
+pub fn open_to_read(path: Path) -> io.Folder {
+  io.Folder.open_to_read(path) catch io.Error { reason: :missing, .. } { fail Refusal.no_store }
 }
 
-fn save_manifest(folder: Path, manifest: Manifest) {
-  io.save("{folder}/manifest", manifest.encode())
+pub fn load_manifest(folder: io.Folder) -> Manifest {
+  saved = folder.read("manifest") catch io.Error { reason: :missing, .. } { fail Refusal.no_store }
+  manifests.decode(saved) else fail Damaged { file: folder.name_of("manifest") }
+}
+
+fn save_manifest(folder: io.Folder, manifest: Manifest) {
+  folder.save("manifest", manifest.encode())
 }
 
 // Seals the log, and merges each season into as few filters as the limit allows.
 pub fn Store.compact(edit self) {
+  @refuse_if_replaced()
   @seal_log()
   @merge_all(:any_sizes)
 }
@@ -91,8 +96,11 @@ pub fn Store.delete_expired(edit self, today: Date) { @commit(@manifest.without_
 // Whether `filter` is what the listed log was found to hold.
 spec fn Store.has_replayed(self, filter: OpenFilter) -> Bool {
   if @manifest.log is some(log) {
-    any hash_log.replay(path, extent) returned replayed {
-      path == @path(log.name()) and extent == log.extent and identical(replayed, filter)
+    any hash_log.replay(from, name, extent) returned replayed {
+      identical(from, @folder)
+        and name == log.name()
+        and extent == log.extent
+        and identical(replayed, filter)
     }
   } else {
     filter.is_empty()
@@ -101,7 +109,7 @@ spec fn Store.has_replayed(self, filter: OpenFilter) -> Bool {
 
 fn Store.open_filter(self) -> OpenFilter {
   log = @manifest.log else return OpenFilter.new()
-  hash_log.replay(@path(log.name()), log.extent)
+  hash_log.replay(@folder, log.name(), log.extent)
 }
 
 // It commits even if no hash is new, as the last command may have died before its commit was
@@ -118,8 +126,9 @@ fn Store.append(edit self, hashes: [Hash], season: Season) {
       } else {
         committed.log is some(log)
           and log.season == season
-          and any hash_log.append(path, from, added) returned to {
-            path == store.path(log.name())
+          and any hash_log.append(into, name, from, added) returned to {
+            identical(into, store.folder)
+              and name == log.name()
               and from == (store.manifest.log?.extent else Extent {})
               and added == hashes
               and to == log.extent
@@ -130,7 +139,7 @@ fn Store.append(edit self, hashes: [Hash], season: Season) {
   var next = copy @manifest
   if not hashes.is_empty() {
     var log = @manifest.log else LogFile { id: next.take_id(), season }
-    log.extent = hash_log.append(@path(log.name()), log.extent, hashes)
+    log.extent = hash_log.append(@folder, log.name(), log.extent, hashes)
     next.log = log
   }
 
@@ -172,17 +181,17 @@ fn Store.replace_log(edit self, filter: OpenFilter, season: Season) {
     committed.filters.last() is some(made)
       and store.manifest.replaces([], made, committed)
       and made.season == season
-      and any building.seal(source, width, _, path) returned header {
+      and any building.seal(source, width, _, into, name) returned header {
         identical(source, filter)
           and width == store.manifest.width_to_seal(filter.count)
-          and store.is_at(made, path, header)
+          and store.is_at(made, into, name, header)
       }
   }
 
   var next = copy @manifest
   id = next.take_id()
   width = next.width_to_seal(filter.count)
-  header = building.seal(filter, width, next.settings.load, @filter_path(id))
+  header = building.seal(filter, width, next.settings.load, @folder, filter_name(id))
   next.filters.push(FilterFile { id, season, header })
   next.log = none
   @commit(next)
@@ -211,17 +220,18 @@ fn Store.merge(edit self, merge: Merge) {
     committed.filters.last() is some(made)
       and store.manifest.replaces([merge.smaller, merge.larger], made, committed)
       and committed.log == store.manifest.log
-      and any building.merge(first, second, _, path) returned header {
+      and any building.merge(first, second, _, into, name) returned header {
         store.is_opened(merge.smaller, first)
           and store.is_opened(merge.larger, second)
-          and store.is_at(made, path, header)
+          and store.is_at(made, into, name, header)
       }
   }
 
   Merge { smaller, larger } = merge
   var next = copy @manifest
   id = next.take_id()
-  header = building.merge(@sealed(smaller), @sealed(larger), next.settings.load, @filter_path(id))
+  header =
+    building.merge(@sealed(smaller), @sealed(larger), next.settings.load, @folder, filter_name(id))
   next.remove(smaller)
   next.remove(larger)
   made = FilterFile { id, season: larger.season, header }
@@ -240,50 +250,64 @@ fn Store.resize_filter(edit self, index: Size) {
       and store.manifest.replaces([used], made, committed)
       and committed.log == store.manifest.log
       and made.season == used.season
-      and any building.resize(source, _, path) returned header {
-        store.is_opened(used, source) and store.is_at(made, path, header)
+      and any building.resize(source, _, into, name) returned header {
+        store.is_opened(used, source) and store.is_at(made, into, name, header)
       }
   }
 
   var next = copy @manifest
   id = next.take_id()
   file = @manifest.filters[index]
-  header = building.resize(@sealed(file), next.settings.load, @filter_path(id))
+  header = building.resize(@sealed(file), next.settings.load, @folder, filter_name(id))
   next.filters[index] = FilterFile { ..file, id, header }
   @commit(next)
 }
 
 spec fn Store.is_opened(self, file: FilterFile, filter: SealedFilter) -> Bool {
-  filter.is_file(@path(file.name()), file.header)
+  filter.is_file(@folder, file.name(), file.header)
 }
 
-spec fn Store.is_at(self, file: FilterFile, path: Path, header: Header) -> Bool {
-  @path(file.name()) == path and file.header == header
+spec fn Store.is_at(self, file: FilterFile, folder: io.Folder, name: Str, header: Header) -> Bool {
+  identical(folder, @folder) and file.name() == name and file.header == header
 }
 
 fn Store.sealed(self, file: FilterFile) -> SealedFilter {
-  sealed_filter.open(@filter_path(file.id), file.header)
+  sealed_filter.open(@folder, file.name(), file.header)
 }
 
 fn Store.commit(edit self, take next: Manifest) {
   proved require @manifest.may_become(next)
   claim @manifest == old next or (fails and @manifest == old @manifest)
-  claim if succeeds { save_manifest(@folder, old next) returned _ }
+  claim if succeeds { save_manifest returned _ }
+
+  // What it replaces is the manifest that the change was worked out from, in the locked folder.
+  claim before save_manifest(into, saved) {
+    identical(into, old @folder)
+      and saved == old next
+      and last load_manifest(from) returned found
+      and identical(from, into)
+      and found == old @manifest
+  }
 
   // No file is removed until the new manifest is safely on the disk.
-  claim before io.remove(_, _) { io.save(durable: true) returned _ }
-  claim before io.remove(_, _) {
+  claim before io.Folder.remove(_, _, _) { io.Folder.save(durable: true) returned _ }
+  claim before io.Folder.remove(_, _, _) {
     last save_manifest(_, saved) returned _ and saved == old next
   }
 
+  @refuse_if_replaced()
   save_manifest(@folder, next)
   @manifest = next
-  for name in io.list_names(@folder) {
+  for name in @folder.list_names() {
     // If a power cut brings a leftover back, the next commit removes it.
-    if @manifest.is_leftover(name) { io.remove(@path(name), durable: false) }
+    if @manifest.is_leftover(name) { @folder.remove(name, durable: false) }
   }
 }
 
-fn Store.path(self, name: Str) -> Path { path_of(@folder, name) }
-
-fn Store.filter_path(self, id: Size) -> Path { @path(manifests.filter_name(id)) }
+// The lock keeps out other commands, but not someone who moves the store or restores it from a
+// copy. So a change asks this before it writes anything, and again before it commits.
+fn Store.refuse_if_replaced(self) {
+  there = io.stat(@path) else fail Refusal.no_store
+  is_in_place = @folder.stat() is some(locked) and locked.is_same_file(there)
+  if not is_in_place or load_manifest(@folder) != @manifest { fail Refusal.store_replaced }
+}

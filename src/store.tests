@@ -18,7 +18,7 @@ fn record_numbers(numbers: [Int], today: Date = winter) {
 }
 
 fn found(numbers: [Int], today: Date = winter) -> List<Bool> {
-  var view = snapshot.as_of("db", today)
+  var view = snapshot.as_of(open_to_read("db"), today)
   view.has_each(hashes_of(numbers))
 }
 
@@ -59,7 +59,7 @@ test "a store is never made over another, nor with a limit that it can't keep" {
 }
 
 fn filter_counts() -> List<Int> {
-  load_manifest("db").filters.map(filter => Int(filter.count()))
+  load_manifest(open_to_read("db")).filters.map(filter => Int(filter.count()))
 }
 
 test "full filters merge as they're sealed, and compacting merges the rest" {
@@ -84,11 +84,11 @@ test "a resize rewrites every filter, and leaves each in its season" {
   create("db", Settings { ..small, expected_pairs: 1000 })
   record_numbers(List.filled_by(28, number => Int(number)))
   record_numbers([100, 101, 102, 103, 104], spring)
-  before = load_manifest("db")
+  before = load_manifest(open_to_read("db"))
 
   var store = open("db")
   store.resize(1)
-  after = load_manifest("db")
+  after = load_manifest(open_to_read("db"))
   expect filter_counts() == [16, 8, 4, 4] and after.log == before.log
   for index, file in after.filters {
     expect file.season == before.filters[index].season
@@ -201,7 +201,7 @@ test "a new filter that doesn't read back replaces nothing" {
   create("db", Settings { ..small, expected_pairs: 1000 })
   numbers = List.filled_by(13, number => Int(number))
   record_numbers(numbers)
-  before = load_manifest("db")
+  before = load_manifest(open_to_read("db"))
   expect filter_counts() == [8, 4] and before.logged_count() == 1
 
   var store = open("db")
@@ -213,6 +213,6 @@ test "a new filter that doesn't read back replaces nothing" {
     }
   }
 
-  expect snapshot.verify("db") == before
+  expect snapshot.verify(open_to_read("db")) == before
   expect not found(numbers).has(false)
 }
