@@ -108,6 +108,15 @@ test "a pair is hidden whatever its ids are made of" with scenarios {
   })
 }
 
+test "pairs from joined files are hidden, though each file had a byte-order mark" with scenarios {
+  with_store(() => {
+    second_file = "\u{feff}ann cy\n"
+    expect output_of("record db", "\u{feff}ann bo\n{second_file}") == "recorded 2 pairs\n"
+    expect output_of("check db", second_file) == ""
+    expect output_of("check db", "ann bo\nann cy\n") == ""
+  })
+}
+
 test "a check hides a pair that was recorded while it waited for its input" with scenarios {
   with_store(() => {
     check = start_command("check db")
