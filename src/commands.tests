@@ -43,3 +43,39 @@ test "a bad line in a later batch stops a check, once all before it are answered
   expect check("db", "candidates", today, each(2, 3)) fails BadLine { number: 5 }
   expect Stdout.out.utf8() == lines_of([1, 2, 3, 4])
 }
+
+// What may come before an id without showing.
+table Padding | text: Str {
+  space       | " "
+  tab         | "\t"
+  mark        | "\u{feff}"
+}
+
+data Spelling { before: List<Padding>, between: List<Padding>, profile: Profile? }
+
+fn padded(padding: [Padding]) -> Text { padding.map(piece => piece.text).join("") }
+
+fn Spelling.line(self) -> Text {
+  profile = @profile else return "{padded(@before)}\n"
+  "{padded(@before)}ann {padded(@between)}{profile}\n"
+}
+
+fn file_of(spellings: [Spelling]) -> Text { spellings.map(spelling => spelling.line()).join("") }
+
+test "a line means the pair that it shows, however it's padded and wherever it stands" (
+  recorded: List<Spelling>,
+  candidates: List<Spelling>,
+) {
+  store.create("db", strict)
+  io.save("recorded", file_of(recorded))
+  record("db", "recorded", today)
+  Stdout.out.clear()
+
+  // A mark at the very start belongs to the file, and so isn't printed.
+  io.save("candidates", "\u{feff}{file_of(candidates)}")
+  check("db", "recorded", today)
+  check("db", "candidates", today)
+  expect Stdout.out.utf8() == file_of(candidates.filter(candidate => {
+    candidate.profile is not none and recorded.all(pair => pair.profile != candidate.profile)
+  }))
+}
