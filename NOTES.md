@@ -15,7 +15,7 @@
 
 ## Other rules
 - A pair has a direction, and ids are compared byte for byte. So `ann bo` hides neither `bo ann` nor `Ann bo`, and `7` isn't `007`.
-- A byte-order mark is dropped at the start of the input. Anywhere else it's part of an id.
+- A byte-order mark before an id isn't part of it, so files that begin with one can be joined.
 - Blank lines are skipped. At any other line that isn't a pair, a command stops, once it has recorded or answered the lines before it.
 - `check` prints safe lines as they were given, in order and with any repeats. It records nothing.
 - `record` counts repeats in what it prints. Recording a pair again in a later season hides it until that season expires.

@@ -146,7 +146,7 @@ fn read_pairs<E>(input: Path?, key: HashKey, handle: fn([u8], Hash) fails E) -> 
     number += 1
     if pairs.parse(line) is some(pair) {
       handle(line, pair.hash(key))
-    } else if not line.trim().is_empty() {
+    } else if not pairs.is_blank(line) {
       fail BadLine { number }
     }
   }) catch BadLine(line) {

@@ -10,10 +10,24 @@ pub type HashKey = [u8; 16]
 
 pub fn parse(line: [u8]) -> Pair? {
   var words = line.words()
-  member = try words.next()
-  profile = try words.next()
-  if words.next() is not none { return none }
+  member = try next_id(edit words)
+  profile = try next_id(edit words)
+  if next_id(edit words) is not none { return none }
   Pair { member, profile }
+}
+
+pub fn is_blank(line: [u8]) -> Bool {
+  var words = line.words()
+  next_id(edit words) is none
+}
+
+// A file may begin with a byte-order mark, so joining files can put one before any id.
+fn next_id(edit words: ByteWordParts) -> [u8]? {
+  loop {
+    var id = try words.next()
+    while id.strip_prefix("\u{feff}") is some(rest) { id = rest }
+    if not id.is_empty() { return id }
+  }
 }
 
 // Stores hold nothing but these hashes, so a change here would make them forget every pair.
