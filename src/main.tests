@@ -1,7 +1,7 @@
 // These tests run the real main on a simulated machine, whose clock starts on 2027-03-01.
 import server/scenarios {
-  CommandResult, check_all_or_nothing, check_concurrent, move_clock, power_loss, read_file_bytes,
-  remove_file, run_command, start_command, write_file,
+  CommandResult, check_all_or_nothing, check_concurrent, move_clock, power_loss, read_file,
+  read_file_bytes, remove_file, run_command, start_command, write_file,
 }
 import ./scenes { output_of, pair_lines }
 
@@ -65,6 +65,15 @@ test "init refuses a used folder and impossible settings" with scenarios {
     ] {
       expect run_command("init other {option}").exit_code == 2
     }
+  })
+}
+
+test "a day's pairs can be recorded from a file in the store's folder" with scenarios {
+  with_store(() => {
+    write_file("db/20270301.log", "ann bo\n")
+    outcome = run_command("record db db/20270301.log")
+    expect read_file("db/20270301.log") == "ann bo\n"
+    expect outcome == CommandResult { stdout: "recorded 1 pair\n" }
   })
 }
 
