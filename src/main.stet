@@ -13,8 +13,9 @@ import ./sealed_filter
 import ./seasons { Kept }
 import ./store { Refusal }
 
-// Once a store is made, its manifest is replaced only by a commit, which has rules of its own.
+// Only a commit replaces a manifest or removes a file, and it has rules of its own.
 claim never uses store.save_manifest except [store.create, store.Store.commit]
+claim never uses io.Folder.remove except [store.Store.commit]
 
 // Files are changed only through an open folder, as a path may come to mean another store. The one
 // exception clears away abandoned saves, which harms no store.

@@ -36,7 +36,9 @@ pub data Manifest {
 
 Manifest is Bytes { is_saved = true }
 
-pub fn LogFile.name(self) -> Text { "{@id}.log" }
+fn log_name(id: Size) -> Text { "{id}.log" }
+
+pub fn LogFile.name(self) -> Text { log_name(@id) }
 
 pub fn filter_name(id: Size) -> Text { "{id}.filter" }
 
@@ -158,6 +160,11 @@ pub fn Manifest.is_leftover(self, name: Str) -> Bool {
   }
 
   claim if @log is some(log) and log.name() == name { not result }
+
+  // Nor is one that the store can't have made. A change takes one id before it commits.
+  claim if result {
+    any id in 1..=@next_id { name == log_name(id) or name == filter_name(id) }
+  }
 
   (id, some("log" | "filter")) = name.cut('.') else return false
   id.to_u64() is not none

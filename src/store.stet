@@ -289,7 +289,8 @@ fn Store.commit(edit self, take next: Manifest) {
       and found == old @manifest
   }
 
-  // No file is removed until the new manifest is safely on the disk.
+  // Only leftovers are removed, and not until the new manifest is safely on the disk.
+  claim before io.Folder.remove(_, name, _) { (old next).is_leftover(name) }
   claim before io.Folder.remove(_, _, _) { io.Folder.save(durable: true) returned _ }
   claim before io.Folder.remove(_, _, _) {
     last save_manifest(_, saved) returned _ and saved == old next
