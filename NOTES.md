@@ -25,6 +25,7 @@
 - `check` ignores an expired season at once, but only `expire` deletes it, and only by the clock. Until then it counts towards the estimated rate.
 - `check` refuses to answer for a day on which a deleted season hadn't yet expired, as it might after a clock has been wrong.
 - `check` stops with a refusal if another store has taken its folder since it began. So does a command that changes the store, even if it's a copy that has been restored, and it leaves the newcomer as it is.
+- Other files in STORE are left alone, unless they're named `N.log` or `N.filter` for a number that the store has reached. Those are removed.
 - STORE may be a symbolic link, but the files in it may not.
 - A merge that the limit refuses isn't an error. The filters stay apart.
 - There's no repair for a damaged file. Commands that need it fail until the store is restored from a copy, or, for a log or a filter, until its season has expired and been deleted.

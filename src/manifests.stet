@@ -166,8 +166,9 @@ pub fn Manifest.is_leftover(self, name: Str) -> Bool {
     any id in 1..=@next_id { name == log_name(id) or name == filter_name(id) }
   }
 
-  (id, some("log" | "filter")) = name.cut('.') else return false
-  id.to_u64() is not none
+  id = name.cut('.').0.to_int() else return false
+  1 <= id <= @next_id
+    and (name == log_name(id) or name == filter_name(id))
     and not (@log is some(log) and log.name() == name)
     and not @filters.any(filter => filter.name() == name)
 }

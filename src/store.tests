@@ -45,9 +45,12 @@ test "a new season seals the last one's log" {
 
 test "what a crash left is cleared away, and nothing else" {
   create("db", small)
-  for name in ["1.log", "7.filter", "notes.txt"] { io.save("db/{name}", "left here") }
+  for name in ["1.log", "1.filter", "01.log", "7.filter", "notes.txt"] {
+    io.save("db/{name}", "left here")
+  }
+
   record_numbers([1])
-  expect io.list_names("db") == ["1.log", "manifest", "notes.txt"]
+  expect io.list_names("db") == ["01.log", "1.log", "7.filter", "manifest", "notes.txt"]
   expect found([1]) == [true]
 }
 
