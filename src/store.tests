@@ -77,6 +77,17 @@ test "full filters merge as they're sealed, and compacting merges the rest" {
   expect not found(numbers).has(false)
 }
 
+// This limit has room for 262,144 whole hashes.
+test "compacting after every record doesn't use up the limit" {
+  create("db", Settings { ..small, one_in: 1 << 44, expected_pairs: 8 })
+  for number in 0..400 {
+    record_numbers([number])
+    var store = open("db")
+    store.compact()
+    expect store.manifest.rate() <= store.manifest.limit()
+  }
+}
+
 test "a merge stores a pair once, however often it was recorded" {
   create("db", small)
   for _ in 0..3 { record_numbers([1, 2, 3, 4]) }
