@@ -34,21 +34,43 @@ test "other seasons and the log count towards the limit" {
   expect planned_ids(manifest) is none
 }
 
+fn seal_and_merge(edit manifest: Manifest, count: Size, sizes: Sizes) {
+  id = manifest.take_id()
+  manifest.filters.push(filter_file(id, count, manifest.width_to_seal(count)))
+  while next(manifest, sizes) is some(Merge { smaller, larger }) {
+    width = min(smaller.width(), larger.width())
+    merged = filter_file(manifest.take_id(), smaller.count() + larger.count(), width)
+    manifest.remove(smaller)
+    manifest.remove(larger)
+    manifest.filters.push(merged)
+  }
+}
+
 test "a store that grows to 200 times its expected size keeps its limit, and has few filters" {
   var manifest = manifest_of([])
   for _ in 0..2048 {
-    id = manifest.take_id()
-    manifest.filters.push(filter_file(id, 100, manifest.width_to_seal(100)))
-    while next(manifest, :similar) is some(Merge { smaller, larger }) {
-      width = min(smaller.width(), larger.width())
-      merged = filter_file(manifest.take_id(), smaller.count() + larger.count(), width)
-      manifest.remove(smaller)
-      manifest.remove(larger)
-      manifest.filters.push(merged)
-    }
-
+    seal_and_merge(edit manifest, 100, :similar)
     expect manifest.filters.sum(filter => F64(filter.count()) / F64(1 << filter.width()))
       <= 1.0 / 1024.0
     expect manifest.filters.size <= 24 and manifest.filters.all(filter => filter.width() <= 45)
+  }
+}
+
+type Exponent = Int where 0 <= it <= 9
+data Sealing { exponent: Exponent, sizes: Sizes }
+type Routine = List<Sealing> where 1 <= it.size <= 6
+
+// The store expects 1,024 pairs, for which it needs up to 22 bits.
+test "however a store is sealed and compacted, doubling it costs at most three bits" (
+  routine: Routine,
+) {
+  var manifest = manifest_of([]), turn = 0
+  for doublings in 0..=5 {
+    while manifest.sealed_count() < 1024 << doublings {
+      expect manifest.width_to_seal(1) <= 22 + 3 * doublings
+      sealing = routine[turn % routine.size]
+      seal_and_merge(edit manifest, 1 << sealing.exponent, sealing.sizes)
+      turn += 1
+    }
   }
 }
