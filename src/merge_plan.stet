@@ -5,6 +5,10 @@
 import ./manifests { FilterFile, Manifest }
 import ./rates { Rate }
 
+// A merge doesn't cut fingerprints much shorter than a new filter's. Otherwise many small merges,
+// each of them affordable, would leave none of the limit for the pairs that are still to come.
+const max_bits_below_new = 2
+
 // Merging only filters of a similar size rewrites each fingerprint about once for each time that
 // its season doubles.
 pub type Sizes = similar | any_sizes
@@ -15,10 +19,13 @@ pub data Merge { smaller: FilterFile, larger: FilterFile }
 pub fn next(manifest: Manifest, sizes: Sizes) -> Merge? {
   claim if result is some(merge) { is_allowed(manifest, merge) }
 
+  shortest = manifest.width_to_seal(0) - max_bits_below_new
   by_size = manifest.filters.sorted_by(filter => filter.count())
   for position, larger in by_size {
     for smaller in by_size[..position] {
       if sizes is :similar and larger.count() * 2 > smaller.count() * 3 { continue }
+      is_shortening = smaller.width() != larger.width()
+      if is_shortening and min(smaller.width(), larger.width()) < shortest { continue }
       merge = Merge { smaller, larger }
       if is_allowed(manifest, merge) { return merge }
     }
