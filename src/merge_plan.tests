@@ -34,6 +34,12 @@ test "other seasons and the log count towards the limit" {
   expect planned_ids(manifest) is none
 }
 
+// Such a store gains a filter at every seal. This test fails by running out of time.
+test "a store that's over its limit finds at once that it has nothing to merge" {
+  filters = List.filled_by(10_000, id => filter_file(id, 100, 62))
+  expect planned_ids(manifest_of(filters, one_in: 1 << 60), each(Sizes.all)) is none
+}
+
 fn seal_and_merge(edit manifest: Manifest, count: Size, sizes: Sizes) {
   id = manifest.take_id()
   manifest.filters.push(filter_file(id, count, manifest.width_to_seal(count)))
