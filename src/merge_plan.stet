@@ -19,6 +19,9 @@ pub data Merge { smaller: FilterFile, larger: FilterFile }
 pub fn next(manifest: Manifest, sizes: Sizes) -> Merge? {
   claim if result is some(merge) { is_allowed(manifest, merge) }
 
+  // The store isn't added up again for each merge that's weighed.
+  claim Manifest.rate.calls.size <= 1
+
   shortest = manifest.width_to_seal(0) - max_bits_below_new
   by_size = manifest.filters.sorted_by(filter => filter.count())
   for position, larger in by_size {
