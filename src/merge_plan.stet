@@ -22,6 +22,9 @@ pub fn next(manifest: Manifest, sizes: Sizes) -> Merge? {
   // The store isn't added up again for each merge that's weighed.
   claim Manifest.rate.calls.size <= 1
 
+  (rate, limit) = (manifest.rate(), manifest.limit())
+  if rate > limit { return none }
+
   shortest = manifest.width_to_seal(0) - max_bits_below_new
   by_size = manifest.filters.sorted_by(filter => filter.count())
   for position, larger in by_size {
@@ -30,7 +33,7 @@ pub fn next(manifest: Manifest, sizes: Sizes) -> Merge? {
       is_shortening = smaller.width() != larger.width()
       if is_shortening and min(smaller.width(), larger.width()) < shortest { continue }
       merge = Merge { smaller, larger }
-      if is_allowed(manifest, merge) { return merge }
+      if merge.fits(rate, limit) { return merge }
     }
   }
 
@@ -38,8 +41,15 @@ pub fn next(manifest: Manifest, sizes: Sizes) -> Merge? {
 }
 
 pub fn is_allowed(manifest: Manifest, merge: Merge) -> Bool {
-  merge.smaller.season == merge.larger.season
-    and rates.can_afford(manifest.rate(), rate_after(manifest, merge), manifest.limit())
+  merge.fits(manifest.rate(), manifest.limit())
+}
+
+// This supposes that the two filters share no fingerprint. If they do, the rate comes out lower.
+fn Merge.fits(self, rate: Rate, limit: Rate) -> Bool {
+  if @smaller.season != @larger.season { return false }
+  merged =
+    rates.of_filter(@smaller.count() + @larger.count(), min(@smaller.width(), @larger.width()))
+  rates.can_afford(rate, rate + merged - @smaller.rate() - @larger.rate(), limit)
 }
 
 // The store that a merge really leaves has no higher a rate than the plan allowed for.
@@ -56,11 +66,4 @@ pub proof fn stays_within_limit(
   claim after.rate() <= manifest.limit()
 
   prove made.rate() <= rates.of_filter(merge.smaller.count() + merge.larger.count(), made.width())
-}
-
-// This supposes that the two filters share no fingerprint. If they do, the rate comes out lower.
-fn rate_after(manifest: Manifest, merge: Merge) -> Rate {
-  Merge { smaller, larger } = merge
-  merged = rates.of_filter(smaller.count() + larger.count(), min(smaller.width(), larger.width()))
-  manifest.rate() + merged - smaller.rate() - larger.rate()
 }
