@@ -5,6 +5,7 @@ import ./batches { Batch }
 import ./fingerprints { Hash }
 import ./layouts { Load }
 import ./manifests { Manifest }
+import ./pair_reader { BadLine, PairReader }
 import ./pairs { HashKey }
 import ./seasons
 import ./snapshot { Snapshot }
@@ -14,23 +15,31 @@ import ./store
 // Candidates are answered this many at a time, which bounds the memory that a check needs.
 const usual_batch_size = 1 << 20
 
-// Reading stops at such a line. The lines before it are still recorded or answered.
-pub data BadLine { number: Int }
-
 pub fn record(folder: Path, input: Path?, today: Date) {
   // Nobody is told that pairs are recorded until the store has committed them.
   claim before say(_) {
     any store.Recording.finish(finished) returned _ { finished.season == seasons.of(today) }
   }
 
-  var recording = store.open(folder).start_recording(seasons.of(today)), count = 0
-  key = recording.store.manifest.key
-  bad_line = read_pairs(input, key, (_, hash) => {
-    claim if succeeds { store.Recording.add(hash: hash) returned _ }
+  // By then the store has been given every pair of the input, hashed with its own key.
+  claim before store.Recording.finish(finished) {
+    last PairReader.next returned none
+      and every PairReader.next(reader) returned _ { reader.key == finished.store.manifest.key }
+  }
 
-    recording.add(hash)
+  claim before store.Recording.finish(_) {
+    after PairReader.next(_) returned some(pair) { store.Recording.add(hash: pair.hash) returned _ }
+  }
+
+  var recording = store.open(folder).start_recording(seasons.of(today)), count = 0
+  var reader = PairReader.new(input, recording.store.manifest.key)
+  while reader.next() is some(pair) {
+    invariant reader.key == recording.store.manifest.key
+    invariant every PairReader.next(earlier) returned _ { earlier.key == reader.key }
+
+    recording.add(pair.hash)
     count += 1
-  })
+  }
 
   manifest = recording.finish()
   say("recorded {counted(count, "pair")}")
@@ -38,7 +47,7 @@ pub fn record(folder: Path, input: Path?, today: Date) {
     io.print_error("seen: warning: the store has outgrown its limit on wrongly hidden profiles")
   }
 
-  if bad_line is some(line) { fail line }
+  if reader.bad_line is some(line) { fail line }
 }
 
 pub fn check(folder: Path, input: Path?, today: Date, batch_size: Size = usual_batch_size) {
@@ -52,28 +61,35 @@ pub fn check(folder: Path, input: Path?, today: Date, batch_size: Size = usual_b
   }
 
   claim never uses Stdout except [print_safe]
+
+  // The batches are the whole of the input, in order, and each begins where the last one ended.
+  claim before print_safe(_, _, batch, _) {
+    answered = print_safe.calls.size * batch_size
+    last PairReader.next(reader) returned found
+      and answered <= reader.given.size
+      and batch.lines == reader.given[answered..]
+      and (found is none or batch.lines.size == batch_size)
+  }
+
   claim if succeeds or fails BadLine(_) {
-    after Batch.add(_, _, _) returned _ { print_safe returned _ }
+    last PairReader.next returned none
+      and after PairReader.next(_) returned _ { print_safe returned _ }
   }
 
   key = store.load_manifest(store.open_to_read(folder)).key
-  var batch = Batch.new()
-  bad_line = read_pairs(input, key, (line, hash) => {
-    // The line joins those that were waiting, and either all of them are answered or none is.
-    claim print_safe.calls.size <= 1
-    claim before print_safe(_, _, full, _) { full.lines == (old batch).lines + [line] }
-    claim if succeeds {
-      batch.lines == if print_safe returned _ { [] } else { (old batch).lines + [line] }
-    }
+  var reader = PairReader.new(input, key), batch = Batch.new()
+  while reader.next() is some(pair) {
+    invariant reader.given.size == print_safe.calls.size * batch_size + batch.lines.size
+    invariant batch.lines == reader.given[reader.given.size - batch.lines.size..]
 
-    batch.add(line, hash)
+    batch.add(pair.line, pair.hash)
     if batch.hashes.size == batch_size {
       print_safe(folder, key, replace(edit batch, Batch.new()), today)
     }
-  })
+  }
 
   print_safe(folder, key, batch, today)
-  if bad_line is some(line) { fail line }
+  if reader.bad_line is some(line) { fail line }
 }
 
 pub fn compact(folder: Path) {
@@ -137,23 +153,6 @@ fn print_safe(folder: Path, key: HashKey, batch: Batch, today: Date) {
   var view = snapshot.as_of(store.open_to_read(folder), today)
   if view.manifest.key != key { fail store.Refusal.store_replaced }
   io.write_stdout(batch.unseen_lines(view.has_each(batch.hashes)))
-}
-
-// Passes on each pair's line and hash. Returns the line that it stopped at, if it was a bad one.
-fn read_pairs<E>(input: Path?, key: HashKey, handle: fn([u8], Hash) fails E) -> BadLine? {
-  var number = 0
-  io.reader_or_stdin(input).each_line(line => {
-    number += 1
-    if pairs.parse(line) is some(pair) {
-      handle(line, pair.hash(key))
-    } else if not pairs.is_blank(line) {
-      fail BadLine { number }
-    }
-  }) catch BadLine(line) {
-    return line
-  }
-
-  none
 }
 
 fn say(line: Str) { io.write_stdout("{line}\n") }

@@ -8,6 +8,7 @@ import ./commands
 import ./damage { Damaged }
 import ./layouts { Load }
 import ./manifests { PairCount, Settings }
+import ./pair_reader { BadLine }
 import ./rates { OneIn }
 import ./sealed_filter
 import ./seasons { Kept }
@@ -98,7 +99,7 @@ fn main() -> u8 {
   command = cli.read<Command>("seen") catch e { return cli.report(e) }
   run(command) catch failure {
     return match failure {
-      commands.BadLine(line) => io.report(1, "seen: line {line.number} isn't MEMBER PROFILE")
+      BadLine(line) => io.report(1, "seen: line {line.number} isn't MEMBER PROFILE")
       Refusal(refusal) => io.report(2, "seen: {refusal.message}")
       Damaged(e) => io.report(3, "seen: {e}")
       io.Error(e) => io.report(3, "seen: {e}")

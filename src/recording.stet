@@ -27,7 +27,7 @@ pub fn Store.start_recording(take self, season: Season) -> Recording {
 
 // If this fails, some hashes may have been recorded, and it does no harm to record those again.
 pub fn Recording.add(edit self, hash: Hash) {
-  claim @season == old @season
+  claim @season == old @season and @store.manifest.key == old @store.manifest.key
 
   // The hash joins the open filter, or is sealed with all that the filter and the log held.
   claim before Store.seal(_, sealed, season) {

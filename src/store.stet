@@ -33,6 +33,7 @@ pub table Refusal  | message: Literal {
 
 // `folder` is the one that was locked, wherever `path` has come to lead since.
 pub type Store { path: Path, folder: io.Folder, pub readonly manifest: Manifest, _lock: io.Lock }
+  claim every method { @manifest.key == old @manifest.key }
 
 pub fn create(path: Path, settings: Settings) {
   if rates.affordable_width(settings.expected_pairs, 0, rates.one_in(settings.one_in)) is none {
