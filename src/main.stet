@@ -18,6 +18,9 @@ import ./store { Refusal }
 claim never uses store.save_manifest except [store.create, store.Store.commit]
 claim never uses io.Folder.remove except [store.Store.commit]
 
+// There's no other way to expire a season than the one that `run` has a rule for.
+claim never uses manifests.Manifest.without_expired except [store.Store.delete_expired]
+
 // Files are changed only through an open folder, as a path may come to mean another store. The one
 // exception clears away abandoned saves, which harms no store.
 claim never uses files except [
@@ -81,6 +84,11 @@ fn Init.settings(self) -> Settings {
 fn When.date(self) -> Date { @today else time.date(Clock.now()) }
 
 fn run(command: Command) {
+  // Seasons are deleted only when that's asked for, and only by the clock.
+  claim before store.Store.delete_expired(_, day) {
+    command is :expire(_) and last Clock.now returned now and day == time.date(now)
+  }
+
   match command {
     :init(folder, options) => store.create(folder.path(), options.settings())
     :record(folder, file, when) => commands.record(folder.path(), file?.path(), when.date())

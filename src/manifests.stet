@@ -103,6 +103,9 @@ pub fn Manifest.seasons(self) -> List<Season> {
 }
 
 pub fn Manifest.is_expired(self, season: Season, today: Date) -> Bool {
+  // It's by the number of seasons that this store was made to keep.
+  claim result == (seasons.of(today) >= season + @settings.seasons)
+
   seasons.is_expired(season, today, @settings.seasons)
 }
 
@@ -181,6 +184,16 @@ pub fn Manifest.sealed_count(self) -> Int { @filters.sum(filter => filter.count(
 pub fn Manifest.rate(self) -> Rate { @sealed_rate() + rates.of_filter(@logged_count(), hash_bits) }
 
 pub fn Manifest.limit(self) -> Rate { rates.one_in(@settings.one_in) }
+
+// In the owner's terms, the filters and the log then hide at most one in `one_in` of all hashes.
+pub proof fn limit_is_as_asked(manifest: Manifest) {
+  spec hidden = manifest.filters.sum(
+    file => rates.of_filter(file.header.tally.count, file.header.layout.width)
+  ) + (manifest.log?.extent.count else 0)
+
+  claim (manifest.rate() <= manifest.limit())
+    == (hidden * manifest.settings.one_in <= 1 << hash_bits)
+}
 
 // Returns the width to seal the open filter at, when it has `count` hashes. That leaves room for
 // the expected number of pairs, or for as many again as the store has, if that's more.

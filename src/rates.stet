@@ -3,7 +3,7 @@
 // A rate is the number of hashes that match some stored fingerprint, out of `all_hashes`, so the
 // arithmetic is exact. Adding filters' rates counts a hash twice if two of them match it, which
 // errs on the high side.
-import ./fingerprints { Width, hash_bits }
+import ./fingerprints { Fingerprint, Hash, Width, hash_bits }
 
 const all_hashes = 1 << hash_bits
 
@@ -18,6 +18,15 @@ pub fn one_in(count: OneIn) -> Rate {
 }
 
 pub fn of_filter(count: Size, width: Width) -> Rate { i128(count) * (1 << (hash_bits - width)) }
+
+// A filter's rate is just the number of hashes that it hides, as each fingerprint hides a span of
+// its own.
+pub proof fn counts_hidden_hashes(count: Size, width: Width, stored: Fingerprint, hash: Hash) {
+  spec span = of_filter(1, width)
+
+  claim (fingerprints.of(hash, width) == stored) == (stored * span <= hash < (stored + 1) * span)
+  claim of_filter(count, width) == count * span
+}
 
 // Returns the narrowest width at which `count` more fingerprints would use at most half of what's
 // left of the limit. Leaving half each time lets a store outgrow its expected size many times over.

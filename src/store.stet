@@ -34,6 +34,9 @@ pub table Refusal  | message: Literal {
 // `folder` is the one that was locked, wherever `path` has come to lead since.
 pub type Store { path: Path, folder: io.Folder, pub readonly manifest: Manifest, _lock: io.Lock }
   claim every method { @manifest.key == old @manifest.key }
+  claim every method except [commit, delete_expired] {
+    @manifest.last_deleted == old @manifest.last_deleted
+  }
 
 pub fn create(path: Path, settings: Settings) {
   if rates.affordable_width(settings.expected_pairs, 0, rates.one_in(settings.one_in)) is none {
@@ -92,7 +95,11 @@ pub fn Store.resize(edit self, load: Load) {
   for index in 0..@manifest.filters.size { @resize_filter(index) }
 }
 
-pub fn Store.delete_expired(edit self, today: Date) { @commit(@manifest.without_expired(today)) }
+pub fn Store.delete_expired(edit self, today: Date) {
+  claim before Store.commit(store, committed) { committed == store.manifest.without_expired(today) }
+
+  @commit(@manifest.without_expired(today))
+}
 
 // Whether `filter` is what the listed log was found to hold.
 spec fn Store.has_replayed(self, filter: OpenFilter) -> Bool {
