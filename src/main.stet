@@ -42,6 +42,9 @@ claim never uses files except [
 claim never uses sealed_filter.create except [building.create_verified]
 claim never uses store.Store.replace_log except [store.Store.seal_log, store.Recording.add]
 
+// Filters are merged only where the limit is proved to be kept.
+claim never uses building.merge except [store.Store.merge]
+
 // Remembers which profiles each member has passed on. A pair is a line: MEMBER PROFILE.
 type Command =
   | init(store: cli.File, Init)  // make a store in a new or empty folder
