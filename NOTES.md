@@ -4,6 +4,9 @@
 - **Is the limit for each filter, or for the whole store?** It's taken to be for the whole store, since any filter can hide a profile, and a member feels their sum.
 - **What gives way if the limit can't be kept?** The limit does. A store that outgrows even the longest fingerprints still records pairs, warns, and stops merging.
 - **How long is a season, and when does it expire?** It's taken to be a calendar quarter in UTC. A store keeps four by default, counting the current one.
+- **Should `record` refuse a season that has already expired?** It doesn't, so that old history can be loaded. But after a mistyped `--today` it prints `recorded` for pairs that are offered at once.
+- **Should `expire` work on a disk that's completely full?** It fails, as it saves the manifest before it deletes anything. The alternative is to keep a spare file that it can give up.
+- **May a store that's over its limit merge filters of one width?** That wouldn't raise its rate, but the spec seems to forbid it. So it gains a file at each seal, and `check` fails once there are more than a process may open.
 
 ## Rules that must always hold
 1. Once I'm told that a pair is recorded, it isn't offered again until its season expires, whatever is merged or killed, and even if the power fails.

@@ -36,11 +36,12 @@ Build it with `stet build -o tmp/seen`. A pair is a line of two words, `MEMBER P
 3. Sealed filters of one season and a similar size are merged, by reading both out in sorted order into a larger one. That shortens the wider filter's fingerprints, and so may raise the rate. A merge may use at most half of what's left of the limit, and may not cut fingerprints more than two bits shorter than a new filter's.
 4. Each change takes effect by replacing one small manifest, so a crash leaves nothing to repair.
 
-With the default settings and 100 million pairs, a store took 204 MB. Recording them took 47 s and 15 MB of memory. Of 10 million other pairs it hid 3,623, against an estimate of 3,565. With its files in the system's cache, checking those took 3.4 s, and a batch of 1,000 took 12 ms. A store that outgrows `--expected-pairs` needs two or three more bits for new pairs each time that it doubles.
+With the default settings and 100 million pairs, a store took 204 MB. Recording them took about a minute and 15 MB of memory. Of 10 million other pairs it hid 3,623, against an estimate of 3,565. With its files in the system's cache, checking those took 3.4 s, and a batch of 1,000 took 12 ms. A store that outgrows `--expected-pairs` needs two or three more bits for new pairs each time that it doubles.
 
 ## How sure it is
 ### Proved
 **A recorded pair isn't offered again.** Each of these stages is proved by itself. No one claim runs from `record` to `check`.
+- Up to the end of the input or a bad line, `record` gives every pair to the store, hashed with that store's key, and `check` puts every pair in a batch that's answered, once and in order.
 - The open filter finds, and reads out in order, just the hashes that were added to it, however it grows.
 - Appending to the log adds just the new hashes to its committed part, and syncs them. Replaying it gives just the hashes in that part, if the file doesn't change while it's read.
 - A hash that's recorded joins the open filter, or is sealed along with all that the filter and the log held. What's left at the end is logged in its own season, and the manifest is saved, before `recorded` is printed.
@@ -56,13 +57,15 @@ With the default settings and 100 million pairs, a store took 204 MB. Recording 
 
 **Seasons don't mix, and no file drops out.**
 - After a seal, a merge or a resize, the manifest lists the new filter in place of just what it was built from, in the same season, and every other filter as it was.
+- A commit goes ahead only if the locked folder's manifest is still the one that it started from. Files are written and removed only through an open folder, apart from clearing away abandoned saves.
 - No commit changes the store's key, its limit or how many seasons it keeps. None drops a file unless its season gets a new filter or is noted as deleted.
 - With N seasons kept, a pair's season lasts for at least the 3(N − 1) calendar months after the one that it was recorded in, and has expired by month 3N.
-- Expiry drops just the expired seasons from the manifest, and the store then refuses to be read for a day that would need one.
-- A manifest reads back as it was written. A commit removes files only after it has saved the manifest, and a file that's listed never counts as a leftover.
+- Only `expire` deletes seasons, and only by the clock. It drops just the expired seasons from the manifest, and the store then refuses to be read for a day that would need one.
+- A manifest reads back as it was written. A commit removes a file only after it has saved the manifest, and only if the file is unlisted and has the name of a log or a filter that the store could have made.
 - `verify` succeeds only once it has read the log and every listed filter, even of an expired season.
 
 **The limit is kept.**
+- The estimate counts each hash that a stored fingerprint hides, over the log and every filter. Being within the limit means that this is at most one in `--one-in` of all hashes.
 - A merge is committed only if the whole store's estimated rate is then within the limit.
 - A seal uses a width at which the open filter's hashes keep the store within its limit, unless it's already the whole 62-bit hash.
 
@@ -76,8 +79,8 @@ The proofs don't rule out a panic, or say that a command finishes. They take the
 
 ### Only tested
 - That the stages add up, and that valid commands succeed. The tests compare the filters and the commands with plain models.
-- Splitting the input into pairs, and that every one reaches the store or a batch that's answered. A `check` is compared with its exact answer over small batches, and over two full ones of the real size and a short one.
+- Reading the options, splitting a line into its ids, and telling a blank line from a bad one. A `check` is compared with its exact answer over small batches, and over two full ones of the real size and a short one.
 - That a lookup fetches each block from the right place in its file, and says no to a fingerprint that isn't there.
-- The formula for the estimated rate, against measured rates.
-- Crashes and commands that run at the same time. The tests try a kill, a power cut and a failing disk at the file operations of each kind of change, and a disk that garbles a new filter. They run commands two at a time, and kill the real program.
+- That real pairs are hidden at the estimated rate, and how many bits a store needs as it grows.
+- Crashes and commands that run at the same time. The tests try a kill, a power cut and a failing disk at the file operations of each kind of change, and a disk that garbles a new filter. They run commands two at a time, put another store in a running command's folder, and kill the real program.
 - That a store which the first version wrote, in src/golden/, can still be used.
