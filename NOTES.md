@@ -1,12 +1,8 @@
 # Notes
 
 ## Open questions
-- **Is the limit for each filter, or for the whole store?** It's taken to be for the whole store, since any filter can hide a profile, and a member feels their sum.
-- **What gives way if the limit can't be kept?** The limit does. A store that outgrows even the longest fingerprints still records pairs, warns, and stops merging.
-- **How long is a season, and when does it expire?** It's taken to be a calendar quarter in UTC. A store keeps four by default, counting the current one.
 - **Should `record` refuse a season that has already expired?** It doesn't, so that old history can be loaded. But after a mistyped `--today` it prints `recorded` for pairs that are offered at once.
 - **Should `expire` work on a disk that's completely full?** It fails, as it saves the manifest before it deletes anything. The alternative is to keep a spare file that it can give up.
-- **May a store that's over its limit merge filters of one width?** That wouldn't raise its rate, but the spec seems to forbid it. So it gains a file at each seal, and `check` fails once there are more than a process may open.
 
 ## Rules that must always hold
 1. Once I'm told that a pair is recorded, it isn't offered again until its season expires, whatever is merged or killed, and even if the power fails.
@@ -17,10 +13,13 @@
 6. Commands that run at the same time don't lose each other's pairs.
 
 ## Other rules
+- The limit is for the whole store, and it gives way before a pair is refused. A store that outgrows even the longest fingerprints still records pairs, and warns.
+- A store over its limit merges nothing, even filters of one width, so it gains a file at each seal.
+- A season is a calendar quarter in UTC. A store keeps four by default, counting the current one.
 - A pair has a direction, and ids are compared byte for byte. So `ann bo` hides neither `bo ann` nor `Ann bo`, and `7` isn't `007`.
 - A byte-order mark before an id isn't part of it, so files that begin with one can be joined.
 - Blank lines are skipped. At any other line that isn't a pair, a command stops, once it has recorded or answered the lines before it.
-- `check` prints safe lines as they were given, in order and with any repeats. It records nothing.
+- `check` prints safe lines as they were given, in order and with any repeats. Each ends with a line feed alone, even if it came with CRLF. It records nothing.
 - `record` counts repeats in what it prints. Recording a pair again in a later season hides it until that season expires.
 - All of a `record`'s pairs belong to the season in which the command started.
 - A `record` that fails or is killed may have recorded some of its pairs. Running it again is safe.

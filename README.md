@@ -30,6 +30,10 @@ Build it with `stet build -o tmp/seen`. A pair is a line of two words, `MEMBER P
 
 `record`, `check` and `status` take `--today YYYY-MM-DD`. The exit code is 1 for a line that isn't a pair, 2 for a command that's refused, and 3 for a damaged file or a failed read or write.
 
+`check` and `verify` need an open file for each filter that they read, and exit with 3 if they can't have that many. A store over its limit merges nothing, so it may come to need a higher `ulimit -n`.
+
+Stop the commands that write to a store before you copy files over it.
+
 ## How it works
 1. A pair is hashed with the store's random key. The hash goes into a log, and into the open quotient filter, which is in memory.
 2. A full filter is sealed into a file. Its hashes are cut down to the shortest fingerprints that the limit can afford, so they get longer as the store fills.
