@@ -3,7 +3,7 @@ import server/scenarios {
   CommandResult, check_all_or_nothing, check_concurrent, move_clock, power_loss, read_file,
   read_file_bytes, remove_file, run_command, start_command, write_file,
 }
-import ./scenes { output_of, pair_lines }
+import ./scenes { fill_disk, free_bytes, output_of, pair_lines }
 
 // The limit is so strict that no test will meet a wrongly hidden pair, so answers can be exact.
 fn with_store(scene: fn()) {
@@ -383,5 +383,15 @@ test "an interrupted init leaves an empty store or none" with scenarios {
     }
 
     expect output_of("check new old") == pair_lines(0, 4)
+  })
+}
+
+test "expire gives an expired season's room back to a full disk" with scenarios {
+  with_used_store(() => {
+    expired = read_file_bytes("db/2.filter") else panic("the store has no such file")
+    fill_disk()
+    expect output_of("expire db") == "deleted 2026-Q1\n"
+    expect free_bytes() >= expired.size
+    expect output_of("check db all") == pair_lines(4, 9)
   })
 }

@@ -14,3 +14,10 @@ pub fn pair_lines(from: Int, to: Int) -> Text {
   for number in from..to { lines.add("m{number % 3} p{number / 3}\n") }
   lines
 }
+
+pub fn free_bytes() -> Int { scenarios.main_host().edit_disk(disk => disk.free_bytes) }
+
+// Fills the disk, as another program might, but for this many bytes.
+pub fn fill_disk(leaving: Int = 0) {
+  scenarios.main_host().edit_disk(disk => { disk.free_bytes = leaving })
+}
