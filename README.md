@@ -21,7 +21,7 @@ Build it with `stet build -o tmp/seen`. A pair is a line of two words, `MEMBER P
 | `init STORE` | Makes a store. `--one-in` sets the limit, `--seasons` how many quarters to remember, and `--expected-pairs` the size to plan for. `--help` has the rest. |
 | `record STORE [FILE]` | Records pairs. They're safely on the disk once it prints `recorded`. |
 | `check STORE [FILE]` | Prints the pairs that are safe to show. It never waits for another command. |
-| `expire STORE` | Deletes the files of expired seasons. Run it each quarter. |
+| `expire STORE` | Deletes the files of expired seasons. Run it each quarter, or when the disk is full. |
 | `compact STORE` | Merges each season into as few filters as the limit allows. |
 | `resize STORE LOAD` | Rewrites the filters to be LOAD percent full. |
 | `status STORE` | Lists the seasons and filters, and estimates the rate of wrongly hidden profiles. |
@@ -29,6 +29,8 @@ Build it with `stet build -o tmp/seen`. A pair is a line of two words, `MEMBER P
 | `generate COUNT` | Prints made-up pairs. |
 
 `record`, `check` and `status` take `--today YYYY-MM-DD`. The exit code is 1 for a line that isn't a pair, 2 for a command that's refused, and 3 for a damaged file or a failed read or write.
+
+`expire` works on a full disk. For that, a store sets aside just under 1 MB in four files, `.room-for-expire-N`, which the sizes that commands print leave out. An older store gains them by its next successful change. `expire` gives up as many as it needs, usually one, and then sets the room aside again. If there's still no room, it exits with 3 and loses no pair, so free some room elsewhere and run it again. That can happen if another program takes the room first, if a snapshot of the disk holds on to it, or if the store has over 15,000 filters.
 
 `check` and `verify` need an open file for each filter that they read, and exit with 3 if they can't have that many. A store over its limit merges nothing, so it may come to need a higher `ulimit -n`.
 
@@ -65,7 +67,7 @@ With the default settings and 100 million pairs, a store took 204 MB. Recording 
 - No commit changes the store's key, its limit or how many seasons it keeps. None drops a file unless its season gets a new filter or is noted as deleted.
 - With N seasons kept, a pair's season lasts for at least the 3(N − 1) calendar months after the one that it was recorded in, and has expired by month 3N.
 - Only `expire` deletes seasons, and only by the clock. It drops just the expired seasons from the manifest, and the store then refuses to be read for a day that would need one.
-- A manifest reads back as it was written. A commit removes a file only after it has saved the manifest, and only if the file is unlisted and has the name of a log or a filter that the store could have made.
+- A manifest reads back as it was written. Apart from the files that set room aside, a commit removes a file only after it has saved the manifest, and only if the file is unlisted and has the name of a log or a filter that the store could have made.
 - `verify` succeeds only once it has read the log and every listed filter, even of an expired season.
 
 **The limit is kept.**
@@ -87,4 +89,5 @@ The proofs don't rule out a panic, or say that a command finishes. They take the
 - That a lookup fetches each block from the right place in its file, and says no to a fingerprint that isn't there.
 - That real pairs are hidden at the estimated rate, and how many bits a store needs as it grows.
 - Crashes and commands that run at the same time. The tests try a kill, a power cut and a failing disk at the file operations of each kind of change, and a disk that garbles a new filter. They run commands two at a time, put another store in a running command's folder, and kill the real program.
+- That `expire` frees a full disk: after each kind of change has been killed or run out of room, after its own kill or power cut, and again and again. The full disk is a simulated one.
 - That a store which the first version wrote, in src/golden/, can still be used.

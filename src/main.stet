@@ -12,6 +12,7 @@ import ./pair_reader { BadLine }
 import ./rates { OneIn }
 import ./sealed_filter
 import ./seasons { Kept }
+import ./spare
 import ./store { Refusal }
 
 // Only a commit replaces a manifest or removes a file, and it has rules of its own.
@@ -20,6 +21,9 @@ claim never uses io.Folder.remove except [store.Store.commit]
 
 // There's no other way to expire a season than the one that `run` has a rule for.
 claim never uses manifests.Manifest.without_expired except [store.Store.delete_expired]
+
+// Every change but `expire` sets room aside before it starts.
+claim never uses store.open_to_expire except [store.open, commands.expire]
 
 // Files are changed only through an open folder, as a path may come to mean another store. The one
 // exception clears away abandoned saves, which harms no store.
@@ -35,6 +39,7 @@ claim never uses files except [
   io.Appender.cut_to,
   io.Appender.add,
   io.Appender.sync,
+  spare.set_aside,
   file_changes.remove_temps,
 ]
 

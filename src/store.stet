@@ -22,6 +22,7 @@ import ./pairs { HashKey }
 import ./rates
 import ./sealed_filter { SealedFilter }
 import ./seasons { Season }
+import ./spare
 
 pub table Refusal  | message: Literal {
   no_store         | "that folder has no store in it"
@@ -45,8 +46,12 @@ pub fn create(path: Path, settings: Settings) {
 
   folder = io.Folder.open_or_create(path)
   _lock = folder.lock()
-  if folder.list_names().any(name => not file_trees.is_unfinished(name)) { fail Refusal.not_empty }
+  if folder.list_names()
+      .any(name => not spare.names.has(name) and not file_trees.is_unfinished(name)) {
+    fail Refusal.not_empty
+  }
 
+  spare.set_aside(folder)
   var key: HashKey = [0; 16]
   key.copy_from(Random.bytes(key.size))
   save_manifest(folder, Manifest { settings, key })
@@ -54,18 +59,29 @@ pub fn create(path: Path, settings: Settings) {
 
 // Waits until no other command is changing the store.
 pub fn open(path: Path) -> Store {
+  claim if succeeds { spare.set_aside returned _ }
+
+  var store = open_to_expire(path)
+
+  // What a killed command left may take up the room that this one needs.
+  manifest = store.manifest
+  if store.folder.list_names().any(name => manifest.is_leftover(name)) { store.commit(manifest) }
+
+  // This comes before the change, which may fill the disk.
+  spare.set_aside(store.folder)
+  store
+}
+
+// Like `open`, but it needs no room on the disk.
+pub fn open_to_expire(path: Path) -> Store {
   folder = io.Folder.open_to_edit(path) catch io.Error { reason: :missing, .. } {
     fail Refusal.no_store
   }
 
   lock = folder.lock()
   manifest = load_manifest(folder)
-  var store = Store { path, folder, manifest, _lock: lock }
-
-  // What a killed command left may take up the room that this one needs.
   _ = file_changes.remove_temps(path)
-  if store.folder.list_names().any(name => manifest.is_leftover(name)) { store.commit(manifest) }
-  store
+  Store { path, folder, manifest, _lock: lock }
 }
 
 pub fn open_to_read(path: Path) -> io.Folder {
@@ -98,7 +114,10 @@ pub fn Store.resize(edit self, load: Load) {
 pub fn Store.delete_expired(edit self, today: Date) {
   claim before Store.commit(store, committed) { committed == store.manifest.without_expired(today) }
 
-  @commit(@manifest.without_expired(today))
+  @commit(@manifest.without_expired(today), may_use_spare: true)
+
+  // The seasons are gone even if this doesn't all fit, and the next change sets aside the rest.
+  spare.set_aside(@folder) catch io.Error { reason: :full, .. } {}
 }
 
 // Whether `filter` is what the listed log was found to hold.
@@ -283,10 +302,17 @@ fn Store.sealed(self, file: FilterFile) -> SealedFilter {
   sealed_filter.open(@folder, file.name(), file.header)
 }
 
-fn Store.commit(edit self, take next: Manifest) {
+fn Store.commit(edit self, take next: Manifest, may_use_spare: Bool = false) {
   proved require @manifest.may_become(next)
   claim @manifest == old next or (fails and @manifest == old @manifest)
   claim if succeeds { save_manifest returned _ }
+
+  // The room that's set aside never goes to a change that adds a file or a pair.
+  proved require if may_use_spare {
+    next.next_id == @manifest.next_id and next.logged_count() <= @manifest.logged_count()
+  }
+
+  claim before spare.give_up(_, _) { may_use_spare }
 
   // What it replaces is the manifest that the change was worked out from, in the locked folder.
   claim before save_manifest(into, saved) {
@@ -297,15 +323,24 @@ fn Store.commit(edit self, take next: Manifest) {
       and found == old @manifest
   }
 
-  // Only leftovers are removed, and not until the new manifest is safely on the disk.
-  claim before io.Folder.remove(_, name, _) { (old next).is_leftover(name) }
-  claim before io.Folder.remove(_, _, _) { io.Folder.save(durable: true) returned _ }
-  claim before io.Folder.remove(_, _, _) {
-    last save_manifest(_, saved) returned _ and saved == old next
+  // Spare files apart, only leftovers are removed, and not until the new manifest is safely on
+  // the disk.
+  claim before io.Folder.remove(_, name, _) {
+    if not spare.names.has(name) {
+      (old next).is_leftover(name)
+        and io.Folder.save(durable: true) returned _
+        and last save_manifest(_, saved) returned _
+        and saved == old next
+    }
   }
 
   @refuse_if_replaced()
-  save_manifest(@folder, next)
+  save_manifest(@folder, next) catch e {
+    if e.reason is not :full or not may_use_spare { fail e }
+    spare.give_up(@folder, next.encode().size)
+    save_manifest(@folder, next)
+  }
+
   @manifest = next
   for name in @folder.list_names() {
     // If a power cut brings a leftover back, the next commit removes it.

@@ -1,6 +1,7 @@
 import file_details
 import system { FakeDisk, OpenFile }
 import time { Date }
+import ./samples { filter_file, manifest_of }
 import ./snapshot
 
 with Fs, Disk, FileInfo, FileControl = FakeDisk.new()
@@ -26,11 +27,11 @@ test "hashes go to the log, until there are enough to seal" {
   create("db", small)
   record_numbers([3, 1, 3])
   record_numbers([1, 2])
-  expect io.list_names("db") == ["1.log", "manifest"]
+  expect io.list_names("db") == spare.names + ["1.log", "manifest"]
   expect found([4, 3, 2, 1]) == [false, true, true, true]
 
   record_numbers([4, 5])
-  expect io.list_names("db") == ["2.filter", "3.log", "manifest"]
+  expect io.list_names("db") == spare.names + ["2.filter", "3.log", "manifest"]
   expect found([6, 5, 4, 3, 2, 1]) == [false, true, true, true, true, true]
 }
 
@@ -38,7 +39,7 @@ test "a new season seals the last one's log" {
   create("db", small)
   record_numbers([1])
   record_numbers([2], spring)
-  expect io.list_names("db") == ["2.filter", "3.log", "manifest"]
+  expect io.list_names("db") == spare.names + ["2.filter", "3.log", "manifest"]
   expect found([1, 2]) == [true, true]
   expect found([1, 2], spring) == [false, true]
 }
@@ -50,7 +51,8 @@ test "what a crash left is cleared away, and nothing else" {
   }
 
   record_numbers([1])
-  expect io.list_names("db") == ["01.log", "1.log", "7.filter", "manifest", "notes.txt"]
+  expect io.list_names("db")
+    == spare.names + ["01.log", "1.log", "7.filter", "manifest", "notes.txt"]
   expect found([1]) == [true]
 }
 
@@ -73,7 +75,7 @@ test "full filters merge as they're sealed, and compacting merges the rest" {
 
   var store = open("db")
   store.compact()
-  expect filter_counts() == [31] and io.list_names("db").size == 2
+  expect filter_counts() == [31] and io.list_names("db").size == spare.names.size + 2
   expect not found(numbers).has(false)
 }
 
@@ -229,4 +231,74 @@ test "a new filter that doesn't read back replaces nothing" {
 
   expect snapshot.verify(open_to_read("db")) == before
   expect not found(numbers).has(false)
+}
+
+test "a store sets aside at most 1 MB" {
+  before = Fs.free_bytes
+  create("db", small)
+  expect before - Fs.free_bytes <= 1_000_000
+}
+
+fn expire_in_spring() {
+  var store = open_to_expire("db")
+  store.delete_expired(spring)
+}
+
+test "with nothing set aside, expiring loses nothing, and needs only a manifest's room" {
+  create("db", small)
+  record_numbers([1])
+  record_numbers([2], spring)
+  for name in spare.names { io.remove("db/{name}") }
+  before = files_in("db")
+  Fs.free_bytes = 0
+  expect expire_in_spring() fails io.Error { reason: :full, .. }
+  expect files_in("db") == before
+
+  Fs.free_bytes = io.read("db/manifest").size
+  expire_in_spring()
+  expect io.list_names("db") == [spare.names[0], "3.log", "manifest"]
+
+  // The little that it could set aside is enough for the next time.
+  Fs.free_bytes = 0
+  expire_in_spring()
+  expect found([2], spring) == [true]
+}
+
+test "expiring gives up, and loses no pair, if the disk stays full whatever is freed" {
+  create("db", small)
+  record_numbers([1])
+  record_numbers([2], spring)
+  Fs.fullness = :full
+  expect expire_in_spring() fails io.Error { reason: :full, .. }
+  expect found([1, 2]) == [true, true]
+}
+
+test "a change can't take the room that expiring had given up" {
+  create("db", small)
+  record_numbers([1])
+  for name in spare.names { io.remove("db/{name}") }
+  Fs.free_bytes = 10_000
+  expect record_numbers([2], spring) fails io.Error { reason: :full, .. }
+
+  Fs.free_bytes = 0
+  expire_in_spring()
+  expect io.list_names("db") == [spare.names[0], "manifest"]
+}
+
+test "what's set aside has room for the manifest of 15,000 filters" {
+  var manifest = Manifest { ..manifest_of([]), settings: small }
+  for _ in 0..15_000 {
+    // These take more bytes when they're large.
+    var file = filter_file(manifest.take_id(), 250_000, 62, seasons.of(spring))
+    file.header.salt = u32.max_value()
+    file.header.tally.digest = u64.max_value()
+    manifest.filters.push(file)
+  }
+
+  manifest.log = LogFile { id: manifest.take_id(), season: seasons.of(winter) }
+  create("db", small)
+  io.save("db/manifest", manifest.encode())
+  Fs.free_bytes = 0
+  expire_in_spring()
+  expect load_manifest(open_to_read("db")).seasons() == [seasons.of(spring)]
 }
