@@ -482,3 +482,12 @@ test "a store of the first version can be freed from its next change on" with sc
     expect output_of("expire kept") == "deleted 2027-Q1\n"
   })
 }
+
+test "a record warns after a mistyped year" with scenarios {
+  with_store(() => {
+    expect run_command("record db --today 2017-01-08", input: "ann bo") == CommandResult {
+      stdout: "recorded 1 pair\n",
+      stderr: "seen: warning: 2017-Q1 has already expired, so these pairs won't be hidden\n",
+    }
+  })
+}
