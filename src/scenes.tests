@@ -21,3 +21,7 @@ pub fn free_bytes() -> Int { scenarios.main_host().edit_disk(disk => disk.free_b
 pub fn fill_disk(leaving: Int = 0) {
   scenarios.main_host().edit_disk(disk => { disk.free_bytes = leaving })
 }
+
+pub fn expiry_warning(season: Str) -> Text {
+  "seen: warning: {season} has already expired, so these pairs won't be hidden\n"
+}
