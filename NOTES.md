@@ -1,7 +1,7 @@
 # Notes
 
 ## Open questions
-- **Should `record` refuse a season that has already expired?** It doesn't, so that old history can be loaded. But after a mistyped `--today` it prints `recorded` for pairs that are offered at once.
+None.
 
 ## Rules that must always hold
 1. Once I'm told that a pair is recorded, it isn't offered again until its season expires, whatever is merged or killed, and even if the power fails. That includes an `expire` on a full disk.
@@ -23,6 +23,7 @@
 - `record` counts repeats in what it prints. Recording a pair again in a later season hides it until that season expires.
 - All of a `record`'s pairs belong to the season in which the command started.
 - A `record` that fails or is killed may have recorded some of its pairs. Running it again is safe.
+- A `record` that has recorded any pair, even a repeat, warns if by the clock its season has expired when it ends. That comes before any other message, and changes neither its output nor its exit code. One that fails warns too, if it had committed some of its pairs.
 - Commands that change a store take turns, and a `record` keeps its turn until its input ends.
 - `check` ignores an expired season at once, but only `expire` deletes it, and only by the clock. Until then it counts towards the estimated rate.
 - `init`, `record`, `compact` and `resize` set aside the room for `expire` before they write, and exit with 3 if it doesn't fit. `expire` does so afterward, and succeeds even if only some of it fits.

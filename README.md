@@ -28,7 +28,7 @@ Build it with `stet build -o tmp/seen`. A pair is a line of two words, `MEMBER P
 | `verify STORE` | Reads every file, and reports damage. |
 | `generate COUNT` | Prints made-up pairs. |
 
-`record`, `check` and `status` take `--today YYYY-MM-DD`. The exit code is 1 for a line that isn't a pair, 2 for a command that's refused, and 3 for a damaged file or a failed read or write.
+`record`, `check` and `status` take `--today YYYY-MM-DD`. `record` loads pairs into a season that has already expired, but warns that they won't be hidden. The exit code is 1 for a line that isn't a pair, 2 for a command that's refused, and 3 for a damaged file or a failed read or write.
 
 `expire` works on a full disk. For that, a store sets aside just under 1 MB in four files, `.room-for-expire-N`, which the sizes that commands print leave out. An older store gains them by its next successful change. `expire` gives up as many as it needs, usually one, and then sets the room aside again. If there's still no room, it exits with 3 and loses no pair, so free some room elsewhere and run it again. That can happen if another program takes the room first, if a snapshot of the disk holds on to it, or if the store has over 15,000 filters.
 

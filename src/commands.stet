@@ -7,7 +7,7 @@ import ./layouts { Load }
 import ./manifests { Manifest }
 import ./pair_reader { BadLine, PairReader }
 import ./pairs { HashKey }
-import ./seasons
+import ./seasons { Season }
 import ./snapshot { Snapshot }
 import ./status { counted }
 import ./store
@@ -33,15 +33,26 @@ pub fn record(folder: Path, input: Path?, today: Date) {
 
   var recording = store.open(folder).start_recording(seasons.of(today)), count = 0
   var reader = PairReader.new(input, recording.store.manifest.key)
-  while reader.next() is some(pair) {
-    invariant reader.key == recording.store.manifest.key
-    invariant every PairReader.next(earlier) returned _ { earlier.key == reader.key }
+  at_start = recording.store.manifest
+  {
+    while reader.next() is some(pair) {
+      invariant reader.key == recording.store.manifest.key
+      invariant every PairReader.next(earlier) returned _ { earlier.key == reader.key }
 
-    recording.add(pair.hash)
-    count += 1
+      recording.add(pair.hash)
+      count += 1
+    }
+
+    recording.finish()
+  } catch failure {
+    // Any pairs that were committed before the failure stay recorded.
+    if recording.store.manifest != at_start { warn_if_expired(at_start, seasons.of(today)) }
+    fail failure
   }
 
-  manifest = recording.finish()
+  manifest = recording.store.manifest
+  drop(recording)  // Printing may block, and other commands needn't wait for that.
+  if count > 0 { warn_if_expired(manifest, seasons.of(today)) }
   say("recorded {counted(count, "pair")}")
   if manifest.rate() > manifest.limit() {
     io.print_error("seen: warning: the store has outgrown its limit on wrongly hidden profiles")
@@ -122,6 +133,12 @@ pub fn verify(folder: Path) {
 
 pub fn generate(skip: Size, count: Size) {
   io.with_stdout(write => for number in skip..skip + count { write(pairs.made_up(u64(number))) })
+}
+
+fn warn_if_expired(manifest: Manifest, season: Season) {
+  if not manifest.is_expired(season, time.date(Clock.now())) { return }
+  name = seasons.name(season)
+  io.print_error("seen: warning: {name} has already expired, so these pairs won't be hidden")
 }
 
 fn filters_and_size(manifest: Manifest) -> Text {

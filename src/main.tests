@@ -3,7 +3,7 @@ import server/scenarios {
   CommandResult, check_all_or_nothing, check_concurrent, move_clock, power_loss, read_file,
   read_file_bytes, remove_file, run_command, start_command, write_file,
 }
-import ./scenes { expiry_warning, fill_disk, free_bytes, output_of, pair_lines }
+import ./scenes { expiry_warning, fill_disk, free_bytes, output_of, pair_lines, record_expired }
 
 // The limit is so strict that no test will meet a wrongly hidden pair, so answers can be exact.
 fn with_store(scene: fn()) {
@@ -95,9 +95,9 @@ test "no pair is offered if a file is damaged or gone" with scenarios {
 
 test "verify finds damage in any file, even one of an expired season" with scenarios {
   with_store(() => {
-    _ = output_of("record db --today 2026-01-01", pair_lines(0, 3))
+    record_expired("db", "2026-01-01", "2026-Q1", pair_lines(0, 3))
     _ = output_of("record db", pair_lines(3, 12))
-    _ = output_of("record db --today 2025-01-01", "ann bo")
+    record_expired("db", "2025-01-01", "2025-Q1", "ann bo")
     path = "db/{each("1.filter", "4.filter", "5.filter", "6.log")}"
     var bytes = read_file_bytes(path) else panic("the store has no such file")
     bytes[bytes.size / 2] ^= 1
@@ -178,7 +178,7 @@ test "status follows a store as it's compacted and resized" with scenarios {
     _ = output_of("init big --expected-pairs 10000 --seal-at 400")
     expect output_of("status big") == "wrongly hidden: none (the limit is 1 in 1,000)\n"
 
-    _ = output_of("record big --today 2026-01-01", "ann bo")
+    record_expired("big", "2026-01-01", "2026-Q1", "ann bo")
     expect output_of("record big", pair_lines(0, 1000)) == "recorded 1,000 pairs\n"
     expect output_of("status big").lines() == [
       "2026-Q1 (expired)",
@@ -213,8 +213,8 @@ test "a store that outgrows its limit warns and stops merging, but still records
 test "expire deletes the files of expired seasons, and no others" with scenarios {
   with_store(() => {
     _ = output_of("record db --today 2026-10-01", pair_lines(0, 3))
-    _ = output_of("record db --today 2026-09-30", pair_lines(3, 6))
-    _ = output_of("record db --today 2025-01-01", pair_lines(6, 7))
+    record_expired("db", "2026-09-30", "2026-Q3", pair_lines(3, 6))
+    record_expired("db", "2025-01-01", "2025-Q1", pair_lines(6, 7))
     expect output_of("expire db") == "deleted 2025-Q1\ndeleted 2026-Q3\n"
     expect output_of("expire db") == ""
 
@@ -327,7 +327,7 @@ fn with_used_store(scene: fn()) {
     write_file("one", pair_lines(4, 5))
     write_file("several", pair_lines(5, 8))
     write_file("all", pair_lines(0, 9))
-    _ = output_of("record db --today 2026-01-01", "ann bo")
+    record_expired("db", "2026-01-01", "2026-Q1", "ann bo")
     _ = output_of("record db old")
     scene()
   })

@@ -53,7 +53,7 @@ pub fn Recording.add(edit self, hash: Hash) {
 }
 
 // Every hash that was added is durable when this returns.
-pub fn Recording.finish(take self) -> Manifest {
+pub fn Recording.finish(edit self) {
   // Whatever the open filter has is in the log by now, in the recording's season.
   claim if succeeds {
     any Store.append(_, appended, season) returned _ {
@@ -65,5 +65,6 @@ pub fn Recording.finish(take self) -> Manifest {
 
   @store.refuse_if_replaced()
   @store.append(@unlogged, @season)
-  @store.manifest
+  @logged = proof_only(@filter)
+  @unlogged.clear()
 }

@@ -25,3 +25,9 @@ pub fn fill_disk(leaving: Int = 0) {
 pub fn expiry_warning(season: Str) -> Text {
   "seen: warning: {season} has already expired, so these pairs won't be hidden\n"
 }
+
+// Records pairs on a day whose season has expired, which has to succeed with just that warning.
+pub fn record_expired(store: Str, day: Str, season: Str, pairs: Str) {
+  outcome = run_command("record {store} --today {day}", input: pairs)
+  expect (outcome.exit_code, outcome.stderr) == (0, expiry_warning(season))
+}

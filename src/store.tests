@@ -15,7 +15,7 @@ fn hashes_of(numbers: [Int]) -> List<Hash> { numbers.map(number => Hash(number <
 fn record_numbers(numbers: [Int], today: Date = winter) {
   var recording = open("db").start_recording(seasons.of(today))
   for hash in hashes_of(numbers) { recording.add(hash) }
-  _ = recording.finish()
+  recording.finish()
 }
 
 fn found(numbers: [Int], today: Date = winter) -> List<Bool> {
@@ -140,7 +140,7 @@ fn Replacement.put(self, files: [(Text, List<u8>)]) {
 
 fn Change.make(self, take recording: Recording) {
   match self {
-    :log => _ = recording.finish()
+    :log => recording.finish()
     :seal => for hash in hashes_of([7, 8, 9]) { recording.add(hash) }
     :compact => recording.store.compact()
     :resize => recording.store.resize(50)
