@@ -47,6 +47,7 @@ With the default settings and 100 million pairs, a store took 204 MB. Recording 
 ## How sure it is
 ### Proved
 **A recorded pair isn't offered again.** Each of these stages is proved by itself. No one claim runs from `record` to `check`.
+- A line is a pair just when it has two ids, and each is a whole word of it, byte for byte, apart from any byte-order marks before it.
 - Up to the end of the input or a bad line, `record` gives every pair to the store, hashed with that store's key, and `check` puts every pair in a batch that's answered, once and in order.
 - The open filter finds, and reads out in order, just the hashes that were added to it, however it grows.
 - Appending to the log adds just the new hashes to its committed part, and syncs them. Replaying it gives just the hashes in that part, if the file doesn't change while it's read.
@@ -85,7 +86,7 @@ The proofs don't rule out a panic, or say that a command finishes. They take the
 
 ### Only tested
 - That the stages add up, and that valid commands succeed. The tests compare the filters and the commands with plain models.
-- Reading the options, splitting a line into its ids, and telling a blank line from a bad one. A `check` is compared with its exact answer over small batches, and over two full ones of the real size and a short one.
+- Reading the options, telling a blank line from a bad one, and that every byte of an id counts in its hash. A `check` is compared with its exact answer over small batches, and over two full ones of the real size and a short one.
 - That a lookup fetches each block from the right place in its file, and says no to a fingerprint that isn't there.
 - That real pairs are hidden at the estimated rate, and how many bits a store needs as it grows.
 - Crashes and commands that run at the same time. The tests try a kill, a power cut and a failing disk at the file operations of each kind of change, and a disk that garbles a new filter. They run commands two at a time, put another store in a running command's folder, and kill the real program.

@@ -117,6 +117,24 @@ test "a pair is hidden whatever its ids are made of" with scenarios {
   })
 }
 
+// Code that tidied numbers, case, punctuation or Unicode would take some of these for the same id.
+const lookalikes = """
+  7 007 07 70 +7 -7 7.0 0x7 #7 0 00 -0 ann Ann ANN @ann ann, ann. 'ann' a-nn a_nn %61nn
+  ann\u{0} ann\u{a0} ann\u{feff} \u{200b}ann zoe zo\u{eb} zoe\u{308}
+  """
+
+test "a pair doesn't hide another whose member or profile only looks the same" with scenarios {
+  ids = lookalikes.words().list()
+  recorded = ids[each(0..ids.size)]
+  with_store(() => {
+    _ = output_of("record db", on_both_sides([recorded]))
+    expect output_of("check db", on_both_sides(ids))
+      == on_both_sides(ids.filter(id => id != recorded))
+  })
+}
+
+fn on_both_sides(ids: [Str]) -> Text { ids.map(id => "{id} 42\n42 {id}\n").join("") }
+
 test "pairs from joined files are hidden, though each file had a byte-order mark" with scenarios {
   with_store(() => {
     second_file = "\u{feff}ann cy\n"

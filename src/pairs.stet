@@ -9,6 +9,9 @@ pub data Pair { member: [u8], profile: [u8] }
 pub type HashKey = [u8; 16]
 
 pub fn parse(line: [u8]) -> Pair? {
+  spec ids = ids_among(line.words().remaining())
+  claim if result is some(pair) { ids == [pair.member, pair.profile] } else { ids.size != 2 }
+
   var words = line.words()
   member = try next_id(edit words)
   profile = try next_id(edit words)
@@ -21,11 +24,33 @@ pub fn is_blank(line: [u8]) -> Bool {
   next_id(edit words) is none
 }
 
+// An id is a whole word, byte for byte, apart from any byte-order marks before it.
+spec fn ids_among(words: [List<u8>]) -> [List<u8>] {
+  if words.is_empty() { return [] }
+  id = unmarked(words[0])
+  (if id.is_empty() { [] } else { [id] }) + ids_among(words[1..])
+}
+
+spec fn unmarked(word: [u8]) -> [u8] {
+  if word.starts_with("\u{feff}") { unmarked(word[3..]) } else { word }
+}
+
 // A file may begin with a byte-order mark, so joining files can put one before any id.
 fn next_id(edit words: ByteWordParts) -> [u8]? {
+  spec ids = ids_among((old words).remaining())
+  claim if result is some(id) { ids == [id] + ids_among(words.remaining()) } else { ids.is_empty() }
+
   loop {
+    invariant ids_among(words.remaining()) == ids
+
     var id = try words.next()
-    while id.strip_prefix("\u{feff}") is some(rest) { id = rest }
+    spec word = id
+    while id.strip_prefix("\u{feff}") is some(rest) {
+      invariant unmarked(id) == unmarked(word)
+
+      id = rest
+    }
+
     if not id.is_empty() { return id }
   }
 }
