@@ -76,6 +76,8 @@ With the default settings and 100 million pairs, a store took 204 MB. Recording 
 - A merge is committed only if the whole store's estimated rate is then within the limit.
 - A seal uses a width at which the open filter's hashes keep the store within its limit, unless it's already the whole 62-bit hash.
 
+**Options are passed on.** Once the command line is read, `init` asks for a store with just the settings on it, and `record`, `check` and `status` are given the day of `--today`, or else the clock's.
+
 The proofs don't rule out a panic, or say that a command finishes. They take the standard library's claims as given, and say nothing of what a disk keeps in a crash.
 
 ### Checked as it runs
@@ -86,9 +88,10 @@ The proofs don't rule out a panic, or say that a command finishes. They take the
 
 ### Only tested
 - That the stages add up, and that valid commands succeed. The tests compare the filters and the commands with plain models.
-- Reading the options, telling a blank line from a bad one, and that every byte of an id counts in its hash. A `check` is compared with its exact answer over small batches, and over two full ones of the real size and a short one.
+- Reading the options and that each takes effect, telling a blank line from a bad one, and that every byte of an id counts in its hash. A `check` is compared with its exact answer over small batches, and over two full ones of the real size and a short one.
 - That a lookup fetches each block from the right place in its file, and says no to a fingerprint that isn't there.
 - That real pairs are hidden at the estimated rate, and how many bits a store needs as it grows.
 - Crashes and commands that run at the same time. The tests try a kill, a power cut and a failing disk at the file operations of each kind of change, and a disk that garbles a new filter. They run commands two at a time, put another store in a running command's folder, and kill the real program.
 - That `expire` frees a full disk: after each kind of change has been killed or run out of room, after its own kill or power cut, and again and again. The full disk is a simulated one.
+- That `record` warns of an expired season just when it should.
 - That a store which the first version wrote, in src/golden/, can still be used.

@@ -91,11 +91,29 @@ fn Init.settings(self) -> Settings {
 
 fn When.date(self) -> Date { @today else time.date(Clock.now()) }
 
+spec fn When.means(self, day: Date) -> Bool {
+  @today == day or (@today is none and last Clock.now returned now and day == time.date(now))
+}
+
 fn run(command: Command) {
   // Seasons are deleted only when that's asked for, and only by the clock.
   claim before store.Store.delete_expired(_, day) {
     command is :expire(_) and last Clock.now returned now and day == time.date(now)
   }
+
+  // A store gets the settings that were asked for, and each command acts on the day that was.
+  claim before store.create(_, settings) {
+    command is :init(_, asked)
+      and settings.one_in == asked.one_in
+      and settings.expected_pairs == asked.expected_pairs
+      and settings.seasons == asked.seasons
+      and settings.seal_at == asked.seal_at
+      and settings.load == asked.load
+  }
+
+  claim before commands.record(_, _, day) { command is :record(_, _, when) and when.means(day) }
+  claim before commands.check(_, _, day, _) { command is :check(_, _, when) and when.means(day) }
+  claim before commands.show_status(_, day) { command is :status(_, when) and when.means(day) }
 
   match command {
     :init(folder, options) => store.create(folder.path(), options.settings())

@@ -214,6 +214,95 @@ test "status follows a store as it's compacted and resized" with scenarios {
   })
 }
 
+fn manifest_in(folder: Str) -> manifests.Manifest {
+  saved = read_file_bytes("{folder}/manifest") else panic("there's no such store")
+  manifests.decode(saved) else panic("the manifest is damaged")
+}
+
+test "each option of init sets its own setting, and the others keep their defaults" with scenarios {
+  usual = Settings {
+    one_in: 1000,
+    expected_pairs: 100_000_000,
+    seasons: 4,
+    seal_at: 250_000,
+    load: 90,
+  }
+
+  (option, expected) = each(
+    ("", usual),
+    ("--one-in 7", Settings { ..usual, one_in: 7 }),
+    ("--expected-pairs 7", Settings { ..usual, expected_pairs: 7 }),
+    ("--seasons 7", Settings { ..usual, seasons: 7 }),
+    ("--seal-at 7", Settings { ..usual, seal_at: 7 }),
+    ("--load 7", Settings { ..usual, load: 7 }),
+  )
+
+  with_store(() => {
+    _ = output_of("init other {option}")
+    expect manifest_in("other").settings == expected
+  })
+}
+
+test "a sealed or a merged filter has the load that init or a resize asked for" with scenarios {
+  load: Load = each(1, 50, 99)
+  count: Size = each(100, 200)
+  with_store(() => {
+    if each(true, false) {
+      _ = output_of("init other --seal-at 100 --load {load}")
+    } else {
+      _ = output_of("init other --seal-at 100")
+      _ = output_of("resize other {load}")
+    }
+
+    _ = output_of("record other", pair_lines(0, count))
+    expect manifest_in("other").filters is [filter]
+      and filter.header.layout == layouts.fitting(count, filter.width(), load)
+  })
+}
+
+test "status marks a season as expired by --today, or else by the clock" with scenarios {
+  with_store(() => {
+    _ = output_of("record db", "ann bo")
+    expect output_of("status db").starts_with("2027-Q1\n")
+    expect output_of("status db --today 2027-07-01").starts_with("2027-Q1 (expired)\n")
+
+    move_clock(24h * 365)
+    expect output_of("status db").starts_with("2027-Q1 (expired)\n")
+    expect output_of("status db --today 2027-06-30").starts_with("2027-Q1\n")
+  })
+}
+
+test "old history is loaded, checked, listed and expired as the options say" with scenarios {
+  uuid = "123e4567-e89b-12d3-a456-42661417400"
+  scenarios.run(main, autostart: false, () => {
+    options = "--one-in 1000000000000 --expected-pairs 8 --seasons 2 --seal-at 4 --load 1"
+    expect output_of("init db {options}") == ""
+    passes = "{uuid}0 {uuid}1\n7 42\nann bo\nann cy\n"
+    expect run_command("record db --today 2020-03-31", input: passes)
+      == CommandResult { stdout: "recorded 4 pairs\n", stderr: expiry_warning("2020-Q1") }
+
+    others = "{uuid}0 {uuid}2\n{uuid}3 {uuid}1\n"
+    expect output_of("check db --today 2020-06-30", "{uuid}0 {uuid}1\n{others}") == others
+    expect output_of("check db --today 2020-06-30", "7 42\r\n007 42\r\n7 042\n")
+      == "007 42\n7 042\n"
+    expect output_of("status db --today 2020-06-30").lines() == [
+      "2020-Q1",
+      "  1.filter: 4 fingerprints of 44 bits, in 2,444 bytes",
+      "wrongly hidden: 1 in 4,398,046,511,104 (the limit is 1 in 1,000,000,000,000)",
+    ]
+
+    expect run_command("record db --today 2017-01-08", input: "di ed\ndi\ndi flo\n")
+      == CommandResult {
+        exit_code: 1,
+        stdout: "recorded 1 pair\n",
+        stderr: "{expiry_warning("2017-Q1")}seen: line 2 isn't MEMBER PROFILE\n",
+      }
+
+    expect output_of("expire db") == "deleted 2017-Q1\ndeleted 2020-Q1\n"
+    expect output_of("verify db") == "verified 0 fingerprints\n"
+  })
+}
+
 // This limit has room for just four whole hashes.
 test "a store that outgrows its limit warns and stops merging, but still records" with scenarios {
   with_store(() => {
