@@ -13,6 +13,7 @@ const overhead = 64 * 1024
 
 // Brings each file up to its size. If the disk fills first, they keep what did fit.
 pub fn set_aside(folder: io.Folder) {
+  claim never uses files except [files.read, io.Folder.open_to_write, io.File.add, io.File.sync]
   claim before io.Folder.open_to_write(_, name, _, _, _) { names.has(name) }
 
   for name in names {
