@@ -4,12 +4,12 @@
 None.
 
 ## Rules that must always hold
-1. Once I'm told that a pair is recorded, it isn't offered again until its season expires, whatever is merged or killed, and even if the power fails. That includes an `expire` on a full disk.
+1. Once I'm told that a pair is recorded, or a pass is answered `ok`, no `check` or `serve` offers it again until its season expires, whatever is merged or killed, and even if the power fails. That includes an `expire` on a full disk.
 2. Two filters are merged only if the store's estimated rate of wrongly hidden profiles stays within the limit.
 3. Every fingerprint survives a merge or a resize.
 4. Seasons don't mix: a pair neither expires early with an older season, nor stays hidden with a newer one.
 5. A damaged file is reported, and never makes a recorded pair look safe to show.
-6. Commands that run at the same time don't lose each other's pairs.
+6. Any number of `serve`s and other commands that run at the same time don't lose each other's pairs.
 7. After `expire` is killed or loses power on a full disk, the store verifies, and running `expire` again finishes the job, with no repair by hand.
 
 ## Other rules
@@ -18,19 +18,31 @@ None.
 - A season is a calendar quarter in UTC. A store keeps four by default, counting the current one.
 - A pair has a direction, and ids are compared byte for byte. So `ann bo` hides neither `bo ann` nor `Ann bo`, and `7` isn't `007`.
 - A byte-order mark before an id isn't part of it, so files that begin with one can be joined.
-- Blank lines are skipped. At any other line that isn't a pair, a command stops, once it has recorded or answered the lines before it.
+- Blank lines are skipped. At any other line that isn't a pair, `record` or `check` stops, once it has recorded or answered the lines before it.
 - `check` prints safe lines as they were given, in order and with any repeats. Each ends with a line feed alone, even if it came with CRLF. It records nothing.
 - `record` counts repeats in what it prints. Recording a pair again in a later season hides it until that season expires.
 - All of a `record`'s pairs belong to the season in which the command started.
 - A `record` that fails or is killed may have recorded some of its pairs. Running it again is safe.
 - A `record` that has recorded any pair, even a repeat, warns if by the clock its season has expired when it ends. That comes before any other message, and changes neither its output nor its exit code. One that fails warns too, if it had committed some of its pairs.
-- Commands that change a store take turns, and a `record` keeps its turn until its input ends.
+- Commands that change a store take turns, in no set order. A `record` keeps its turn until its input ends, and a `serve` only while it writes the passes that it has already read.
 - `check` ignores an expired season at once, but only `expire` deletes it, and only by the clock. Until then it counts towards the estimated rate.
-- `init`, `record`, `compact` and `resize` set aside the room for `expire` before they write, and exit with 3 if it doesn't fit. `expire` does so afterward, and succeeds even if only some of it fits.
-- `check` refuses to answer for a day on which a deleted season hadn't yet expired, as it might after a clock has been wrong.
+- `init`, `record`, `compact`, `resize` and a pass set aside the room for `expire` before they write, and exit with 3 if it doesn't fit. `expire` does so afterward, and succeeds even if only some of it fits.
+- `check` or an offer refuses to answer for a day on which a deleted season hadn't yet expired, as it might after a clock has been wrong.
 - `check` stops with a refusal if another store has taken its folder since it began. So does a command that changes the store, even if it's a copy that has been restored, and it leaves the newcomer as it is.
 - Other files in STORE are left alone, unless they're named `N.log` or `N.filter` for a number that the store has reached. Those are removed. The names `.room-for-expire-1` to `-4` are the store's too, and `init` takes a folder with only those for empty.
 - STORE may be a symbolic link, but the files in it may not.
 - A merge that the limit refuses isn't an error. The filters stay apart.
 - There's no repair for a damaged file. Commands that need it fail until the store is restored from a copy, or, for a log or a filter, until its season has expired and been deleted.
 - Apart from the load, settings are fixed by `init`, which refuses a limit that the expected number of pairs couldn't keep.
+
+### `serve`
+- It reads words, ids, blank lines and byte-order marks as `record` does, and `show` prints ids without their marks. A blank last line needs no line feed.
+- Each request gets one line, in order, and no answer waits for more input. A line that isn't a request, or a last one with no line feed, gets `error N` and changes nothing. The exit code is then 1, with no message.
+- An offer takes in every earlier pass of its own `serve` and no later one, and every pair that another command had confirmed before it was sent. It waits only for the requests before it, and writes nothing.
+- A request goes by `--today`, or by the clock when it's taken up. For a pass, that's when its turn to write comes.
+- Passes that arrive together are committed together, and are sealed and merged as `record`'s pairs are.
+- Each of `record`'s warnings is given at most once, just before the `ok` of the first pass that it applies to.
+- While it waits for input, or for its answers to be read, it holds no lock, and has no log or filter open.
+- Where `record` or `check` would be refused or fail, it answers the requests that it has carried out, and stops with their message and exit code. A pass that reached the disk gets its `ok`, even if the merge that it set off is what failed.
+- It stops with a refusal at its next pass or offer if another store has taken its folder. That includes any copy in a new folder, and a copy restored in place that's behind what it has seen.
+- It keeps the log in memory, and reads only what's added. It tests the rest again if the file was replaced, cut or written over, but may not notice damage to a log that has also grown. Its answers stay right, and `check` and `verify` report the damage.
