@@ -25,7 +25,7 @@ pub fn is_blank(line: [u8]) -> Bool {
 }
 
 // An id is a whole word, byte for byte, apart from any byte-order marks before it.
-spec fn ids_among(words: [List<u8>]) -> [List<u8>] {
+pub spec fn ids_among(words: [List<u8>]) -> [List<u8>] {
   if words.is_empty() { return [] }
   id = unmarked(words[0])
   (if id.is_empty() { [] } else { [id] }) + ids_among(words[1..])
@@ -36,7 +36,7 @@ spec fn unmarked(word: [u8]) -> [u8] {
 }
 
 // A file may begin with a byte-order mark, so joining files can put one before any id.
-fn next_id(edit words: ByteWordParts) -> [u8]? {
+pub fn next_id(edit words: ByteWordParts) -> [u8]? {
   spec ids = ids_among((old words).remaining())
   claim if result is some(id) { ids == [id] + ids_among(words.remaining()) } else { ids.is_empty() }
 
