@@ -4,6 +4,7 @@
 // be taken for a write that a crash cut short, and whatever lies beyond is ignored.
 import crc
 import io
+import system { Stat }
 import ./damage { Damaged }
 import ./fingerprints { Hash }
 import ./open_filter { OpenFilter }
@@ -86,30 +87,67 @@ fn encode(hashes: [Hash]) -> List<u8> {
   bytes
 }
 
-pub fn replay(folder: io.Folder, name: Str, committed: Extent) -> OpenFilter {
+// What a log held when it was last read or written, so that only what's added need be read later.
+pub data Replayed {
+  name: Text = "",
+  extent: Extent = Extent {},
+  filter: OpenFilter = OpenFilter.new(),
+  stat: Stat? = none,
+}
+
+// Whether the filter has just the hashes in this extent of `contents`, which matches its checksum.
+spec fn Replayed.is_of(self, contents: [u8]) -> Bool {
+  contents.size >= @extent.file_size()
+    and crc.crc32c(0, contents[..@extent.file_size()]) == @extent.checksum
+    and every hash: Hash { @filter.holds(hash) == @extent.holds(contents, hash) }
+}
+
+// Goes on from `known`, if that's an earlier part of the same log.
+pub fn replay(
+  folder: io.Folder,
+  name: Str,
+  committed: Extent,
+  take known: Replayed = Replayed {},
+) -> Replayed {
   // The filter gets just the hashes in the committed part, and only if that matches its checksum.
   claim never uses files except [files.read]
+  claim if succeeds { result.name == name and result.extent == committed }
   claim every contents: List<u8> {
-    if succeeds and io.holds(folder.name_of(name), contents) {
-      contents.size >= committed.file_size()
-        and crc.crc32c(0, contents[..committed.file_size()]) == committed.checksum
-        and every hash: Hash { result.holds(hash) == committed.holds(contents, hash) }
+    if succeeds
+        and io.holds(folder.name_of(name), contents)
+        and ((old known).name != name or (old known).is_of(contents)) {
+      result.is_of(contents)
     }
   }
 
   file = folder.open(name)
-  damaged = Damaged { file: file.name }
-  bytes = file.read_exact(0, committed.file_size()) else fail damaged
-  if crc.crc32c(0, bytes) != committed.checksum { fail damaged }
-
-  var filter = OpenFilter.new(committed.count)
-  for index in 0..committed.count {
-    invariant every hash: Hash {
-      filter.holds(hash) == any done in 0..index { entry(bytes, done) == hash }
-    }
-
-    _ = filter.add(Hash.of(bytes.load_le64(index * entry_size)) else fail damaged)
+  stat = file.stat()
+  if known.name != name or known.extent.count > committed.count {
+    known = Replayed { filter: OpenFilter.new(committed.count) }
+  } else if not is_untouched_or_longer(known.stat, stat) {
+    _ = read_between(file, Extent {}, known.extent)
   }
 
-  filter
+  Replayed { extent, filter, .. } = take known
+  var fuller = filter
+  bytes = read_between(file, extent, committed)
+  for index in 0..committed.count - extent.count {
+    hash = Hash.of(bytes.load_le64(index * entry_size)) else fail Damaged { file: file.name }
+    _ = fuller.add(hash)
+  }
+
+  Replayed { name, extent: committed, filter: fuller, stat }
+}
+
+// Commands only add to a log, apart from cutting off what a crash left.
+fn is_untouched_or_longer(before: Stat?, now: Stat) -> Bool {
+  before is some(then) and then.is_same_file(now) and (then == now or then.size < now.size)
+}
+
+// Returns the entries that `to` has beyond `from`, if they lead from one checksum to the other.
+fn read_between(file: io.File, from: Extent, to: Extent) -> List<u8> {
+  damaged = Damaged { file: file.name }
+  bytes = file.read_exact(from.file_size(), to.file_size() - from.file_size()) else fail damaged
+  if crc.crc32c(from.checksum, bytes) != to.checksum { fail damaged }
+  bytes
 }

@@ -36,7 +36,7 @@ pub fn as_of(folder: io.Folder, today: Date) -> Snapshot {
         identical(from, folder)
           and name == log.name()
           and extent == log.extent
-          and identical(replayed, result.open)
+          and identical(replayed.filter, result.open)
       }
     } else {
       result.open.is_empty()
@@ -100,7 +100,7 @@ fn of_seasons(folder: io.Folder, is_wanted: fn(Manifest, Season) -> Bool) -> Sna
 fn open_files(folder: io.Folder, manifest: Manifest, is_wanted: fn(Season) -> Bool) -> Snapshot {
   var open = OpenFilter.new()
   if manifest.log is some(log) and is_wanted(log.season) {
-    open = hash_log.replay(folder, log.name(), log.extent)
+    open = hash_log.replay(folder, log.name(), log.extent).filter
   }
 
   sealed = open_filters(folder, manifest.filters.filter(file => is_wanted(file.season)))

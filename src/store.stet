@@ -127,7 +127,7 @@ spec fn Store.has_replayed(self, filter: OpenFilter) -> Bool {
       identical(from, @folder)
         and name == log.name()
         and extent == log.extent
-        and identical(replayed, filter)
+        and identical(replayed.filter, filter)
     }
   } else {
     filter.is_empty()
@@ -136,7 +136,7 @@ spec fn Store.has_replayed(self, filter: OpenFilter) -> Bool {
 
 fn Store.open_filter(self) -> OpenFilter {
   log = @manifest.log else return OpenFilter.new()
-  hash_log.replay(@folder, log.name(), log.extent)
+  hash_log.replay(@folder, log.name(), log.extent).filter
 }
 
 // It commits even if no hash is new, as the last command may have died before its commit was
