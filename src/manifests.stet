@@ -79,13 +79,31 @@ pub spec fn Manifest.may_become(self, next: Manifest) -> Bool {
     }
 }
 
+// Whether commits could have led here from `earlier`. They couldn't if this is another store's
+// manifest, or that of an older copy.
+pub fn Manifest.can_follow(self, earlier: Manifest) -> Bool {
+  if @log is some(log) and log.id < earlier.next_id {
+    begun = earlier.log else return false
+    if begun.id != log.id or begun.extent.count > log.extent.count { return false }
+  }
+
+  if earlier.last_deleted is some(season) and not @has_deleted(season) { return false }
+  @key == earlier.key and @next_id >= earlier.next_id
+}
+
+// However many commits there have been, a store isn't taken for another.
+pub proof fn commits_keep_following(earlier: Manifest, now: Manifest, next: Manifest) {
+  claim earlier.can_follow(earlier)
+  claim if now.can_follow(earlier) and now.may_become(next) { next.can_follow(earlier) }
+}
+
 // A file may go only if its season gets a new filter, or is noted as deleted.
 spec fn Manifest.is_accounted_for(self, season: Season, next: Manifest) -> Bool {
   next.has_deleted(season)
     or any file in next.filters { file.id >= @next_id and file.season == season }
 }
 
-spec fn Manifest.has_deleted(self, season: Season) -> Bool {
+fn Manifest.has_deleted(self, season: Season) -> Bool {
   @last_deleted is some(latest) and season <= latest
 }
 

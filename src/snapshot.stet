@@ -3,18 +3,17 @@
 import io
 import time { Date }
 import ./fingerprints { Hash }
-import ./hash_log
+import ./hash_log { Replayed }
 import ./manifests { FilterFile, Manifest }
-import ./open_filter { OpenFilter }
 import ./readout
 import ./sealed_filter { SealedFilter }
 import ./seasons { Season }
 import ./store
 
-pub type Snapshot { pub readonly manifest: Manifest, open: OpenFilter, sealed: List<SealedFilter> }
+pub type Snapshot { pub readonly manifest: Manifest, log: Replayed, sealed: List<SealedFilter> }
 
-// Opens the seasons that haven't expired by `today`.
-pub fn as_of(folder: io.Folder, today: Date) -> Snapshot {
+// Opens the seasons that haven't expired by `today`. Of the log, it reads just what `known` lacks.
+pub fn as_of(folder: io.Folder, today: Date, take known: Replayed = Replayed {}) -> Snapshot {
   claim if succeeds { result.manifest.is_complete(today) }
 
   // It has just the files that the folder's manifest lists for those seasons.
@@ -36,14 +35,14 @@ pub fn as_of(folder: io.Folder, today: Date) -> Snapshot {
         identical(from, folder)
           and name == log.name()
           and extent == log.extent
-          and identical(replayed.filter, result.open)
+          and identical(replayed, result.log)
       }
     } else {
-      result.open.is_empty()
+      result.log.filter.is_empty()
     }
   }
 
-  view = of_seasons(folder, (manifest, season) => not manifest.is_expired(season, today))
+  view = of_seasons(folder, known, (manifest, season) => not manifest.is_expired(season, today))
   if not view.manifest.is_complete(today) { fail store.Refusal.season_deleted }
   view
 }
@@ -68,7 +67,7 @@ pub fn verify(folder: io.Folder) -> Manifest {
     }
   }
 
-  whole = of_seasons(folder, (_, _) => true)
+  whole = of_seasons(folder, Replayed {}, (_, _) => true)
   prove are_opened(whole.sealed, folder, whole.manifest.filters)
   verify_each(take whole.sealed)
   whole.manifest
@@ -86,10 +85,20 @@ spec fn is_verified(filter: SealedFilter) -> Bool {
   any readout.verify(read) returned _ { read.identity() == filter.identity() }
 }
 
-fn of_seasons(folder: io.Folder, is_wanted: fn(Manifest, Season) -> Bool) -> Snapshot {
+fn of_seasons(
+  folder: io.Folder,
+  take known: Replayed,
+  is_wanted: fn(Manifest, Season) -> Bool,
+) -> Snapshot {
   loop {
     manifest = store.load_manifest(folder)
-    return open_files(folder, manifest, season => is_wanted(manifest, season)) catch io.Error(e) {
+    log = replace(edit known, Replayed {})
+    return open_files(
+      folder,
+      manifest,
+      log,
+      season => is_wanted(manifest, season),
+    ) catch io.Error(e) {
       // Another command may have committed since, and removed a file that this manifest lists.
       if e.reason is :missing and store.load_manifest(folder) != manifest { continue }
       fail e
@@ -97,14 +106,19 @@ fn of_seasons(folder: io.Folder, is_wanted: fn(Manifest, Season) -> Bool) -> Sna
   }
 }
 
-fn open_files(folder: io.Folder, manifest: Manifest, is_wanted: fn(Season) -> Bool) -> Snapshot {
-  var open = OpenFilter.new()
+fn open_files(
+  folder: io.Folder,
+  manifest: Manifest,
+  take known: Replayed,
+  is_wanted: fn(Season) -> Bool,
+) -> Snapshot {
+  var replayed = Replayed {}
   if manifest.log is some(log) and is_wanted(log.season) {
-    open = hash_log.replay(folder, log.name(), log.extent).filter
+    replayed = hash_log.replay(folder, log.name(), log.extent, known)
   }
 
   sealed = open_filters(folder, manifest.filters.filter(file => is_wanted(file.season)))
-  Snapshot { manifest, open, sealed }
+  Snapshot { manifest, log: replayed, sealed }
 }
 
 fn open_filters(folder: io.Folder, files: [FilterFile]) -> List<SealedFilter> {
@@ -112,6 +126,9 @@ fn open_filters(folder: io.Folder, files: [FilterFile]) -> List<SealedFilter> {
 
   files.map(file => sealed_filter.open(folder, file.name(), file.header))
 }
+
+// Closes the files, and leaves what the next snapshot can go on from.
+pub fn Snapshot.into_log(take self) -> Replayed { take @log }
 
 // Says for each hash whether it may have been recorded. Each filter is asked in the order of the
 // hashes, so that its file is read from front to back.
@@ -126,7 +143,7 @@ pub fn Snapshot.has_each(edit self, hashes: [Hash]) -> List<Bool> {
   var in_order = List.filled_by(hashes.size, index => (hashes[index], index))
   in_order.sort_by_int(entry => entry.0)
 
-  var found = hashes.map(hash => @open.has(hash))
+  var found = hashes.map(hash => @log.filter.has(hash))
   for asked in 0..@sealed.size {
     // `found` is the answer of the log and the filters that have been asked so far.
     invariant every index, hash in hashes { (old self).is_answer(hash, found[index], asked) }
@@ -148,9 +165,9 @@ pub fn Snapshot.has_each(edit self, hashes: [Hash]) -> List<Bool> {
 // Whether the log and the first `asked` filters have given this answer about the hash.
 spec fn Snapshot.is_answer(self, hash: Hash, is_found: Bool, asked: Int) -> Bool {
   if is_found {
-    @open.holds(hash) or SealedFilter.has(hash: hash) returned true
+    @log.filter.holds(hash) or SealedFilter.has(hash: hash) returned true
   } else {
-    not @open.holds(hash)
+    not @log.filter.holds(hash)
       and every at, filter in @sealed { at >= asked or has_denied(filter, hash) }
   }
 }

@@ -39,6 +39,16 @@ pub type Store { path: Path, folder: io.Folder, pub readonly manifest: Manifest,
     @manifest.last_deleted == old @manifest.last_deleted
   }
 
+// A store as a long-running command last saw it. While its folder is open, no new one can be
+// mistaken for that.
+pub data Sighting { folder: io.Folder, manifest: Manifest }
+
+pub fn Sighting.refuse_other(self, folder: io.Folder, manifest: Manifest) {
+  is_in_place =
+    folder.stat() is some(now) and @folder.stat() is some(then) and then.is_same_file(now)
+  if not is_in_place or not manifest.can_follow(@manifest) { fail Refusal.store_replaced }
+}
+
 pub fn create(path: Path, settings: Settings) {
   if rates.affordable_width(settings.expected_pairs, 0, rates.one_in(settings.one_in)) is none {
     fail Refusal.limit_too_strict

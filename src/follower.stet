@@ -1,0 +1,41 @@
+// Follows one store for as long as a `serve` runs. Between calls it holds no lock and has no log or
+// filter open, so it holds up no other command, and what `expire` deletes is given back at once.
+import time { Date }
+import ./fingerprints { Hash }
+import ./hash_log { Replayed }
+import ./snapshot
+import ./store { Sighting }
+
+pub type Follower {
+  path: Path,
+  pub readonly today: Date?,  // if it's none, each call goes by the clock
+  pub readonly seen: Sighting,
+  log: Replayed = Replayed {},
+}
+
+pub fn Follower.new(path: Path, today: Date?) -> Follower {
+  folder = store.open_to_read(path)
+  manifest = store.load_manifest(folder)
+  Follower { path, today, seen: Sighting { folder, manifest } }
+}
+
+// Says for each hash whether `check` would hide it now.
+pub fn Follower.has_each(edit self, hashes: [Hash]) -> List<Bool> {
+  @look_again()
+  var view = snapshot.as_of(@seen.folder, @date(), replace(edit @log, Replayed {}))
+  if not view.manifest.can_follow(@seen.manifest) { fail store.Refusal.store_replaced }
+  @seen.manifest = view.manifest
+  found = view.has_each(hashes)
+  @log = view.into_log()
+  found
+}
+
+// This comes first, so that another store's log is never taken for more of this one's.
+fn Follower.look_again(edit self) {
+  folder = store.open_to_read(@path)
+  manifest = store.load_manifest(folder)
+  @seen.refuse_other(folder, manifest)
+  @seen.manifest = manifest
+}
+
+fn Follower.date(self) -> Date { @today else time.date(Clock.now()) }
