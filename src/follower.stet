@@ -3,6 +3,7 @@
 import time { Date }
 import ./fingerprints { Hash }
 import ./hash_log { Replayed }
+import ./seasons { Season }
 import ./snapshot
 import ./store { Sighting }
 
@@ -12,6 +13,9 @@ pub type Follower {
   pub readonly seen: Sighting,
   log: Replayed = Replayed {},
 }
+
+// The first `count` hashes are safely on the disk, in this season.
+pub data Receipt { count: Size, season: Season }
 
 pub fn Follower.new(path: Path, today: Date?) -> Follower {
   folder = store.open_to_read(path)
@@ -28,6 +32,32 @@ pub fn Follower.has_each(edit self, hashes: [Hash]) -> List<Bool> {
   found = view.has_each(hashes)
   @log = view.into_log()
   found
+}
+
+// Takes one turn at the store, and records the hashes up to the first that sets off a seal. So
+// whatever it commits has all that it took, and `receipt` says how many that is even if it fails.
+pub fn Follower.record(edit self, hashes: [Hash], edit receipt: Receipt?) {
+  @look_again()
+  opened = store.open(@path, @seen)
+  season = seasons.of(@date())  // The wait for a turn may have outlasted a season.
+  var recording = opened.start_recording(season, replace(edit @log, Replayed {})), count = 0
+  at_start = recording.store.manifest
+  {
+    while count < hashes.size and recording.store.manifest.next_id == at_start.next_id {
+      count += 1
+      recording.add(hashes[count - 1])
+    }
+
+    recording.finish()
+  } catch failure {
+    if recording.store.manifest != at_start { receipt = Receipt { count, season } }
+    @seen.manifest = recording.store.manifest
+    fail failure
+  }
+
+  receipt = Receipt { count, season }
+  @seen.manifest = recording.store.manifest
+  @log = recording.into_log()
 }
 
 // This comes first, so that another store's log is never taken for more of this one's.

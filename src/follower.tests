@@ -1,7 +1,7 @@
 import io
 import system { FakeDisk }
 import ./manifests { Settings }
-import ./seasons
+import ./damage { Damaged }
 import ./store { Refusal }
 
 with Fs, Disk, FileInfo, FileControl = FakeDisk.new()
@@ -29,6 +29,56 @@ test "a follower finds what others have logged, sealed and merged, and keeps non
     expect follower.has_each(hashes_of(all)) == all.map(number => number <= newest)
     expect Fs.open_count() == open_at_start
   }
+}
+
+// Returns how many it recorded in one turn.
+fn Follower.record_numbers(edit self, numbers: [Int]) -> Int? {
+  var receipt: Receipt? = none
+  @record(hashes_of(numbers), edit receipt)
+  receipt?.count
+}
+
+fn is_hidden(number: Int) -> Bool {
+  var fresh = Follower.new("db", winter)
+  fresh.has_each(hashes_of([number]))[0]
+}
+
+test "a turn ends at a seal, and leaves nothing open" {
+  store.create("db", small)
+  var follower = Follower.new("db", winter)
+  open_at_start = Fs.open_count()
+  expect follower.record_numbers([1, 1, 2]) == 3 and follower.record_numbers([2]) == 1
+  expect Fs.open_count() == open_at_start
+  expect follower.record_numbers([3, 4, 5]) == 2
+  expect Fs.open_count() == open_at_start
+  expect [1, 2, 3, 4, 5].map(is_hidden) == [true, true, true, true, false]
+}
+
+test "a follower's seal takes in what others have logged since its last turn" {
+  store.create("db", small)
+  var follower = Follower.new("db", winter)
+  _ = follower.record_numbers([1])
+  record_numbers([2, 3])
+  _ = follower.record_numbers([4])
+  expect follower.seen.manifest.log is none and [1, 2, 3, 4].all(is_hidden)
+}
+
+test "a turn that fails has a receipt for just what it committed" {
+  store.create("db", small)
+  record_numbers([1, 2, 3, 4])
+  var follower = Follower.new("db", winter), receipt: Receipt? = none
+  Fs.free_bytes = each(0..40) * 100
+  follower.record(hashes_of([5, 6, 7, 8, 9]), edit receipt) catch io.Error { reason: :full, .. } {}
+  expect [5, 6, 7, 8, 9].count(is_hidden) == (receipt?.count else 0)
+}
+
+test "a follower adds nothing to a log that was written over since its last turn" {
+  store.create("db", small)
+  var follower = Follower.new("db", winter)
+  _ = follower.record_numbers([1])
+  Fs.time += 1_000_000_000
+  io.open_to_write("db/1.log").write_at(0, [9])
+  expect follower.record_numbers([2]) fails Damaged { .. }
 }
 
 fn files_in(folder: Path) -> List<(Text, List<u8>)> {
@@ -67,4 +117,15 @@ fn Newcomer.displace(self) -> Follower {
 test "a follower gives no answer from another store, or from an older copy" {
   var follower = each(Newcomer.all).displace()
   expect follower.has_each([]) fails Refusal.store_replaced
+}
+
+test "a follower leaves another store, or an older copy, as it is" {
+  var follower = each(Newcomer.all).displace()
+  io.remove("db/.room-for-expire-1")
+  before = files_in("db")
+  expect follower.record_numbers([7]) fails Refusal.store_replaced
+
+  // It may have come while the follower waited for its turn.
+  expect store.open("db", follower.seen) fails Refusal.store_replaced
+  expect files_in("db") == before
 }

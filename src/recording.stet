@@ -15,13 +15,18 @@ pub type Recording {
   }
   claim @store.manifest.can_log(@season)
 
-pub fn Store.start_recording(take self, season: Season) -> Recording {
+// Of the log, it reads just what `known` lacks.
+pub fn Store.start_recording(
+  take self,
+  season: Season,
+  take known: Replayed = Replayed {},
+) -> Recording {
   claim if succeeds {
     result.season == season and result.store.has_replayed(result.logged)
   }
 
   if not @manifest.can_log(season) { @seal_log() }
-  filter = @open_filter()
+  filter = @open_filter(known)
   Recording { store: self, season, logged: proof_only(filter), filter, unlogged: [] }
 }
 
@@ -67,4 +72,13 @@ pub fn Recording.finish(edit self) {
   @store.append(@unlogged, @season)
   @logged = proof_only(@filter)
   @unlogged.clear()
+}
+
+// Ends a finished recording's turn, and leaves what the next one can go on from.
+pub fn Recording.into_log(take self) -> Replayed {
+  require @unlogged.is_empty()
+
+  log = @store.manifest.log else return Replayed {}
+  stat = @store.folder.stat(log.name())
+  Replayed { name: log.name(), extent: log.extent, filter: take @filter, stat }
 }

@@ -13,7 +13,7 @@ import ./building
 import ./damage { Damaged }
 import ./filter_writer { Header }
 import ./fingerprints { Hash }
-import ./hash_log { Extent }
+import ./hash_log { Extent, Replayed }
 import ./layouts { Load }
 import ./manifests { FilterFile, LogFile, Manifest, Settings, filter_name }
 import ./merge_plan { Merge, Sizes }
@@ -67,11 +67,12 @@ pub fn create(path: Path, settings: Settings) {
   save_manifest(folder, Manifest { settings, key })
 }
 
-// Waits until no other command is changing the store.
-pub fn open(path: Path) -> Store {
+// Waits until no other command is changing the store. It has to be the one in `seen`, if any.
+pub fn open(path: Path, seen: read Sighting? = none) -> Store {
   claim if succeeds { spare.set_aside returned _ }
 
   var store = open_to_expire(path)
+  if seen is some(earlier) { earlier.refuse_other(store.folder, store.manifest) }
 
   // What a killed command left may take up the room that this one needs.
   manifest = store.manifest
@@ -144,9 +145,9 @@ spec fn Store.has_replayed(self, filter: OpenFilter) -> Bool {
   }
 }
 
-fn Store.open_filter(self) -> OpenFilter {
+fn Store.open_filter(self, take known: Replayed = Replayed {}) -> OpenFilter {
   log = @manifest.log else return OpenFilter.new()
-  hash_log.replay(@folder, log.name(), log.extent).filter
+  hash_log.replay(@folder, log.name(), log.extent, known).filter
 }
 
 // It commits even if no hash is new, as the last command may have died before its commit was
