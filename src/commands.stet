@@ -7,10 +7,11 @@ import ./layouts { Load }
 import ./manifests { Manifest }
 import ./pair_reader { BadLine, PairReader }
 import ./pairs { HashKey }
-import ./seasons { Season }
+import ./seasons
 import ./snapshot { Snapshot }
 import ./status { counted }
 import ./store
+import ./warnings { warn_if_expired, warn_if_outgrown }
 
 // Candidates are answered this many at a time, which bounds the memory that a check needs.
 const usual_batch_size = 1 << 20
@@ -46,18 +47,15 @@ pub fn record(folder: Path, input: Path?, today: Date) {
     recording.finish()
   } catch failure {
     // Any pairs that were committed before the failure stay recorded.
-    if recording.store.manifest != at_start { warn_if_expired(at_start, seasons.of(today)) }
+    if recording.store.manifest != at_start { _ = warn_if_expired(at_start, seasons.of(today)) }
     fail failure
   }
 
   manifest = recording.store.manifest
   drop(recording)  // Printing may block, and other commands needn't wait for that.
-  if count > 0 { warn_if_expired(manifest, seasons.of(today)) }
+  if count > 0 { _ = warn_if_expired(manifest, seasons.of(today)) }
   say("recorded {counted(count, "pair")}")
-  if manifest.rate() > manifest.limit() {
-    io.print_error("seen: warning: the store has outgrown its limit on wrongly hidden profiles")
-  }
-
+  _ = warn_if_outgrown(manifest)
   if reader.bad_line is some(line) { fail line }
 }
 
@@ -133,12 +131,6 @@ pub fn verify(folder: Path) {
 
 pub fn generate(skip: Size, count: Size) {
   io.with_stdout(write => for number in skip..skip + count { write(pairs.made_up(u64(number))) })
-}
-
-fn warn_if_expired(manifest: Manifest, season: Season) {
-  if not manifest.is_expired(season, time.date(Clock.now())) { return }
-  name = seasons.name(season)
-  io.print_error("seen: warning: {name} has already expired, so these pairs won't be hidden")
 }
 
 fn filters_and_size(manifest: Manifest) -> Text {

@@ -12,6 +12,7 @@ import ./pair_reader { BadLine }
 import ./rates { OneIn }
 import ./sealed_filter
 import ./seasons { Kept }
+import ./serving { InvalidRequests }
 import ./spare
 import ./store { Refusal }
 
@@ -56,6 +57,8 @@ type Command =
   // record the pairs in FILE, or standard input
   | record(store: cli.File, file: cli.FileOrDash?, When)
   | check(store: cli.File, file: cli.FileOrDash?, When)  // print the pairs that are safe to show
+  // answer each `pass MEMBER PROFILE` and `offer MEMBER COUNT PROFILE...` on standard input
+  | serve(store: cli.File, When)
   | status(store: cli.File, When)  // list the seasons and filters, and estimate the rate
   | verify(store: cli.File)  // read every file, and report any damage
   | compact(store: cli.File)  // merge each season as far as the limit allows
@@ -114,11 +117,13 @@ fn run(command: Command) {
   claim before commands.record(_, _, day) { command is :record(_, _, when) and when.means(day) }
   claim before commands.check(_, _, day, _) { command is :check(_, _, when) and when.means(day) }
   claim before commands.show_status(_, day) { command is :status(_, when) and when.means(day) }
+  claim before serving.serve(_, day) { command is :serve(_, when) and day == when.today }
 
   match command {
     :init(folder, options) => store.create(folder.path(), options.settings())
     :record(folder, file, when) => commands.record(folder.path(), file?.path(), when.date())
     :check(folder, file, when) => commands.check(folder.path(), file?.path(), when.date())
+    :serve(folder, when) => serving.serve(folder.path(), when.today)
     :status(folder, when) => commands.show_status(folder.path(), when.date())
     :verify(folder) => commands.verify(folder.path())
     :compact(folder) => commands.compact(folder.path())
@@ -134,6 +139,7 @@ fn main() -> u8 {
   run(command) catch failure {
     return match failure {
       BadLine(line) => io.report(1, "seen: line {line.number} isn't MEMBER PROFILE")
+      InvalidRequests(_) => 1
       Refusal(refusal) => io.report(2, "seen: {refusal.message}")
       Damaged(e) => io.report(3, "seen: {e}")
       io.Error(e) => io.report(3, "seen: {e}")

@@ -29,3 +29,32 @@ pub fn parse(line: [u8], key: HashKey) -> Request? {
 
   :offer(Offer { count, candidates })
 }
+
+pub fn Request.passed(self) -> Hash? {
+  if self is :pass(hash) { hash } else { none }
+}
+
+// `is_hidden` has an entry for each candidate.
+pub fn Offer.answer(self, is_hidden: [Bool]) -> List<u8> {
+  require is_hidden.size == @candidates.size
+
+  var line = copy "show".bytes
+  for profile in @page(is_hidden) {
+    line.push(' ')
+    line.extend(profile)
+  }
+
+  line.push('\n')
+  line
+}
+
+fn Offer.page(self, is_hidden: [Bool]) -> List<List<u8>> {
+  require is_hidden.size == @candidates.size
+
+  var page = Set<List<u8>>()
+  for index, candidate in @candidates {
+    if page.size < @count and not is_hidden[index] { _ = page.add(candidate.profile) }
+  }
+
+  page.keys()
+}
