@@ -24,7 +24,7 @@ None.
 - All of a `record`'s pairs belong to the season in which the command started.
 - A `record` that fails or is killed may have recorded some of its pairs. Running it again is safe.
 - A `record` that has recorded any pair, even a repeat, warns if by the clock its season has expired when it ends. That comes before any other message, and changes neither its output nor its exit code. One that fails warns too, if it had committed some of its pairs.
-- Commands that change a store take turns, in no set order. A `record` keeps its turn until its input ends, and a `serve` only while it writes the passes that it has already read.
+- Commands that change a store take turns, in no set order. A `record` keeps its turn until its input ends, and a `serve` only while it writes the passes that it has already read. It then leaves a tenth as long for others, up to 0.1 s.
 - `check` ignores an expired season at once, but only `expire` deletes it, and only by the clock. Until then it counts towards the estimated rate.
 - `init`, `record`, `compact`, `resize` and a pass set aside the room for `expire` before they write, and exit with 3 if it doesn't fit. `expire` does so afterward, and succeeds even if only some of it fits.
 - `check` or an offer refuses to answer for a day on which a deleted season hadn't yet expired, as it might after a clock has been wrong.

@@ -1,5 +1,6 @@
 // Follows one store for as long as a `serve` runs. Between calls it holds no lock and has no log or
 // filter open, so it holds up no other command, and what `expire` deletes is given back at once.
+import tasks
 import time { Date }
 import ./fingerprints { Hash }
 import ./hash_log { Replayed }
@@ -7,11 +8,16 @@ import ./seasons { Season }
 import ./snapshot
 import ./store { Sighting }
 
+// Writers that wait for the lock only try it now and then. So a follower that always has more to
+// record leaves it free for a tenth as long as it held it, or until they've all had time to try.
+const longest_rest = 100ms
+
 pub type Follower {
   path: Path,
   pub readonly today: Date?,  // if it's none, each call goes by the clock
   pub readonly seen: Sighting,
   log: Replayed = Replayed {},
+  rests_until: MonotonicTime = MonotonicTime.distant_past(),
 }
 
 // The first `count` hashes are safely on the disk, in this season.
@@ -37,8 +43,12 @@ pub fn Follower.has_each(edit self, hashes: [Hash]) -> List<Bool> {
 // Takes one turn at the store, and records the hashes up to the first that sets off a seal. So
 // whatever it commits has all that it took, and `receipt` says how many that is even if it fails.
 pub fn Follower.record(edit self, hashes: [Hash], edit receipt: Receipt?) {
+  rest = @rests_until - Clock.monotonic()
+  if rest > 0s { _ = tasks.sleep(rest) }
+
   @look_again()
   opened = store.open(@path, @seen)
+  began = Clock.monotonic()
   season = seasons.of(@date())  // The wait for a turn may have outlasted a season.
   var recording = opened.start_recording(season, replace(edit @log, Replayed {})), count = 0
   at_start = recording.store.manifest
@@ -58,6 +68,8 @@ pub fn Follower.record(edit self, hashes: [Hash], edit receipt: Receipt?) {
   receipt = Receipt { count, season }
   @seen.manifest = recording.store.manifest
   @log = recording.into_log()
+  ended = Clock.monotonic()
+  @rests_until = ended + min((ended - began) / 10, longest_rest)
 }
 
 // This comes first, so that another store's log is never taken for more of this one's.

@@ -1,4 +1,5 @@
 import io
+import sim
 import system { FakeDisk }
 import ./manifests { Settings }
 import ./damage { Damaged }
@@ -128,4 +129,31 @@ test "a follower leaves another store, or an older copy, as it is" {
   // It may have come while the follower waited for its turn.
   expect store.open("db", follower.seen) fails Refusal.store_replaced
   expect files_in("db") == before
+}
+
+// Telling the date seems to take a while, which stands in for a slow disk during a turn.
+data SlowClock { delay: Duration, lost: Duration = 0s }
+
+SlowClock is Clock {
+  fn now(edit self) -> Moment {
+    @lost += @delay
+    Clock.now()
+  }
+
+  fn monotonic(self) -> MonotonicTime { Clock.monotonic() + @lost }
+
+  forward monotonic_micros
+}
+
+test "between two turns, a follower leaves the lock to others for a time" {
+  sim.set_max_delay(0ms)
+  (delay, rest) = each((0s, 0s), (500ms, 50ms), (60s, 100ms))
+  store.create("db", small)
+  var follower = Follower.new("db", none)
+  start = Clock.monotonic()
+  with Clock = SlowClock { delay } {
+    for number in 0..2 { _ = follower.record_numbers([number]) }
+  }
+
+  expect Clock.monotonic() - start == rest
 }
