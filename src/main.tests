@@ -3,7 +3,10 @@ import server/scenarios {
   CommandResult, check_all_or_nothing, check_concurrent, move_clock, power_loss, read_file,
   read_file_bytes, remove_file, run_command, start_command, write_file,
 }
-import ./scenes { expiry_warning, fill_disk, free_bytes, output_of, pair_lines, record_expired }
+import ./scenes {
+  answers, expiry_warning, fill_disk, free_bytes, limit_warning, output_of, pair_lines, pass_lines,
+  record_expired,
+}
 
 // The limit is so strict that no test will meet a wrongly hidden pair, so answers can be exact.
 fn with_store(scene: fn()) {
@@ -722,5 +725,136 @@ test "serve is refused before any input if there's no store" with scenarios {
     serve = start_command("serve {each("elsewhere", ".")}")
     expect serve.wait_for_exit(1s) == 2
     expect serve.stderr() == "seen: that folder has no store in it\n"
+  })
+}
+
+test "serve holds no answer back for the rest of a line" with scenarios {
+  with_store(() => {
+    serve = start_command("serve db")
+    expect answers(serve, "pass ann bo\n\nann\npass ann c") == "ok\nerror 3\n"
+    expect answers(serve, "y\r") == ""
+    expect answers(serve, "\noffer ann 9 bo c cy\n ") == "ok\nshow c\n"
+    serve.close_input()
+    expect serve.wait_for_exit(1s) == 1 and serve.stderr() == ""
+  })
+}
+
+test "an offer doesn't wait for a writer, though a pass after it does" with scenarios {
+  with_store(() => {
+    record = start_command("record db")
+    expect record.wait_for_exit(1s) is none
+    serve = start_command("serve db")
+    expect answers(serve, "offer ann 1 bo\nann\npass ann bo\noffer ann 1 bo cy di\n")
+      == "show bo\nerror 2\n"
+
+    record.type_text("ann cy\n")
+    record.close_input()
+    expect answers(serve, "") == "ok\nshow di\n"
+  })
+}
+
+test "a pass that waits for its turn into the next quarter is recorded there" with scenarios {
+  with_store(() => {
+    record = start_command("record db")
+    expect record.wait_for_exit(1s) is none
+    serve = start_command("serve db")
+    expect answers(serve, "pass ann bo\n") == ""
+    move_clock(24h * 31)
+    record.close_input()
+    expect answers(serve, "") == "ok\n" and output_of("status db").starts_with("2027-Q2\n")
+  })
+}
+
+fn disk_changes() -> Int { scenarios.main_host().edit_disk(disk => disk.changes_tried) }
+
+test "a serve that gets no pass writes nothing" with scenarios {
+  with_store(() => {
+    for (name, bytes) in first_store { write_file("kept/{name}", bytes) }
+    before = disk_changes()
+    expect run_command("serve kept", input: "offer m0 2 p0 p999\npass m0\npass m0 p999")
+      == CommandResult { exit_code: 1, stdout: "show p999\nerror 2\nerror 3\n" }
+    expect disk_changes() == before
+
+    expect output_of("serve kept", "pass m0 p999\n") == "ok\n"
+    expect spare.names.all(name => read_file_bytes("kept/{name}") is not none)
+  })
+}
+
+test "passes leave the same filters and log as a record of their pairs" with scenarios {
+  count = each(1, 3, 7, 40)
+  with_store(() => {
+    write_file("twin/manifest", manifest_in("db").encode())
+    _ = output_of("record twin", pair_lines(0, count))
+    expect output_of("serve db", pass_lines(0, count)) == "ok\n".repeat(count)
+    expect output_of("status db") == output_of("status twin")
+  })
+}
+
+test "serve gives each warning once, at the first pass that it applies to" with scenarios {
+  with_store(() => {
+    _ = output_of("init tiny --one-in {1 << 60} --expected-pairs 1 --seal-at 2 --seasons 1")
+    serve = start_command("serve tiny --today 2027-03-01")
+    _ = answers(serve, pass_lines(0, 3))
+    move_clock(24h * 31)
+    expect answers(serve, "offer m0 1 p0\n") == "show\n" and serve.stderr() == ""
+    expect answers(serve, pass_lines(2, 4)) == "ok\nok\n"
+    expect serve.stderr() == expiry_warning("2027-Q1")
+
+    for number in 4..8 {
+      expect answers(serve, pass_lines(number, number + 1)) == "ok\n"
+      expect serve.stderr() == expiry_warning("2027-Q1") + limit_warning
+    }
+  })
+}
+
+test "a waiting serve lets expire free a full disk" with scenarios {
+  with_used_store(() => {
+    serve = start_command("serve db --today 2026-01-01")
+    expect answers(serve, "offer ann 1 bo\n") == "show\n"
+    expect_expire_frees_a_full_disk()
+    expect answers(serve, "offer ann 1 bo\n") == "" and serve.exit_code() == 2
+  })
+}
+
+test "serve stops as check does if a file is damaged or gone, though it had read it"
+    with scenarios {
+  with_store(() => {
+    serve = start_command("serve db")
+    expect answers(serve, "{pass_lines(0, 4)}offer m0 1 p0\n") == "ok\nok\nok\nok\nshow\n"
+    path = "db/{each("manifest", "1.filter", "2.log")}"
+    var bytes = read_file_bytes(path) else panic("the store has no such file")
+    bytes[bytes.size / 2] ^= 1
+    if each(true, false) { write_file(path, bytes) } else { remove_file(path) }
+
+    check = run_command("check db", input: "m0 p0\n")
+    expect answers(serve, "ann\noffer m0 1 p0\nann\n") == "error 6\n"
+    expect serve.exit_code() == check.exit_code and serve.stderr() == check.stderr
+  })
+}
+
+test "serve answers the passes that it committed before a merge failed" with scenarios {
+  with_store(() => {
+    _ = output_of("record db", pair_lines(0, 3))
+    write_file("db/1.filter", "damaged")
+    expect run_command("serve db", input: pass_lines(3, 9)) == CommandResult {
+      exit_code: 3,
+      stdout: "ok\nok\nok\n",
+      stderr: "seen: \"db/1.filter\" is damaged\n",
+    }
+  })
+}
+
+test "a serve that outlasts its store leaves the next one in that folder alone" with scenarios {
+  with_store(() => {
+    serve = start_command("serve db")
+    expect answers(serve, "pass ann bo\n") == "ok\n"
+    for name in ["manifest", "1.log"] { remove_file("db/{name}") }
+    _ = output_of("init db")
+    _ = output_of("record db", "ann cy\nann di\n")
+
+    before = disk_changes()
+    expect answers(serve, each("pass ann ed\n", "offer ann 1 bo\n")) == ""
+    expect serve.exit_code() == 2 and serve.stderr() == "seen: {Refusal.store_replaced.message}\n"
+    expect disk_changes() == before
   })
 }

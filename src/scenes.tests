@@ -1,5 +1,5 @@
 // Helpers for tests that run the real main on a simulated machine.
-import server/scenarios { run_command }
+import server/scenarios { HostProcess, run_command }
 
 // Runs a command that has to succeed quietly, and returns what it printed.
 pub fn output_of(arguments: Str, input: Str = "") -> Text {
@@ -31,3 +31,19 @@ pub fn record_expired(store: Str, day: Str, season: Str, pairs: Str) {
   outcome = run_command("record {store} --today {day}", input: pairs)
   expect (outcome.exit_code, outcome.stderr) == (0, expiry_warning(season))
 }
+
+// Sends input to a running `serve`, and returns what it answers without waiting for any more.
+pub fn answers(serve: HostProcess, input: Str) -> Text {
+  printed = serve.stdout().size
+  serve.type_text(input)
+  _ = serve.wait_for_exit(5s)
+  copy serve.stdout()[printed..]
+}
+
+// Returns a pass for each of `pair_lines(from, to)`.
+pub fn pass_lines(from: Int, to: Int) -> Text {
+  pair_lines(from, to).lines().map(line => "pass {line}\n").join("")
+}
+
+pub const limit_warning =
+  "seen: warning: the store has outgrown its limit on wrongly hidden profiles\n"
