@@ -3,6 +3,7 @@ import server/scenarios {
   CommandResult, check_all_or_nothing, check_concurrent, move_clock, power_loss, read_file,
   read_file_bytes, remove_file, run_command, start_command, write_file,
 }
+import tasks
 import ./scenes {
   answers, expiry_warning, fill_disk, free_bytes, limit_warning, output_of, pair_lines, pass_lines,
   record_expired,
@@ -856,5 +857,154 @@ test "a serve that outlasts its store leaves the next one in that folder alone" 
     expect answers(serve, each("pass ann ed\n", "offer ann 1 bo\n")) == ""
     expect serve.exit_code() == 2 and serve.stderr() == "seen: {Refusal.store_replaced.message}\n"
     expect disk_changes() == before
+  })
+}
+
+type Worker = Int where 0 <= it < 2
+type SmallPage = Int where 1 <= it <= 5
+type Profiles = List<PairNumber> where it.size <= 8
+type Line = pass(PairNumber) | offer(SmallPage, Profiles) | blank | wrong
+type Lines = List<Line> where it.size <= 8
+
+type LiveStep =
+  | send(Worker, Lines)
+  | record(PairNumber)
+  | compact
+  | resize(Load)
+  | expire
+  | next_season
+
+type LiveSteps = List<LiveStep> where it.size <= 16
+
+test "two serves agree with a plain list of when each pair was recorded" (steps: LiveSteps)
+    with scenarios {
+  with_store(() => {
+    serves = [start_command("serve db"), start_command("serve db")]
+    var season = 0, latest = Map<Int, Int>(), line_counts = [0, 0]
+    for step in steps {
+      match step {
+        :send(worker, lines) => {
+          var input = "", expected = ""
+          for line in lines {
+            line_counts[worker] += 1
+            match line {
+              :pass(profile) => {
+                input += "pass ann {profile}\n"
+                expected += "ok\n"
+                latest[profile] = season
+              }
+              :offer(count, profiles) => {
+                input += "offer ann {count}{spaced(profiles)}\n"
+                var page = List<PairNumber>()
+                for profile in profiles {
+                  is_hidden = latest.get(profile) is some(passed) and season - passed < 2
+                  if not is_hidden and not page.has(profile) { page.push(profile) }
+                }
+
+                expected += "show{spaced(page.first_items(count))}\n"
+              }
+              :blank => input += "\r\n"
+              :wrong => {
+                input += "pass ann\n"
+                expected += "error {line_counts[worker]}\n"
+              }
+            }
+          }
+
+          expect answers(serves[worker], input) == expected
+        }
+        :record(profile) => {
+          _ = output_of("record db", "ann {profile}")
+          latest[profile] = season
+        }
+        :compact => _ = output_of("compact db")
+        :resize(load) => _ = output_of("resize db {load}")
+        :expire => _ = output_of("expire db")
+        :next_season => {
+          move_clock(24h * 91)
+          season += 1
+        }
+      }
+    }
+
+    power_loss()
+    for profile, passed in latest {
+      line = "ann {profile}\n"
+      expect output_of("check db", line) == if season - passed < 2 { "" } else { line }
+    }
+  })
+}
+
+fn spaced(profiles: [PairNumber]) -> Text { profiles.map(profile => " {profile}").join("") }
+
+test "a serve that runs into a new quarter records there, and stops hiding the expired one"
+    with scenarios {
+  with_store(() => {
+    serve = start_command("serve db")
+    expect answers(serve, "pass ann bo\npass ann cy\n") == "ok\nok\n"
+    move_clock(24h * 31)
+    expect answers(serve, "pass ann cy\noffer ann 3 bo cy di\n") == "ok\nshow di\n"
+    move_clock(24h * 91)
+    expect answers(serve, "offer ann 3 bo cy di\n") == "show bo di\n"
+    move_clock(24h * 92)
+    expect answers(serve, "offer ann 3 bo cy di\n") == "show bo cy di\n" and serve.stderr() == ""
+  })
+}
+
+// The first pass is logged, the second sets off a seal and a merge, and the third starts a log.
+test "no kill, power cut or disk failure loses a pass that was answered" with scenarios {
+  input = "{pass_lines(4, 5)}offer m1 2 p0 p1 p9\n{pass_lines(5, 7)}"
+  whole = "ok\nshow p9\nok\nok\n"
+  with_used_store(() => {
+    outcome = simulate(() => run_command("serve db", input: input))
+    power_loss()
+    expect whole.starts_with(outcome.stdout) and (outcome.exit_code != 0 or outcome.stdout == whole)
+    expect output_of("check db", pair_lines(0, 4 + outcome.stdout.count("ok"))) == ""
+
+    _ = output_of("verify db")
+    expect output_of("serve db", input) == whole
+    expect_expire_frees_a_full_disk()
+  })
+}
+
+// The command that confirmed nothing may have left a pair in view that isn't yet durable.
+test "a pass that's sent again is safely on the disk, however far it got before" with scenarios {
+  with_store(() => {
+    _ = simulate(() => run_command("serve db", input: "pass ann bo\n"))
+    expect output_of("serve db", "pass ann bo\n") == "ok\n"
+    power_loss()
+    expect output_of("check db", "ann bo") == ""
+  })
+}
+
+test "a serve loses no pair, and offers none, at any moment of another change" with scenarios {
+  change = each(Change.all).arguments
+  input = "offer m0 2 p0 p1\npass m2 p2\noffer m2 3 p0 p2 p9\n"
+  reads: List<Text> = ["check db all", "verify db"]
+  with_used_store(() => {
+    if each(true, false) {
+      check_concurrent("serve db", change, reads, first_input: input)
+    } else {
+      check_concurrent(change, "serve db", reads, second_input: input)
+    }
+  })
+}
+
+test "three serves at once lose none of each other's passes" with scenarios {
+  with_store(() => {
+    outcomes = simulate(() => tasks.map_index(3, worker => {
+      input = "pass {worker} bo\noffer {worker} 1 bo di\npass {worker} cy\n"
+      run_command("serve db", input: input)
+    }))
+
+    power_loss()
+    for worker, outcome in outcomes {
+      whole = "ok\nshow di\nok\n"
+      expect whole.starts_with(outcome.stdout)
+      expect outcome.exit_code is not 1 | 2 and (outcome.exit_code != 0 or outcome.stdout == whole)
+      for profile in ["bo", "cy"].first_items(outcome.stdout.count("ok")) {
+        expect output_of("check db", "{worker} {profile}") == ""
+      }
+    }
   })
 }
