@@ -19,6 +19,9 @@ pub type Follower {
   log: Replayed = Replayed {},
   rests_until: MonotonicTime = MonotonicTime.distant_past(),
 }
+  claim every method {
+    @today == old @today and @seen.manifest.key == old @seen.manifest.key
+  }
 
 // The first `count` hashes are safely on the disk, in this season.
 pub data Receipt { count: Size, season: Season }
@@ -31,6 +34,21 @@ pub fn Follower.new(path: Path, today: Date?) -> Follower {
 
 // Says for each hash whether `check` would hide it now.
 pub fn Follower.has_each(edit self, hashes: [Hash]) -> List<Bool> {
+  claim never uses files except [files.read]
+
+  // The answer is from a snapshot of this store that was taken during the call, as of today.
+  claim before snapshot.as_of(folder, day, _) {
+    identical(folder, old @seen.folder) and means(old @today, day)
+  }
+
+  claim before snapshot.Snapshot.has_each(asked, about) {
+    about == hashes
+      and asked.manifest.key == old @seen.manifest.key
+      and any snapshot.as_of(_, _, _) returned view { identical(view, asked) }
+  }
+
+  claim if succeeds { snapshot.Snapshot.has_each returned (result) }
+
   @look_again()
   var view = snapshot.as_of(@seen.folder, @date(), replace(edit @log, Replayed {}))
   if not view.manifest.can_follow(@seen.manifest) { fail store.Refusal.store_replaced }
@@ -43,6 +61,29 @@ pub fn Follower.has_each(edit self, hashes: [Hash]) -> List<Bool> {
 // Takes one turn at the store, and records the hashes up to the first that sets off a seal. So
 // whatever it commits has all that it took, and `receipt` says how many that is even if it fails.
 pub fn Follower.record(edit self, hashes: [Hash], edit receipt: Receipt?) {
+  proved require receipt is none
+
+  // It doesn't wait for input, or for a reader, while it has the lock.
+  claim never uses Stdin
+  claim never uses Stdout
+
+  // The receipt's hashes were given to this store in today's season, and on success are committed.
+  claim before store.Recording.finish(_) { store.Recording.add never failed }
+  claim store.Recording.add.calls.size <= hashes.size
+  claim before store.Recording.add(_, hash) {
+    hashes.get(store.Recording.add.calls.size) == hash and store.Recording.finish never called
+  }
+
+  claim if receipt is some(given) { given.count == store.Recording.add.calls.size }
+  claim if succeeds {
+    receipt is some(given)
+      and any store.Recording.finish(finished) returned _ { finished.season == given.season }
+  }
+
+  claim before store.Store.start_recording(opened, season, _) {
+    opened.manifest.key == old @seen.manifest.key and is_season_of(old @today, season)
+  }
+
   rest = @rests_until - Clock.monotonic()
   if rest > 0s { _ = tasks.sleep(rest) }
 
@@ -54,6 +95,9 @@ pub fn Follower.record(edit self, hashes: [Hash], edit receipt: Receipt?) {
   at_start = recording.store.manifest
   {
     while count < hashes.size and recording.store.manifest.next_id == at_start.next_id {
+      invariant count == store.Recording.add.calls.size and recording.season == season
+      invariant recording.store.manifest.key == old @seen.manifest.key
+
       count += 1
       recording.add(hashes[count - 1])
     }
@@ -81,3 +125,15 @@ fn Follower.look_again(edit self) {
 }
 
 fn Follower.date(self) -> Date { @today else time.date(Clock.now()) }
+
+spec fn means(today: Date?, day: Date) -> Bool {
+  today == day or (today is none and last Clock.now returned now and day == time.date(now))
+}
+
+spec fn is_season_of(today: Date?, season: Season) -> Bool {
+  if today is some(day) {
+    season == seasons.of(day)
+  } else {
+    last Clock.now returned now and season == seasons.of(time.date(now))
+  }
+}

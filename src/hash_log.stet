@@ -102,6 +102,8 @@ spec fn Replayed.is_of(self, contents: [u8]) -> Bool {
     and every hash: Hash { @filter.holds(hash) == @extent.holds(contents, hash) }
 }
 
+pub spec fn Replayed.is_nothing(self) -> Bool { @extent == Extent {} and @filter.is_empty() }
+
 // Goes on from `known`, if that's an earlier part of the same log.
 pub fn replay(
   folder: io.Folder,
@@ -115,7 +117,7 @@ pub fn replay(
   claim every contents: List<u8> {
     if succeeds
         and io.holds(folder.name_of(name), contents)
-        and ((old known).name != name or (old known).is_of(contents)) {
+        and ((old known).is_nothing() or (old known).name != name or (old known).is_of(contents)) {
       result.is_of(contents)
     }
   }
@@ -128,15 +130,60 @@ pub fn replay(
     _ = read_between(file, Extent {}, known.extent)
   }
 
-  Replayed { extent, filter, .. } = take known
-  var fuller = filter
-  bytes = read_between(file, extent, committed)
-  for index in 0..committed.count - extent.count {
-    hash = Hash.of(bytes.load_le64(index * entry_size)) else fail Damaged { file: file.name }
-    _ = fuller.add(hash)
+  known.read_on(file, committed)
+  Replayed { name, extent: committed, filter: take known.filter, stat }
+}
+
+fn Replayed.read_on(edit self, file: io.File, committed: Extent) {
+  require @extent.count <= committed.count
+  claim if succeeds { @extent == committed }
+  claim every contents: List<u8> {
+    if succeeds and io.holds(file.name, contents) and (old self).is_of(contents) {
+      @is_of(contents)
+    }
   }
 
-  Replayed { name, extent: committed, filter: fuller, stat }
+  bytes = read_between(file, @extent, committed)
+  added = Extent { count: committed.count - @extent.count }
+  for index in 0..added.count {
+    invariant @extent == old @extent
+    invariant every hash: Hash {
+      @filter.holds(hash)
+        == ((old @filter).holds(hash) or any done in 0..index { entry(bytes, done) == hash })
+    }
+
+    _ = @filter.add(Hash.of(bytes.load_le64(index * entry_size))
+      else fail Damaged { file: file.name })
+  }
+
+  prove every contents: List<u8> {
+    if io.holds(file.name, contents) and (old self).is_of(contents) {
+      every hash: Hash { @filter.holds(hash) == committed.holds(contents, hash) }
+    }
+  } by {
+    holds_in_two_parts(@extent, added, committed, contents, bytes)
+  }
+
+  @extent = committed
+}
+
+proof fn holds_in_two_parts(
+  first: Extent,
+  rest: Extent,
+  whole: Extent,
+  contents: [u8],
+  tail: [u8],
+) {
+  require whole.count == first.count + rest.count, contents.size >= whole.count * entry_size
+  require tail == contents[first.count * entry_size..whole.count * entry_size]
+  claim every hash: Hash {
+    whole.holds(contents, hash) == (first.holds(contents, hash) or rest.holds(tail, hash))
+  }
+
+  prove every index in 0..rest.count { entry(tail, index) == entry(contents, first.count + index) }
+  prove every index in first.count..whole.count {
+    entry(contents, index) == entry(tail, index - first.count)
+  }
 }
 
 // Commands only add to a log, apart from cutting off what a crash left.

@@ -6,6 +6,7 @@ import time { Date }
 import ./building
 import ./commands
 import ./damage { Damaged }
+import ./hash_log
 import ./layouts { Load }
 import ./manifests { PairCount, Settings }
 import ./pair_reader { BadLine }
@@ -118,6 +119,9 @@ fn run(command: Command) {
   claim before commands.check(_, _, day, _) { command is :check(_, _, when) and when.means(day) }
   claim before commands.show_status(_, day) { command is :status(_, when) and when.means(day) }
   claim before serving.serve(_, day) { command is :serve(_, when) and day == when.today }
+
+  // Only `serve` goes on from an earlier replay of the log.
+  claim before hash_log.replay(_, _, _, known) { command is :serve(_, _) or known.is_nothing() }
 
   match command {
     :init(folder, options) => store.create(folder.path(), options.settings())

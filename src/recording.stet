@@ -21,6 +21,7 @@ pub fn Store.start_recording(
   season: Season,
   take known: Replayed = Replayed {},
 ) -> Recording {
+  claim if succeeds { result.store.manifest.key == old @manifest.key }
   claim if succeeds {
     result.season == season and result.store.has_replayed(result.logged)
   }

@@ -40,6 +40,14 @@ fn Server.answer_all(edit self, requests: [Request]) {
 }
 
 fn Server.show(edit self, offer: Offer) {
+  claim before io.write_stdout(line) {
+    any Follower.has_each(_, hashes) returned is_hidden {
+      hashes == offer.candidates.map(candidate => candidate.hash)
+        and is_hidden.size == hashes.size
+        and line == offer.answer(is_hidden)
+    }
+  }
+
   is_hidden = @follower.has_each(offer.candidates.map(candidate => candidate.hash))
   io.write_stdout(offer.answer(is_hidden))
 }
@@ -66,6 +74,14 @@ fn Server.confirm(edit self, requests: [Request], receipt: Receipt?) -> Size {
 
 // Answers up to the first offer, or the first pass beyond those recorded. Returns how many that is.
 fn Server.acknowledge(edit self, requests: [Request], recorded: Size) -> Size {
+  // Each request that it counts gets its own line, and no more passes get `ok` than were recorded.
+  claim if succeeds {
+    result <= requests.size
+      and requests[..result].all(request => request is not :offer(_))
+      and requests[..result].count(request => request is :pass(_)) <= recorded
+      and io.printed() == requests[..result].flat_map(request => acknowledgment(request))
+  }
+
   var answers = "", answered = 0, passes = 0
   for request in requests {
     match request {
@@ -85,4 +101,8 @@ fn Server.acknowledge(edit self, requests: [Request], recorded: Size) -> Size {
 
   io.write_stdout(answers)
   answered
+}
+
+spec fn acknowledgment(request: Request) -> [u8] {
+  if request is :invalid(line_number) { "error {line_number}\n".bytes } else { "ok\n".bytes }
 }

@@ -44,6 +44,8 @@ pub type Store { path: Path, folder: io.Folder, pub readonly manifest: Manifest,
 pub data Sighting { folder: io.Folder, manifest: Manifest }
 
 pub fn Sighting.refuse_other(self, folder: io.Folder, manifest: Manifest) {
+  claim if succeeds { manifest.key == @manifest.key }
+
   is_in_place =
     folder.stat() is some(now) and @folder.stat() is some(then) and then.is_same_file(now)
   if not is_in_place or not manifest.can_follow(@manifest) { fail Refusal.store_replaced }
@@ -70,6 +72,7 @@ pub fn create(path: Path, settings: Settings) {
 // Waits until no other command is changing the store. It has to be the one in `seen`, if any.
 pub fn open(path: Path, seen: read Sighting? = none) -> Store {
   claim if succeeds { spare.set_aside returned _ }
+  claim if succeeds and seen is some(earlier) { result.manifest.key == earlier.manifest.key }
 
   var store = open_to_expire(path)
   if seen is some(earlier) { earlier.refuse_other(store.folder, store.manifest) }
