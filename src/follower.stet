@@ -96,7 +96,6 @@ pub fn Follower.record(edit self, hashes: [Hash], edit receipt: Receipt?) {
   {
     while count < hashes.size and recording.store.manifest.next_id == at_start.next_id {
       invariant count == store.Recording.add.calls.size and recording.season == season
-      invariant recording.store.manifest.key == old @seen.manifest.key
 
       count += 1
       recording.add(hashes[count - 1])

@@ -146,7 +146,6 @@ fn Replayed.read_on(edit self, file: io.File, committed: Extent) {
   bytes = read_between(file, @extent, committed)
   added = Extent { count: committed.count - @extent.count }
   for index in 0..added.count {
-    invariant @extent == old @extent
     invariant every hash: Hash {
       @filter.holds(hash)
         == ((old @filter).holds(hash) or any done in 0..index { entry(bytes, done) == hash })
@@ -178,11 +177,6 @@ proof fn holds_in_two_parts(
   require tail == contents[first.count * entry_size..whole.count * entry_size]
   claim every hash: Hash {
     whole.holds(contents, hash) == (first.holds(contents, hash) or rest.holds(tail, hash))
-  }
-
-  prove every index in 0..rest.count { entry(tail, index) == entry(contents, first.count + index) }
-  prove every index in first.count..whole.count {
-    entry(contents, index) == entry(tail, index - first.count)
   }
 }
 

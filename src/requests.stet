@@ -42,10 +42,6 @@ pub fn parse(line: [u8], key: HashKey) -> Request? {
   count = try PageSize.of(try third.parse_digits(10))
   var candidates = List<Candidate>()
   while next_id(edit words) is some(profile) {
-    invariant 3 + candidates.size <= ids.size
-    invariant ids_among(words.remaining()) == ids[3 + candidates.size..]
-    invariant are_candidates(candidates, member, ids[3..3 + candidates.size], key)
-
     candidates.push(Candidate { profile, hash: Pair { member, profile }.hash(key) })
   }
 
