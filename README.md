@@ -21,6 +21,7 @@ Build it with `stet build -o tmp/seen`. A pair is a line of two words, `MEMBER P
 | `init STORE` | Makes a store. `--one-in` sets the limit, `--seasons` how many quarters to remember, and `--expected-pairs` the size to plan for. `--help` has the rest. |
 | `record STORE [FILE]` | Records pairs. They're safely on the disk once it prints `recorded`. |
 | `check STORE [FILE]` | Prints the pairs that are safe to show. It never waits for another command. |
+| `serve STORE` | Takes passes and answers offers as they arrive. See below. |
 | `expire STORE` | Deletes the files of expired seasons. Run it each quarter, or when the disk is full. |
 | `compact STORE` | Merges each season into as few filters as the limit allows. |
 | `resize STORE LOAD` | Rewrites the filters to be LOAD percent full. |
@@ -28,19 +29,47 @@ Build it with `stet build -o tmp/seen`. A pair is a line of two words, `MEMBER P
 | `verify STORE` | Reads every file, and reports damage. |
 | `generate COUNT` | Prints made-up pairs. |
 
-`record`, `check` and `status` take `--today YYYY-MM-DD`. `record` loads pairs into a season that has already expired, but warns that they won't be hidden. The exit code is 1 for a line that isn't a pair, 2 for a command that's refused, and 3 for a damaged file or a failed read or write.
+`record`, `check`, `serve` and `status` take `--today YYYY-MM-DD`. `record` loads pairs into a season that has already expired, but warns that they won't be hidden. The exit code is 1 for a line that isn't a pair or a request, 2 for a command that's refused, and 3 for a damaged file or a failed read or write.
 
 `expire` works on a full disk. For that, a store sets aside just under 1 MB in four files, `.room-for-expire-N`, which the sizes that commands print leave out. An older store gains them by its next successful change. `expire` gives up as many as it needs, usually one, and then sets the room aside again. If there's still no room, it exits with 3 and loses no pair, so free some room elsewhere and run it again. That can happen if another program takes the room first, if a snapshot of the disk holds on to it, or if the store has over 15,000 filters.
 
-`check` and `verify` need an open file for each filter that they read, and exit with 3 if they can't have that many. A store over its limit merges nothing, so it may come to need a higher `ulimit -n`.
+`check`, `verify` and an offer need an open file for each filter that they read, and exit with 3 if they can't have that many. A store over its limit merges nothing, so it may come to need a higher `ulimit -n`.
 
-Stop the commands that write to a store before you copy files over it.
+Stop every `serve`, and the other commands that write to a store, before you restore a copy or put any files over it.
+
+### Serving
+`serve` reads requests from standard input, and answers each in order with one line, without waiting for more input. Any number of them can run beside the other commands.
+
+    $ printf 'offer ann 2 bo cy cy di ed\npass ann cy\noffer ann 2 bo cy cy di ed\npass ann\n' | ./seen serve db
+    show cy di
+    ok
+    show di ed
+    error 4
+
+| Request | Answer |
+|-|-|
+| `pass MEMBER PROFILE` | `ok`, once the pair is safely on the disk. |
+| `offer MEMBER COUNT PROFILE...` | `show`, and the first COUNT different profiles that are safe to show. COUNT is 1 to 1,000,000. |
+| Any other line that isn't blank, or a last one with no line feed | `error` and the line's number. `serve` goes on, and exits with 1 at the end. |
+
+An offer takes in its own `serve`'s earlier passes, and every pair that another command had confirmed before it was sent. A pass waits for its turn to write, so a long `record`, `compact` or `resize` holds it up, and the requests behind it. Where `record` or `check` would stop, so does `serve`. Start it again, and send the passes that weren't answered.
+
+These are typical round trips through a pipe, on a disk that syncs in well under a millisecond. A pass takes four syncs, which passes that arrive together share.
+
+| The store has | An offer of 200 | A pass | Each, while another `serve` takes passes |
+|-|-|-|-|
+| 5 pairs, unsealed | 0.04 ms | 0.6 ms | 0.04 ms and 0.7 ms |
+| 240,000 pairs, unsealed | 0.04 ms | 0.6 ms | 0.05 ms and 0.6 ms |
+| those, and 10 million sealed | 0.4 ms | 0.6 to 1.3 ms | 0.5 ms and 0.6 to 1.3 ms |
+
+The first request reads the log, which took up to 20 ms. Beside a busy `serve`, one pass in a hundred took over 10 to 25 ms. A million passes piped in took about 1 s and 15 MB of memory, and ten million took 11 to 19 s and 18 MB. A million offers took 14 MB, and one offer of a million profiles took 0.5 s and 150 MB.
 
 ## How it works
 1. A pair is hashed with the store's random key. The hash goes into a log, and into the open quotient filter, which is in memory.
 2. A full filter is sealed into a file. Its hashes are cut down to the shortest fingerprints that the limit can afford, so they get longer as the store fills.
 3. Sealed filters of one season and a similar size are merged, by reading both out in sorted order into a larger one. That shortens the wider filter's fingerprints, and so may raise the rate. A merge may use at most half of what's left of the limit, and may not cut fingerprints more than two bits shorter than a new filter's.
 4. Each change takes effect by replacing one small manifest, so a crash leaves nothing to repair.
+5. A `serve` keeps the open filter in memory. For each offer, or run of passes, it reads the manifest again, and just what the log has gained.
 
 With the default settings and 100 million pairs, a store took 204 MB. Recording them took about a minute and 15 MB of memory. Of 10 million other pairs it hid 3,623, against an estimate of 3,565. With its files in the system's cache, checking those took 3.4 s, and a batch of 1,000 took 12 ms. A store that outgrows `--expected-pairs` needs two or three more bits for new pairs each time that it doubles.
 
@@ -50,12 +79,19 @@ With the default settings and 100 million pairs, a store took 204 MB. Recording 
 - A line is a pair just when it has two ids, and each is a whole word of it, byte for byte, apart from any byte-order marks before it.
 - Up to the end of the input or a bad line, `record` gives every pair to the store, hashed with that store's key, and `check` puts every pair in a batch that's answered, once and in order.
 - The open filter finds, and reads out in order, just the hashes that were added to it, however it grows.
-- Appending to the log adds just the new hashes to its committed part, and syncs them. Replaying it gives just the hashes in that part, if the file doesn't change while it's read.
+- Appending to the log adds just the new hashes to its committed part, and syncs them. Replaying it gives just the hashes in that part, if the file doesn't change while it's read. So does going on from an earlier replay that was right, which only `serve` does.
 - A hash that's recorded joins the open filter, or is sealed along with all that the filter and the log held. What's left at the end is logged in its own season, and the manifest is saved, before `recorded` is printed.
 - A seal writes the fingerprint of every hash in the open filter, and no other.
 - A lookup in a sealed filter never misses a fingerprint that it was written with, if the blocks that it reads are those that were encoded for it. That covers placing, packing and finding them.
 - `check` opens just the log and the filters that the manifest lists for unexpired seasons. A hash passes only if that log lacks it and each of those filters has said no, and is hidden only if one of them said yes.
 - For each batch, `check` prints just the lines that passed, in order. Each was looked up by its own pair's hash, under the key of the store that answered.
+
+**`serve` answers what it's asked.** These stages too are proved one by one.
+- A line is a pass or an offer just when its words make one, and each pair in it is hashed as `record` and `check` hash it.
+- An offer's answer comes from a new look at the store, as of `--today` or the clock, which writes nothing. It has at most COUNT profiles, none twice and none that the store said to hide, and leaves out a safe one only if it's full.
+- A turn gives its passes to the store in order, in that day's season. If it succeeds, it has committed as many as it reports. It neither reads input nor writes answers.
+- A run of passes and bad lines is answered line for line, with no more `ok`s than the number that's given as recorded.
+- No series of commits makes a store's manifest look like another store's, or an older copy's.
 
 **Every fingerprint survives a merge or a resize.**
 - The old filters are read to their ends, and what comes out matches their counts and digests. The new filter is written with just those fingerprints. A merge passes them on in order, if each filter gave its own in order.
@@ -76,7 +112,7 @@ With the default settings and 100 million pairs, a store took 204 MB. Recording 
 - A merge is committed only if the whole store's estimated rate is then within the limit.
 - A seal uses a width at which the open filter's hashes keep the store within its limit, unless it's already the whole 62-bit hash.
 
-**Options are passed on.** Once the command line is read, `init` asks for a store with just the settings on it, and `record`, `check` and `status` are given the day of `--today`, or else the clock's.
+**Options are passed on.** Once the command line is read, `init` asks for a store with just the settings on it, and `record`, `check` and `status` are given the day of `--today`, or else the clock's. `serve` is given `--today` as it stands.
 
 The proofs don't rule out a panic, or say that a command finishes. They take the standard library's claims as given, and say nothing of what a disk keeps in a crash.
 
@@ -89,9 +125,11 @@ The proofs don't rule out a panic, or say that a command finishes. They take the
 ### Only tested
 - That the stages add up, and that valid commands succeed. The tests compare the filters and the commands with plain models.
 - Reading the options and that each takes effect, telling a blank line from a bad one, and that every byte of an id counts in its hash. A `check` is compared with its exact answer over small batches, and over two full ones of the real size and a short one.
+- That `serve` cuts its input into lines, holds no answer back, keeps a page in order, passes each turn's count on to its answers, and carries the right log from one request to the next. Two `serve`s are compared with a plain model.
+- That `serve` answers just the passes that were committed when it fails, warns once, refuses a replaced store, and holds no lock, log or filter while it waits.
 - That a lookup fetches each block from the right place in its file, and says no to a fingerprint that isn't there.
 - That real pairs are hidden at the estimated rate, and how many bits a store needs as it grows.
-- Crashes and commands that run at the same time. The tests try a kill, a power cut and a failing disk at the file operations of each kind of change, and a disk that garbles a new filter. They run commands two at a time, put another store in a running command's folder, and kill the real program.
+- Crashes and commands that run at the same time. The tests try a kill, a power cut and a failing disk at the file operations of each kind of change, and a disk that garbles a new filter. They run commands two at a time and `serve`s three at a time, put another store in a running command's folder, and kill the real program.
 - That `expire` frees a full disk: after each kind of change has been killed or run out of room, after its own kill or power cut, and again and again. The full disk is a simulated one.
 - That `record` warns of an expired season just when it should.
 - That a store which the first version wrote, in src/golden/, can still be used.
