@@ -11,6 +11,8 @@ None.
 5. A damaged file is reported, and never makes a recorded pair look safe to show.
 6. Any number of `serve`s and other commands that run at the same time don't lose each other's pairs.
 7. After `expire` is killed or loses power on a full disk, the store verifies, and running `expire` again finishes the job, with no repair by hand.
+8. With `--keep-going`, no damage to a sealed filter leaves a `check` or an offer unanswered.
+9. On a sound store, `--keep-going` changes no answer, message or exit code, whatever other commands are running.
 
 ## Other rules
 - The limit is for the whole store, and it gives way before a pair is refused. A store that outgrows even the longest fingerprints still records pairs, and warns.
@@ -32,7 +34,7 @@ None.
 - Other files in STORE are left alone, unless they're named `N.log` or `N.filter` for a number that the store has reached. Those are removed. The names `.room-for-expire-1` to `-4` are the store's too, and `init` takes a folder with only those for empty.
 - STORE may be a symbolic link, but the files in it may not.
 - A merge that the limit refuses isn't an error. The filters stay apart.
-- There's no repair for a damaged file. Commands that need it fail until the store is restored from a copy, or, for a log or a filter, until its season has expired and been deleted.
+- There's no repair for a damaged file. Commands that need it fail until the store is restored from a copy, or, for a log or a filter, until its season has expired and been deleted. Only `--keep-going` gets past a filter.
 - Apart from the load, settings are fixed by `init`, which refuses a limit that the expected number of pairs couldn't keep.
 
 ### `serve`
@@ -46,3 +48,12 @@ None.
 - Where `record` or `check` would be refused or fail, it answers the requests that it has carried out, and stops with their message and exit code. A pass that reached the disk gets its `ok`, even if the merge that it set off is what failed.
 - It stops with a refusal at its next pass or offer if another store has taken its folder. That includes any copy in a new folder, and a copy restored in place that's behind what it has seen.
 - It keeps the log in memory, and reads only what's added. It tests the rest again if the file was replaced, cut or written over, but may not notice damage to a log that has also grown. Its answers stay right, and `check` and `verify` report the damage.
+
+### `--keep-going`
+- Only `check` and `serve` take it. It repairs nothing and writes nothing.
+- Rules 1 and 5 still hold, so a pair is hidden if a filter can't be read where that pair would be. That may go far over the limit: a filter that's wholly lost hides next to every pair until its season expires.
+- A filter of the wrong size is used as far as its blocks are still intact and in their places.
+- A filter is missing if the manifest still lists it, and it's gone or a folder, a pipe or a device has its name. Any error that the system can't tell from a failing disk counts as a bad sector. A link or a lack of permission still stops the command, as do too many open files, damage to the log or the manifest, and a pass that fails.
+- Each such filter is named in one warning for each command, before the first answer that it would have stopped. Damage that no lookup comes to goes unnoticed, as it does without the option. One filter's damage doesn't keep the others from being asked.
+- After that warning, an exit code of 0 or 1 becomes 3. A refusal still exits with 2.
+- Each offer, or batch of a `check`, tries the filter afresh. So answers are as from a sound store once its season has expired.
