@@ -10,12 +10,16 @@ import ./slot_set { slots_per_block }
 import ./sources { Source }
 
 // It keeps the block that it read last, so lookups are quickest in the order of their hashes.
+// Each block has its own checksum, so a lookup can be trusted whatever the rest of the file is
+// like.
 pub type SealedFilter {
   pub readonly header: Header,
-  file: io.File,
   folder: Text,
-  name: Text,
+  pub readonly name: Text,
+  path: Text,  // for messages
+  file: io.File? = none,
   cached: (Int, Block)? = none,
+  bad_blocks: Set<Int> = Set(),  // not tried again, as a bad sector can take seconds to fail
 }
 
 // For claims, which filter this is: where its file is, and the header that it's read by.
@@ -69,12 +73,25 @@ fn write_all<S: Source>(edit writer: Writer, edit source: S, write: fn([u8]) fai
 
 pub fn open(folder: io.Folder, name: Str, header: Header) -> SealedFilter {
   claim if succeeds {
-    result.is_file(folder, name, header) and result.file.name == folder.name_of(name)
+    result.is_file(folder, name, header) and result.file?.name == folder.name_of(name)
   }
 
-  file = folder.open(name)
-  if file.size() != header.file_size() { fail Damaged { file: file.name } }
-  SealedFilter { header, file, folder: folder.name, name }
+  var filter = unopened(folder, name, header)
+  filter.open_file(folder)
+  filter
+}
+
+// Until its file is opened, every block counts as damaged.
+pub fn unopened(folder: io.Folder, name: Str, header: Header) -> SealedFilter {
+  SealedFilter { header, folder: folder.name, name, path: folder.name_of(name) }
+}
+
+// Fails if the file has the wrong size, but leaves it open for the blocks that are still whole.
+pub fn SealedFilter.open_file(edit self, folder: io.Folder) {
+  proved require folder.name == @folder
+
+  @file = folder.open(@name)
+  if @file?.size() != @header.file_size() { fail @damaged() }
 }
 
 // Whether the block in its cache, and each that has been read since, is as `plan` has it.
@@ -204,16 +221,26 @@ fn SealedFilter.skip_runs(edit self, start: Int, count: Int) -> Int {
 }
 
 fn SealedFilter.block(edit self, index: Int) -> edit Block fails Damaged | io.Error {
-  if @cached?.0 != index { @cached = (index, @read_block(index)) }
+  if @cached?.0 != index {
+    if @bad_blocks.has(index) { fail @damaged() }
+    block = @read_block(index) catch failure {
+      _ = @bad_blocks.add(index)
+      fail failure
+    }
+
+    @cached = (index, block)
+  }
+
   edit cached = @cached else panic("a block has just been cached")
   cached.1
 }
 
 pub fn SealedFilter.read_block(self, index: Size) -> Block {
   size = @header.block_size()
-  bytes = @file.read_exact(index * size, size) else fail @damaged()
+  file = @file else fail @damaged()
+  bytes = file.read_exact(index * size, size) else fail @damaged()
   place = Place { salt: @header.salt, index }
   blocks.decode(bytes, @header.layout.remainder_bits(), place) else fail @damaged()
 }
 
-pub fn SealedFilter.damaged(self) -> Damaged { Damaged { file: @file.name } }
+pub fn SealedFilter.damaged(self) -> Damaged { Damaged { file: @path } }

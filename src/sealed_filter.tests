@@ -62,3 +62,57 @@ test "a file that has lost its end is refused" {
   io.save("filter", io.read("filter")[..header.block_size()])
   expect open(here(), "filter", header) fails Damaged { file: "filter" }
 }
+
+// With these, no run is pushed from its home, so a lookup reads just the block of that home.
+const spread = Layout { width: 12, divisor: 2 }
+const prints_per_block = slots_per_block * spread.divisor
+
+type Harm = flip_second_block | cut_in_third_block | drop_third_block | lengthen | remove
+
+test "a lookup is exact in the blocks that are left, and fails in the others" {
+  header = filter_of(List.filled_by(1024, i => Fingerprint(i * 4)), spread).header
+  size = header.block_size()
+  var bytes = io.read("filter")
+  harm = each(Harm.all)
+  lost: List<Int> = match harm {
+    :flip_second_block => {
+      bytes[size] ^= 1
+      [1]
+    }
+    :cut_in_third_block => {
+      bytes.truncate(3 * size - 1)
+      [2, 3]
+    }
+    :drop_third_block => {
+      bytes.remove_range(2 * size, 3 * size)
+      [2, 3]
+    }
+    :lengthen => {
+      bytes.push(0)
+      []
+    }
+    :remove => [0, 1, 2, 3]
+  }
+
+  if harm is :remove { io.remove("filter") } else { io.save("filter", bytes) }
+  var filter = unopened(here(), "filter", header), is_refused = false
+  filter.open_file(here()) catch _ { is_refused = true }
+  expect is_refused == (harm is not :flip_second_block)
+  for print in 0..1 << spread.width {
+    if lost.has(print / prints_per_block) {
+      expect filter.has_fingerprint(print) fails Damaged { file: "filter" }
+    } else {
+      expect filter.has_fingerprint(print) == (print % 4 == 0)
+    }
+  }
+}
+
+test "a bad sector is read only once" {
+  var filter = filter_of([5], layouts.fitting(1, 20, 90))
+  Disk.read_at.answer_next(:failed(:other))
+  expect filter.has_fingerprint(5) fails io.Error { reason: :other, .. }
+
+  reads = Disk.read_at.calls.size
+  expect filter.has_fingerprint(5) fails Damaged { file: "filter" }
+  expect Disk.read_at.calls.size == reads
+}
