@@ -11,6 +11,7 @@ import ./seasons
 import ./snapshot { Snapshot }
 import ./status { counted }
 import ./store
+import ./tolerance { Tolerance }
 import ./warnings { warn_if_expired, warn_if_outgrown }
 
 // Candidates are answered this many at a time, which bounds the memory that a check needs.
@@ -59,9 +60,15 @@ pub fn record(folder: Path, input: Path?, today: Date) {
   if reader.bad_line is some(line) { fail line }
 }
 
-pub fn check(folder: Path, input: Path?, today: Date, batch_size: Size = usual_batch_size) {
+pub fn check(
+  folder: Path,
+  input: Path?,
+  today: Date,
+  edit tolerance: Tolerance,
+  batch_size: Size = usual_batch_size,
+) {
   // Each line is looked up in this store, as of today, by its own pair's hash.
-  claim before print_safe(asked, key, _, day) {
+  claim before print_safe(asked, key, _, day, _) {
     asked == folder
       and day == today
       and every Batch.add(_, line, hash) returned _ {
@@ -72,7 +79,7 @@ pub fn check(folder: Path, input: Path?, today: Date, batch_size: Size = usual_b
   claim never uses Stdout except [print_safe]
 
   // The batches are the whole of the input, in order, and each begins where the last one ended.
-  claim before print_safe(_, _, batch, _) {
+  claim before print_safe(_, _, batch, _, _) {
     answered = print_safe.calls.size * batch_size
     last PairReader.next(reader) returned found
       and answered <= reader.given.size
@@ -93,11 +100,11 @@ pub fn check(folder: Path, input: Path?, today: Date, batch_size: Size = usual_b
 
     batch.add(pair.line, pair.hash)
     if batch.hashes.size == batch_size {
-      print_safe(folder, key, replace(edit batch, Batch.new()), today)
+      print_safe(folder, key, replace(edit batch, Batch.new()), today, edit tolerance)
     }
   }
 
-  print_safe(folder, key, batch, today)
+  print_safe(folder, key, batch, today, edit tolerance)
   if reader.bad_line is some(line) { fail line }
 }
 
@@ -139,9 +146,9 @@ fn filters_and_size(manifest: Manifest) -> Text {
 }
 
 // The store is read only now, so pairs that were recorded while the batch was arriving count too.
-fn print_safe(folder: Path, key: HashKey, batch: Batch, today: Date) {
+fn print_safe(folder: Path, key: HashKey, batch: Batch, today: Date, edit tolerance: Tolerance) {
   // It prints just the lines whose hashes the store, as of today, says that it doesn't have.
-  claim before Snapshot.has_each(asked, hashes) {
+  claim before Snapshot.has_each(asked, hashes, _) {
     hashes == batch.hashes
       and asked.manifest.key == key
       and any snapshot.as_of(from, day) returned view {
@@ -152,16 +159,16 @@ fn print_safe(folder: Path, key: HashKey, batch: Batch, today: Date) {
   }
 
   claim if succeeds {
-    any Snapshot.has_each(_, _) returned seen {
+    any Snapshot.has_each(_, _, _) returned seen {
       seen.size == batch.lines.size and io.printed() == batches.unseen(batch.lines, seen)
     }
   }
 
   claim before io.write_stdout(_) { Snapshot.has_each returned _ }
 
-  var view = snapshot.as_of(store.open_to_read(folder), today)
+  var view = snapshot.as_of(store.open_to_read(folder), today, edit tolerance)
   if view.manifest.key != key { fail store.Refusal.store_replaced }
-  io.write_stdout(batch.unseen_lines(view.has_each(batch.hashes)))
+  io.write_stdout(batch.unseen_lines(view.has_each(batch.hashes, edit tolerance)))
 }
 
 fn say(line: Str) { io.write_stdout("{line}\n") }

@@ -10,6 +10,11 @@ const strict = Settings { one_in: 1 << 40, expected_pairs: 8, seasons: 1, seal_a
 
 fn lines_of(profiles: [Int]) -> Text { profiles.map(profile => "ann {profile}\n").join("") }
 
+fn check_file(input: Path, batch_size: Size = usual_batch_size) {
+  var tolerance = Tolerance.new(keeps_going: false)
+  check("db", input, today, edit tolerance, batch_size)
+}
+
 // Three of the recorded profiles are in a sealed filter, and one is in the log.
 fn expect_exact_answer(candidates: [Int], batch_size: Size) {
   recorded = [1, 4, 5, 10]
@@ -19,7 +24,7 @@ fn expect_exact_answer(candidates: [Int], batch_size: Size) {
   Stdout.out.clear()
 
   io.save("candidates", lines_of(candidates))
-  check("db", "candidates", today, batch_size)
+  check_file("candidates", batch_size)
   expect Stdout.out.utf8() == lines_of(candidates.filter(profile => not recorded.has(profile)))
 }
 
@@ -40,7 +45,7 @@ test "a check keeps the order and the repeats of its candidates from batch to ba
 test "a bad line in a later batch stops a check, once all before it are answered" {
   store.create("db", strict)
   io.save("candidates", "{lines_of([1, 2, 3, 4])}ann\nann 5\n")
-  expect check("db", "candidates", today, each(2, 3)) fails BadLine { number: 5 }
+  expect check_file("candidates", each(2, 3)) fails BadLine { number: 5 }
   expect Stdout.out.utf8() == lines_of([1, 2, 3, 4])
 }
 
@@ -73,9 +78,21 @@ test "a line means the pair that it shows, however it's padded and wherever it s
 
   // A mark at the very start belongs to the file, and so isn't printed.
   io.save("candidates", "\u{feff}{file_of(candidates)}")
-  check("db", "recorded", today)
-  check("db", "candidates", today)
+  check_file("recorded")
+  check_file("candidates")
   expect Stdout.out.utf8() == file_of(candidates.filter(candidate => {
     candidate.profile is not none and recorded.all(pair => pair.profile != candidate.profile)
   }))
+}
+
+test "a check warns of a damaged filter once, however many batches meet it" {
+  store.create("db", strict)
+  io.save("recorded", lines_of([1, 2, 3]))
+  record("db", "recorded", today)
+  io.remove("db/1.filter")
+  Stdout.out.clear()
+
+  var tolerance = Tolerance.new(keeps_going: true)
+  check("db", "recorded", today, edit tolerance, batch_size: 1)
+  expect Stdout.out.is_empty() and Stderr.write.calls.size == 1
 }

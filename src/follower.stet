@@ -7,6 +7,7 @@ import ./hash_log { Replayed }
 import ./seasons { Season }
 import ./snapshot
 import ./store { Sighting }
+import ./tolerance { Tolerance }
 
 // Writers that wait for the lock only try it now and then. So a follower that always has more to
 // record leaves it free for a tenth as long as it held it, or until they've all had time to try.
@@ -37,23 +38,24 @@ pub fn Follower.has_each(edit self, hashes: [Hash]) -> List<Bool> {
   claim never uses files except [files.read]
 
   // The answer is from a snapshot of this store that was taken during the call, as of today.
-  claim before snapshot.as_of(folder, day, _) {
+  claim before snapshot.as_of(folder, day, _, _) {
     identical(folder, old @seen.folder) and means(old @today, day)
   }
 
-  claim before snapshot.Snapshot.has_each(asked, about) {
+  claim before snapshot.Snapshot.has_each(asked, about, _) {
     about == hashes
       and asked.manifest.key == old @seen.manifest.key
-      and any snapshot.as_of(_, _, _) returned view { identical(view, asked) }
+      and any snapshot.as_of(_, _, _, _) returned view { identical(view, asked) }
   }
 
   claim if succeeds { snapshot.Snapshot.has_each returned (result) }
 
   @look_again()
-  var view = snapshot.as_of(@seen.folder, @date(), replace(edit @log, Replayed {}))
+  var tolerance = Tolerance.new(keeps_going: false)
+  var view = snapshot.as_of(@seen.folder, @date(), edit tolerance, replace(edit @log, Replayed {}))
   if not view.manifest.can_follow(@seen.manifest) { fail store.Refusal.store_replaced }
   @seen.manifest = view.manifest
-  found = view.has_each(hashes)
+  found = view.has_each(hashes, edit tolerance)
   @log = view.into_log()
   found
 }

@@ -16,6 +16,7 @@ import ./seasons { Kept }
 import ./serving { InvalidRequests }
 import ./spare
 import ./store { Refusal }
+import ./tolerance { Tolerance }
 
 // Only a commit replaces a manifest or removes a file, and it has rules of its own.
 claim never uses store.save_manifest except [store.create, store.Store.commit]
@@ -57,7 +58,8 @@ type Command =
   | init(store: cli.File, Init)  // make a store in a new or empty folder
   // record the pairs in FILE, or standard input
   | record(store: cli.File, file: cli.FileOrDash?, When)
-  | check(store: cli.File, file: cli.FileOrDash?, When)  // print the pairs that are safe to show
+  // print the pairs that are safe to show
+  | check(store: cli.File, file: cli.FileOrDash?, When, OnDamage)
   // answer each `pass MEMBER PROFILE` and `offer MEMBER COUNT PROFILE...` on standard input
   | serve(store: cli.File, When)
   | status(store: cli.File, When)  // list the seasons and filters, and estimate the rate
@@ -79,6 +81,10 @@ data When {
   today: Date?,  // act as if it were this day
 }
 
+data OnDamage {
+  keep_going: Bool,  // if a sealed filter is damaged, warn, hide what it may hold, and go on
+}
+
 data Generate {
   skip: Size = 0,  // start after the first N pairs
 }
@@ -86,6 +92,7 @@ data Generate {
 Command is cli.Cli
 Generate is cli.Cli
 Init is cli.Cli
+OnDamage is cli.Cli
 When is cli.Cli { today as "--today YYYY-MM-DD" }
 
 fn Init.settings(self) -> Settings {
@@ -99,7 +106,9 @@ spec fn When.means(self, day: Date) -> Bool {
   @today == day or (@today is none and last Clock.now returned now and day == time.date(now))
 }
 
-fn run(command: Command) {
+fn Command.keeps_going(self) -> Bool { self is :check(_, _, _, OnDamage { keep_going: true }) }
+
+fn run(command: Command, edit tolerance: Tolerance) {
   // Seasons are deleted only when that's asked for, and only by the clock.
   claim before store.Store.delete_expired(_, day) {
     command is :expire(_) and last Clock.now returned now and day == time.date(now)
@@ -116,7 +125,10 @@ fn run(command: Command) {
   }
 
   claim before commands.record(_, _, day) { command is :record(_, _, when) and when.means(day) }
-  claim before commands.check(_, _, day, _) { command is :check(_, _, when) and when.means(day) }
+  claim before commands.check(_, _, day, _, _) {
+    command is :check(_, _, when, _) and when.means(day)
+  }
+
   claim before commands.show_status(_, day) { command is :status(_, when) and when.means(day) }
   claim before serving.serve(_, day) { command is :serve(_, when) and day == when.today }
 
@@ -126,7 +138,8 @@ fn run(command: Command) {
   match command {
     :init(folder, options) => store.create(folder.path(), options.settings())
     :record(folder, file, when) => commands.record(folder.path(), file?.path(), when.date())
-    :check(folder, file, when) => commands.check(folder.path(), file?.path(), when.date())
+    :check(folder, file, when, _) =>
+      commands.check(folder.path(), file?.path(), when.date(), edit tolerance)
     :serve(folder, when) => serving.serve(folder.path(), when.today)
     :status(folder, when) => commands.show_status(folder.path(), when.date())
     :verify(folder) => commands.verify(folder.path())
@@ -138,9 +151,8 @@ fn run(command: Command) {
   }
 }
 
-fn main() -> u8 {
-  command = cli.read<Command>("seen") catch e { return cli.report(e) }
-  run(command) catch failure {
+fn run_and_report(command: Command, edit tolerance: Tolerance) -> u8 {
+  run(command, edit tolerance) catch failure {
     return match failure {
       BadLine(line) => io.report(1, "seen: line {line.number} isn't MEMBER PROFILE")
       InvalidRequests(_) => 1
@@ -151,4 +163,11 @@ fn main() -> u8 {
   }
 
   0
+}
+
+fn main() -> u8 {
+  command = cli.read<Command>("seen") catch e { return cli.report(e) }
+  var tolerance = Tolerance.new(command.keeps_going())
+  exit_code = run_and_report(command, edit tolerance)
+  if tolerance.has_warned() and exit_code <= 1 { 3 } else { exit_code }
 }

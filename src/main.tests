@@ -4,9 +4,13 @@ import server/scenarios {
   read_file_bytes, remove_file, run_command, start_command, write_file,
 }
 import tasks
+import ./filter_writer { Header }
+import ./fingerprints
+import ./pairs
+import ./slot_set
 import ./scenes {
-  answers, expiry_warning, fill_disk, free_bytes, limit_warning, output_of, pair_lines, pass_lines,
-  record_expired,
+  answers, damage_warning, expiry_warning, fill_disk, flip_a_bit, free_bytes, limit_warning,
+  output_of, pair_lines, pass_lines, record_expired,
 }
 
 // The limit is so strict that no test will meet a wrongly hidden pair, so answers can be exact.
@@ -1006,5 +1010,135 @@ test "three serves at once lose none of each other's passes" with scenarios {
         expect output_of("check db", "{worker} {profile}") == ""
       }
     }
+  })
+}
+
+type Harm = flip | lengthen | halve | overwrite | remove
+
+// Whether it spoils this block of a filter. Beyond the last, the manifest says that there's
+// nothing.
+fn Harm.spoils(self, block: Int, block_count: Int) -> Bool {
+  block < block_count and match self {
+    :flip => block == block_count / 2
+    :lengthen => false
+    :halve => block >= block_count / 2
+    :overwrite | :remove => true
+  }
+}
+
+fn Harm.apply(self, path: Str) {
+  bytes = read_file_bytes(path) else panic("the store has no such file")
+  match self {
+    :flip => flip_a_bit(path)
+    :lengthen => write_file(path, bytes + [0])
+    :halve => write_file(path, bytes[..bytes.size / 2])
+    :overwrite => write_file(path, List.filled(bytes.size, u8(0)))
+    :remove => remove_file(path)
+  }
+}
+
+test "a check that keeps going shows what it can, hides what was recorded and writes nothing"
+    with scenarios {
+  harm = each(Harm.all)
+  with_store(() => {
+    _ = output_of("init big --one-in 1000000000000 --expected-pairs 999 --seal-at 200 --load 1")
+    _ = output_of("record big", pair_lines(0, 210))
+    harm.apply("big/1.filter")
+    before = disk_changes()
+    outcome = run_command("check big --keep-going", input: pair_lines(0, 2210))
+    expect outcome.exit_code == 3 and disk_changes() == before
+    expect outcome.stderr == damage_warning("big/1.filter", is_missing: harm is :remove)
+
+    // The filter is so sparse that a lookup needs only the block of its home.
+    manifest = manifest_in("big")
+    Header { layout, block_count, .. } = manifest.filters[0].header
+    expect outcome.stdout.lines() == pair_lines(210, 2210).lines().filter(line => {
+      pair = pairs.parse(line) else panic("each line is a pair")
+      (home, _) = layout.split(fingerprints.of(pair.hash(manifest.key), layout.width))
+      not harm.spoils(home / slot_set.slots_per_block, block_count)
+    })
+  })
+}
+
+test "each damaged filter is named, though the first has hidden every pair" with scenarios {
+  (first, second) = (each(Harm.all), each(Harm.all))
+  with_store(() => {
+    _ = output_of("record db", pair_lines(0, 3))
+    _ = output_of("record db --today 2027-04-01", pair_lines(3, 6))
+    first.apply("db/1.filter")
+    second.apply("db/2.filter")
+    outcome = run_command("check db --keep-going", input: pair_lines(0, 6))
+    expect (outcome.exit_code, outcome.stdout) == (3, "")
+    expect outcome.stderr.lines().sorted()
+      == (
+        damage_warning("db/1.filter", first is :remove)
+          + damage_warning("db/2.filter", second is :remove)
+      ).lines()
+  })
+}
+
+test "a check warns just where it would have stopped, and still reports a bad line" with scenarios {
+  harm = each(Harm.all)
+  input = each("", "ann\n", "m0 p1\n", "m0 p0\n", "m0 p0\nann\nann bo\n")
+  with_store(() => {
+    _ = output_of("record db", pair_lines(0, 4))
+    sound = run_command("check db", input: input)
+    expect run_command("check db --keep-going", input: input) == sound
+
+    harm.apply("db/1.filter")
+    has_stopped = run_command("check db", input: input).exit_code == 3
+    stderr = damage_warning("db/1.filter", harm is :remove) + sound.stderr
+    expect run_command("check db --keep-going", input: input)
+      == if has_stopped { CommandResult { exit_code: 3, stderr } } else { sound }
+  })
+}
+
+test "a refusal keeps its exit code after a warning of damage" with scenarios {
+  with_used_store(() => {
+    _ = output_of("expire db")
+    remove_file("db/3.filter")
+    expect run_command("check db old --keep-going --today 2026-01-01") == CommandResult {
+      exit_code: 2,
+      stderr: "{damage_warning("db/3.filter", true)}seen: {Refusal.season_deleted.message}\n",
+    }
+  })
+}
+
+test "a damaged log or manifest stops a command that keeps going, as it does any other"
+    with scenarios {
+  with_store(() => {
+    _ = output_of("record db", pair_lines(0, 4))
+    each(Harm.flip, Harm.halve, Harm.remove).apply("db/{each("manifest", "2.log")}")
+    (command, input) = ("check db", "ann bo\n")
+    stopped = run_command(command, input: input)
+    expect stopped.exit_code >= 2 and run_command("{command} --keep-going", input: input) == stopped
+  })
+}
+
+test "a check that keeps going takes no moment of a change for damage" with scenarios {
+  change = each(Change.all)
+  check = "check db all --keep-going"
+  (paused, other) = each((change.arguments, check), (check, change.arguments))
+  with_used_store(() => {
+    write_file("all", "{pair_lines(0, 4)}ann cy\n")
+    check_concurrent(paused, other, reads: [check])
+  })
+}
+
+test "no other command takes --keep-going" with scenarios {
+  command = each(
+    "init new",
+    "record db",
+    "status db",
+    "verify db",
+    "compact db",
+    "resize db 50",
+    "expire db",
+    "generate 1",
+  )
+
+  with_store(() => {
+    outcome = run_command("{command} --keep-going")
+    expect outcome.exit_code == 2 and outcome.stderr.contains("--keep-going")
   })
 }

@@ -1,5 +1,5 @@
 // Helpers for tests that run the real main on a simulated machine.
-import server/scenarios { HostProcess, run_command }
+import server/scenarios { HostProcess, read_file_bytes, run_command, write_file }
 
 // Runs a command that has to succeed quietly, and returns what it printed.
 pub fn output_of(arguments: Str, input: Str = "") -> Text {
@@ -47,3 +47,14 @@ pub fn pass_lines(from: Int, to: Int) -> Text {
 
 pub const limit_warning =
   "seen: warning: the store has outgrown its limit on wrongly hidden profiles\n"
+
+pub fn flip_a_bit(path: Str) {
+  var bytes = read_file_bytes(path) else panic("there's no such file")
+  bytes[bytes.size / 2] ^= 1
+  write_file(path, bytes)
+}
+
+pub fn damage_warning(path: Str, is_missing: Bool = false) -> Text {
+  problem = if is_missing { ": no such file or folder" } else { " is damaged" }
+  "seen: warning: \"{path}\"{problem}, so pairs that can't be looked up in it are hidden\n"
+}

@@ -9,11 +9,17 @@ import ./readout
 import ./sealed_filter { SealedFilter }
 import ./seasons { Season }
 import ./store
+import ./tolerance { Tolerance }
 
 pub type Snapshot { pub readonly manifest: Manifest, log: Replayed, sealed: List<SealedFilter> }
 
 // Opens the seasons that haven't expired by `today`. Of the log, it reads just what `known` lacks.
-pub fn as_of(folder: io.Folder, today: Date, take known: Replayed = Replayed {}) -> Snapshot {
+pub fn as_of(
+  folder: io.Folder,
+  today: Date,
+  edit tolerance: Tolerance,
+  take known: Replayed = Replayed {},
+) -> Snapshot {
   claim if succeeds { result.manifest.is_complete(today) }
 
   // It has just the files that the folder's manifest lists for those seasons.
@@ -42,7 +48,12 @@ pub fn as_of(folder: io.Folder, today: Date, take known: Replayed = Replayed {})
     }
   }
 
-  view = of_seasons(folder, known, (manifest, season) => not manifest.is_expired(season, today))
+  view = of_seasons(
+    folder,
+    edit tolerance,
+    known,
+    (manifest, season) => not manifest.is_expired(season, today),
+  )
   if not view.manifest.is_complete(today) { fail store.Refusal.season_deleted }
   view
 }
@@ -67,7 +78,8 @@ pub fn verify(folder: io.Folder) -> Manifest {
     }
   }
 
-  whole = of_seasons(folder, Replayed {}, (_, _) => true)
+  var strict = Tolerance.new(keeps_going: false)
+  whole = of_seasons(folder, edit strict, Replayed {}, (_, _) => true)
   prove are_opened(whole.sealed, folder, whole.manifest.filters)
   verify_each(take whole.sealed)
   whole.manifest
@@ -87,6 +99,7 @@ spec fn is_verified(filter: SealedFilter) -> Bool {
 
 fn of_seasons(
   folder: io.Folder,
+  edit tolerance: Tolerance,
   take known: Replayed,
   is_wanted: fn(Manifest, Season) -> Bool,
 ) -> Snapshot {
@@ -96,6 +109,7 @@ fn of_seasons(
     return open_files(
       folder,
       manifest,
+      edit tolerance,
       log,
       season => is_wanted(manifest, season),
     ) catch io.Error(e) {
@@ -109,6 +123,7 @@ fn of_seasons(
 fn open_files(
   folder: io.Folder,
   manifest: Manifest,
+  edit tolerance: Tolerance,
   take known: Replayed,
   is_wanted: fn(Season) -> Bool,
 ) -> Snapshot {
@@ -117,14 +132,35 @@ fn open_files(
     replayed = hash_log.replay(folder, log.name(), log.extent, known)
   }
 
-  sealed = open_filters(folder, manifest.filters.filter(file => is_wanted(file.season)))
+  sealed =
+    open_filters(folder, manifest.filters.filter(file => is_wanted(file.season)), edit tolerance)
   Snapshot { manifest, log: replayed, sealed }
 }
 
-fn open_filters(folder: io.Folder, files: [FilterFile]) -> List<SealedFilter> {
+fn open_filters(
+  folder: io.Folder,
+  files: [FilterFile],
+  edit tolerance: Tolerance,
+) -> List<SealedFilter> {
   claim if succeeds { are_opened(result, folder, files) }
 
-  files.map(file => sealed_filter.open(folder, file.name(), file.header))
+  files.map(file => open_filter(folder, file, edit tolerance))
+}
+
+fn open_filter(folder: io.Folder, file: FilterFile, edit tolerance: Tolerance) -> SealedFilter {
+  var filter = sealed_filter.unopened(folder, file.name(), file.header)
+  filter.open_file(folder) catch failure {
+    // A commit removes a file only once it's unlisted, and that's no damage. Asking just whether
+    // the manifest has changed would never get an answer beside a busy writer.
+    if failure is io.Error { reason: :missing, .. }
+        and not store.load_manifest(folder).filters.has(file) {
+      fail failure
+    }
+
+    tolerance.excuse(file.name(), () => fail failure)
+  }
+
+  filter
 }
 
 // Closes the files, and leaves what the next snapshot can go on from.
@@ -132,7 +168,7 @@ pub fn Snapshot.into_log(take self) -> Replayed { take @log }
 
 // Says for each hash whether it may have been recorded. Each filter is asked in the order of the
 // hashes, so that its file is read from front to back.
-pub fn Snapshot.has_each(edit self, hashes: [Hash]) -> List<Bool> {
+pub fn Snapshot.has_each(edit self, hashes: [Hash], edit tolerance: Tolerance) -> List<Bool> {
   // A hash passes only if the log doesn't hold it, and each filter was asked and said no.
   claim if succeeds {
     result.size == hashes.size and every index, hash in hashes {
@@ -143,7 +179,8 @@ pub fn Snapshot.has_each(edit self, hashes: [Hash]) -> List<Bool> {
   var in_order = List.filled_by(hashes.size, index => (hashes[index], index))
   in_order.sort_by_int(entry => entry.0)
 
-  var found = hashes.map(hash => @log.filter.has(hash))
+  // A hash that one filter couldn't answer for is still put to the rest, which may be damaged too.
+  var found = hashes.map(hash => @log.filter.has(hash)), unknown = List.filled(hashes.size, false)
   for asked in 0..@sealed.size {
     // `found` is the answer of the log and the filters that have been asked so far.
     invariant every index, hash in hashes { (old self).is_answer(hash, found[index], asked) }
@@ -155,11 +192,16 @@ pub fn Snapshot.has_each(edit self, hashes: [Hash]) -> List<Bool> {
         found[entry.1] or has_denied((old self).sealed[asked], entry.0)
       }
 
-      if not found[index] { found[index] = filter.has(hash) }
+      if found[index] { continue }
+      found[index] = filter.has(hash) catch failure {
+        tolerance.excuse(filter.name, () => fail failure)
+        unknown[index] = true
+        false
+      }
     }
   }
 
-  found
+  List.filled_by(hashes.size, index => found[index] or unknown[index])
 }
 
 // Whether the log and the first `asked` filters have given this answer about the hash.

@@ -3,6 +3,7 @@ import system { FakeDisk, OpenFile }
 import time { Date }
 import ./samples { filter_file, manifest_of }
 import ./snapshot
+import ./tolerance { Tolerance }
 
 with Fs, Disk, FileInfo, FileControl = FakeDisk.new()
 
@@ -19,8 +20,9 @@ fn record_numbers(numbers: [Int], today: Date = winter) {
 }
 
 fn found(numbers: [Int], today: Date = winter) -> List<Bool> {
-  var view = snapshot.as_of(open_to_read("db"), today)
-  view.has_each(hashes_of(numbers))
+  var strict = Tolerance.new(keeps_going: false)
+  var view = snapshot.as_of(open_to_read("db"), today, edit strict)
+  view.has_each(hashes_of(numbers), edit strict)
 }
 
 test "hashes go to the log, until there are enough to seal" {
