@@ -34,7 +34,7 @@ pub fn Follower.new(path: Path, today: Date?) -> Follower {
 }
 
 // Says for each hash whether `check` would hide it now.
-pub fn Follower.has_each(edit self, hashes: [Hash]) -> List<Bool> {
+pub fn Follower.has_each(edit self, hashes: [Hash], edit tolerance: Tolerance) -> List<Bool> {
   claim never uses files except [files.read]
 
   // The answer is from a snapshot of this store that was taken during the call, as of today.
@@ -51,7 +51,6 @@ pub fn Follower.has_each(edit self, hashes: [Hash]) -> List<Bool> {
   claim if succeeds { snapshot.Snapshot.has_each returned (result) }
 
   @look_again()
-  var tolerance = Tolerance.new(keeps_going: false)
   var view = snapshot.as_of(@seen.folder, @date(), edit tolerance, replace(edit @log, Replayed {}))
   if not view.manifest.can_follow(@seen.manifest) { fail store.Refusal.store_replaced }
   @seen.manifest = view.manifest

@@ -20,6 +20,11 @@ fn record_numbers(numbers: [Int]) {
   recording.finish()
 }
 
+fn Follower.has_numbers(edit self, numbers: [Int]) -> List<Bool> {
+  var strict = Tolerance.new(keeps_going: false)
+  @has_each(hashes_of(numbers), edit strict)
+}
+
 test "a follower finds what others have logged, sealed and merged, and keeps none of it open" {
   store.create("db", small)
   var follower = Follower.new("db", winter)
@@ -27,7 +32,7 @@ test "a follower finds what others have logged, sealed and merged, and keeps non
   all = List.filled_by(20, number => Int(number))
   for newest in all {
     record_numbers([newest])
-    expect follower.has_each(hashes_of(all)) == all.map(number => number <= newest)
+    expect follower.has_numbers(all) == all.map(number => number <= newest)
     expect Fs.open_count() == open_at_start
   }
 }
@@ -41,7 +46,7 @@ fn Follower.record_numbers(edit self, numbers: [Int]) -> Int? {
 
 fn is_hidden(number: Int) -> Bool {
   var fresh = Follower.new("db", winter)
-  fresh.has_each(hashes_of([number]))[0]
+  fresh.has_numbers([number])[0]
 }
 
 test "a turn ends at a seal, and leaves nothing open" {
@@ -117,7 +122,7 @@ fn Newcomer.displace(self) -> Follower {
 
 test "a follower gives no answer from another store, or from an older copy" {
   var follower = each(Newcomer.all).displace()
-  expect follower.has_each([]) fails Refusal.store_replaced
+  expect follower.has_numbers([]) fails Refusal.store_replaced
 }
 
 test "a follower leaves another store, or an older copy, as it is" {

@@ -61,7 +61,7 @@ type Command =
   // print the pairs that are safe to show
   | check(store: cli.File, file: cli.FileOrDash?, When, OnDamage)
   // answer each `pass MEMBER PROFILE` and `offer MEMBER COUNT PROFILE...` on standard input
-  | serve(store: cli.File, When)
+  | serve(store: cli.File, When, OnDamage)
   | status(store: cli.File, When)  // list the seasons and filters, and estimate the rate
   | verify(store: cli.File)  // read every file, and report any damage
   | compact(store: cli.File)  // merge each season as far as the limit allows
@@ -106,7 +106,9 @@ spec fn When.means(self, day: Date) -> Bool {
   @today == day or (@today is none and last Clock.now returned now and day == time.date(now))
 }
 
-fn Command.keeps_going(self) -> Bool { self is :check(_, _, _, OnDamage { keep_going: true }) }
+fn Command.keeps_going(self) -> Bool {
+  self is :check(_, _, _, on_damage) | :serve(_, _, on_damage) and on_damage.keep_going
+}
 
 fn run(command: Command, edit tolerance: Tolerance) {
   // Seasons are deleted only when that's asked for, and only by the clock.
@@ -130,17 +132,17 @@ fn run(command: Command, edit tolerance: Tolerance) {
   }
 
   claim before commands.show_status(_, day) { command is :status(_, when) and when.means(day) }
-  claim before serving.serve(_, day) { command is :serve(_, when) and day == when.today }
+  claim before serving.serve(_, day, _) { command is :serve(_, when, _) and day == when.today }
 
   // Only `serve` goes on from an earlier replay of the log.
-  claim before hash_log.replay(_, _, _, known) { command is :serve(_, _) or known.is_nothing() }
+  claim before hash_log.replay(_, _, _, known) { command is :serve(_, _, _) or known.is_nothing() }
 
   match command {
     :init(folder, options) => store.create(folder.path(), options.settings())
     :record(folder, file, when) => commands.record(folder.path(), file?.path(), when.date())
     :check(folder, file, when, _) =>
       commands.check(folder.path(), file?.path(), when.date(), edit tolerance)
-    :serve(folder, when) => serving.serve(folder.path(), when.today)
+    :serve(folder, when, _) => serving.serve(folder.path(), when.today, edit tolerance)
     :status(folder, when) => commands.show_status(folder.path(), when.date())
     :verify(folder) => commands.verify(folder.path())
     :compact(folder) => commands.compact(folder.path())

@@ -1109,7 +1109,7 @@ test "a damaged log or manifest stops a command that keeps going, as it does any
   with_store(() => {
     _ = output_of("record db", pair_lines(0, 4))
     each(Harm.flip, Harm.halve, Harm.remove).apply("db/{each("manifest", "2.log")}")
-    (command, input) = ("check db", "ann bo\n")
+    (command, input) = each(("check db", "ann bo\n"), ("serve db", "offer ann 1 bo\n"))
     stopped = run_command(command, input: input)
     expect stopped.exit_code >= 2 and run_command("{command} --keep-going", input: input) == stopped
   })
@@ -1140,5 +1140,85 @@ test "no other command takes --keep-going" with scenarios {
   with_store(() => {
     outcome = run_command("{command} --keep-going")
     expect outcome.exit_code == 2 and outcome.stderr.contains("--keep-going")
+  })
+}
+
+test "serve and check keep going past a filter until it expires, but not past a log"
+    with scenarios {
+  scenarios.run(main, autostart: false, () => {
+    _ = output_of("init db --one-in 1000000000000 --expected-pairs 100 --seasons 2 --seal-at 3")
+    record_expired("db", "2020-03-31", "2020-Q1", "ann bo\nann cy\nann di\n")
+    serve = "serve db --keep-going --today 2020-04-01"
+    expect run_command(serve, input: "pass ann ed\noffer ann 2 bo ed flo gus hal\n")
+      == CommandResult { stdout: "ok\nshow flo gus\n", stderr: expiry_warning("2020-Q2") }
+
+    write_file("db/1.filter", "oops\n")
+    expect run_command("serve db --today 2020-04-01", input: "offer ann 1 ed\npass ann gus\n")
+      == CommandResult { exit_code: 3, stderr: "seen: \"db/1.filter\" is damaged\n" }
+
+    warning = damage_warning("db/1.filter")
+    requests = "offer ann 1 ed\npass ann flo\noffer ann\noffer ann 2 flo ed\n"
+    expect run_command(serve, input: requests) == CommandResult {
+      exit_code: 3,
+      stdout: "show\nok\nerror 3\nshow\n",
+      stderr: warning + expiry_warning("2020-Q2"),
+    }
+
+    expect run_command("check db --keep-going --today 2020-06-30", input: "ann flo\nann\n")
+      == CommandResult { exit_code: 3, stderr: "{warning}seen: line 2 isn't MEMBER PROFILE\n" }
+    candidates = "ann bo\nann ed\nann flo\nann gus\n"
+    expect output_of("check db --keep-going --today 2020-07-01", candidates) == "ann bo\nann gus\n"
+
+    write_file("db/2.log", "oops\n")
+    expect run_command("serve db --keep-going --today 2020-07-01", input: "offer ann 1 gus\n")
+      == CommandResult { exit_code: 3, stderr: "seen: \"db/2.log\" is damaged\n" }
+  })
+}
+
+test "a running serve warns once, and answers in full when the filter has expired or is mended"
+    with scenarios {
+  harm = each(Harm.flip, Harm.halve, Harm.remove)
+  has_expired = each(true, false)
+  offer = "offer m0 2 p0 p9\n"
+  with_store(() => {
+    serve = start_command("serve db --keep-going")
+    expect answers(serve, pass_lines(0, 3) + offer) == "ok\nok\nok\nshow p9\n"
+    sound = read_file_bytes("db/1.filter") else panic("the store has no such file")
+    harm.apply("db/1.filter")
+    warning = damage_warning("db/1.filter", harm is :remove)
+    expect answers(serve, offer) == "show\n" and serve.stderr() == warning
+
+    write_file("db/1.filter", "another kind of damage")
+    expect answers(serve, "{offer}pass ann bo\n{offer}") == "show\nok\nshow\n"
+
+    if has_expired { move_clock(24h * 122) } else { write_file("db/1.filter", sound) }
+    expect answers(serve, offer) == if has_expired { "show p0 p9\n" } else { "show p9\n" }
+    serve.close_input()
+    expect serve.wait_for_exit(1s) == 3 and serve.stderr() == warning
+  })
+}
+
+test "a pass whose merge needs a damaged filter stops a serve that keeps going" with scenarios {
+  with_store(() => {
+    _ = output_of("record db", pair_lines(0, 3))
+    write_file("db/1.filter", "damaged")
+    expect run_command("serve db --keep-going", input: "offer m0 1 p0\n{pass_lines(3, 9)}")
+      == CommandResult {
+        exit_code: 3,
+        stdout: "show\nok\nok\nok\n",
+        stderr: "{damage_warning("db/1.filter")}seen: \"db/1.filter\" is damaged\n",
+      }
+  })
+}
+
+test "a serve that keeps going takes no moment of a change for damage" with scenarios {
+  change = each(Change.all).arguments
+  with_used_store(() => {
+    check_concurrent(
+      "serve db --keep-going",
+      change,
+      ["verify db"],
+      first_input: "offer m0 3 p0 p1 p9\n",
+    )
   })
 }

@@ -4,6 +4,7 @@ import time { Date }
 import ./follower { Follower, Receipt }
 import ./request_reader { RequestReader }
 import ./requests { Offer, Request }
+import ./tolerance { Tolerance }
 import ./warnings { warn_if_expired, warn_if_outgrown }
 
 // The input has ended, and some line of it was answered with `error`.
@@ -17,20 +18,23 @@ type Server {
 }
 
 // Without `today`, each request goes by the clock.
-pub fn serve(folder: Path, today: Date?) {
+pub fn serve(folder: Path, today: Date?, edit tolerance: Tolerance) {
   var server = Server { follower: Follower.new(folder, today) }
   var reader = RequestReader.new(server.follower.seen.manifest.key)
-  while io.read_stdin_chunk() is some(piece) { server.answer_all(reader.add(piece)) }
-  server.answer_all(reader.finish())
+  while io.read_stdin_chunk() is some(piece) {
+    server.answer_all(reader.add(piece), edit tolerance)
+  }
+
+  server.answer_all(reader.finish(), edit tolerance)
   if server.has_answered_error { fail InvalidRequests {} }
 }
 
-fn Server.answer_all(edit self, requests: [Request]) {
+fn Server.answer_all(edit self, requests: [Request], edit tolerance: Tolerance) {
   var done = 0
   while done < requests.size {
     match requests[done] {
       :offer(offer) => {
-        @show(offer)
+        @show(offer, edit tolerance)
         done += 1
       }
       :pass(_) => done += @take_passes(requests[done..])
@@ -39,16 +43,16 @@ fn Server.answer_all(edit self, requests: [Request]) {
   }
 }
 
-fn Server.show(edit self, offer: Offer) {
+fn Server.show(edit self, offer: Offer, edit tolerance: Tolerance) {
   claim before io.write_stdout(line) {
-    any Follower.has_each(_, hashes) returned is_hidden {
+    any Follower.has_each(_, hashes, _) returned is_hidden {
       hashes == offer.candidates.map(candidate => candidate.hash)
         and is_hidden.size == hashes.size
         and line == offer.answer(is_hidden)
     }
   }
 
-  is_hidden = @follower.has_each(offer.candidates.map(candidate => candidate.hash))
+  is_hidden = @follower.has_each(offer.candidates.map(candidate => candidate.hash), edit tolerance)
   io.write_stdout(offer.answer(is_hidden))
 }
 
