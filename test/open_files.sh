@@ -6,7 +6,7 @@ set -eu
 "$PROGRAM" generate 100 > recorded
 "$PROGRAM" record db recorded
 
-for command in 'check db recorded' 'verify db'; do
+for command in 'check db recorded' 'check db recorded --keep-going' 'verify db'; do
   (ulimit -n 128; "$PROGRAM" $command)
 
   code=0
