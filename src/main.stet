@@ -168,6 +168,14 @@ fn run_and_report(command: Command, edit tolerance: Tolerance) -> u8 {
 }
 
 fn main() -> u8 {
+  // A command keeps going just when that was asked for.
+  claim before run(command, tolerance) {
+    tolerance.keeps_going == match command {
+      :check(_, _, _, asked) | :serve(_, _, asked) => asked.keep_going
+      else => false
+    }
+  }
+
   command = cli.read<Command>("seen") catch e { return cli.report(e) }
   var tolerance = Tolerance.new(command.keeps_going())
   exit_code = run_and_report(command, edit tolerance)

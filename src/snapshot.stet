@@ -2,6 +2,7 @@
 // sealed filters and the committed part of a log don't change, and an open file outlasts its name.
 import io
 import time { Date }
+import ./damage { Damaged }
 import ./fingerprints { Hash }
 import ./hash_log { Replayed }
 import ./manifests { FilterFile, Manifest }
@@ -148,6 +149,31 @@ fn open_filters(
 }
 
 fn open_filter(folder: io.Folder, file: FilterFile, edit tolerance: Tolerance) -> SealedFilter {
+  claim if succeeds { result.is_file(folder, file.name(), file.header) }
+
+  // It goes past a file only with a warning, and warns only of one that failed to open.
+  claim if succeeds and SealedFilter.open_file failed {
+    tolerance.keeps_going and tolerance.has_warned()
+  }
+
+  claim if SealedFilter.open_file never failed { identical(tolerance, old tolerance) }
+
+  // A file that's gone is lost only if the manifest, read after that was found, still lists it.
+  claim before Tolerance.excuse(_, _, _) {
+    after SealedFilter.open_file(_, _) failed io.Error { reason: :missing, .. } {
+      any store.load_manifest(from) returned now {
+        identical(from, folder) and now.filters.has(file)
+      }
+    }
+  }
+
+  // While the manifest can be read and lists it, no damage to it stops a command that keeps going.
+  claim if tolerance.keeps_going
+      and store.load_manifest never failed
+      and every store.load_manifest(_) returned now { now.filters.has(file) } {
+    not fails Damaged(_) and not fails io.Error { reason: :missing | :other, .. }
+  }
+
   var filter = sealed_filter.unopened(folder, file.name(), file.header)
   filter.open_file(folder) catch failure {
     // A commit removes a file only once it's unlisted, and that's no damage. Asking just whether
@@ -176,20 +202,34 @@ pub fn Snapshot.has_each(edit self, hashes: [Hash], edit tolerance: Tolerance) -
     }
   }
 
+  // A lookup that fails is gone past only if that was asked for, and then with a warning.
+  claim if succeeds and SealedFilter.has failed { tolerance.keeps_going and tolerance.has_warned() }
+  claim if SealedFilter.has never failed { identical(tolerance, old tolerance) }
+
+  // Neither damage nor a bad sector then keeps it from answering.
+  claim if tolerance.keeps_going {
+    not fails Damaged(_) and not fails io.Error { reason: :other, .. }
+  }
+
   var in_order = List.filled_by(hashes.size, index => (hashes[index], index))
   in_order.sort_by_int(entry => entry.0)
 
   // A hash that one filter couldn't answer for is still put to the rest, which may be damaged too.
   var found = hashes.map(hash => @log.filter.has(hash)), unknown = List.filled(hashes.size, false)
   for asked in 0..@sealed.size {
-    // `found` is the answer of the log and the filters that have been asked so far.
-    invariant every index, hash in hashes { (old self).is_answer(hash, found[index], asked) }
+    // These have the answer of the log and the filters that have been asked so far.
+    invariant every index, hash in hashes {
+      (old self).is_answer(hash, found[index] or unknown[index], asked)
+    }
 
     edit filter = @sealed[asked]
     for done, (hash, index) in in_order {
-      invariant every at, each in hashes { (old self).is_answer(each, found[at], asked) }
+      invariant every at, each in hashes {
+        (old self).is_answer(each, found[at] or unknown[at], asked)
+      }
+
       invariant every entry in in_order[..done] {
-        found[entry.1] or has_denied((old self).sealed[asked], entry.0)
+        found[entry.1] or unknown[entry.1] or has_denied((old self).sealed[asked], entry.0)
       }
 
       if found[index] { continue }
@@ -207,7 +247,9 @@ pub fn Snapshot.has_each(edit self, hashes: [Hash], edit tolerance: Tolerance) -
 // Whether the log and the first `asked` filters have given this answer about the hash.
 spec fn Snapshot.is_answer(self, hash: Hash, is_found: Bool, asked: Int) -> Bool {
   if is_found {
-    @log.filter.holds(hash) or SealedFilter.has(hash: hash) returned true
+    @log.filter.holds(hash)
+      or SealedFilter.has(hash: hash) returned true
+      or SealedFilter.has(hash: hash) failed
   } else {
     not @log.filter.holds(hash)
       and every at, filter in @sealed { at >= asked or has_denied(filter, hash) }

@@ -3,6 +3,7 @@ import io
 import ./damage { Damaged }
 
 pub type Tolerance { pub readonly keeps_going: Bool, warned_of: Set<Text> = Set() }
+  claim @keeps_going or @warned_of.is_empty()
 
 pub fn Tolerance.new(keeps_going: Bool) -> Tolerance { Tolerance { keeps_going } }
 
@@ -11,6 +12,15 @@ pub fn Tolerance.has_warned(self) -> Bool { not @warned_of.is_empty() }
 // `raise` fails as a read of the named filter did. This passes the failure on, unless the command
 // is to go on. The caller then has to hide whatever the filter may have held.
 pub fn Tolerance.excuse(edit self, name: Str, raise: fn() fails Damaged | io.Error) {
+  // A file is warned of just the first time that it's excused.
+  claim every other: Text {
+    @warned_of.has(other)
+      == ((old @warned_of).has(other) or (other == name and io.print_error called))
+  }
+
+  claim io.print_error.calls.size <= 1
+  claim before io.print_error(_) { not (old @warned_of).has(name) }
+
   raise() catch failure {
     if not @keeps_going { fail failure }
     if failure is io.Error(e) and not is_damage(e) { fail failure }
@@ -21,6 +31,4 @@ pub fn Tolerance.excuse(edit self, name: Str, raise: fn() fails Damaged | io.Err
 }
 
 // A bad sector is among the `other` errors.
-pub fn is_damage(error: io.Error) -> Bool {
-  error.reason is :other | :missing | :is_folder | :not_file
-}
+fn is_damage(error: io.Error) -> Bool { error.reason is :other | :missing | :is_folder | :not_file }
