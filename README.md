@@ -29,7 +29,7 @@ Build it with `stet build -o tmp/seen`. A pair is a line of two words, `MEMBER P
 | `verify STORE` | Reads every file, and reports damage. |
 | `generate COUNT` | Prints made-up pairs. |
 
-`record`, `check`, `serve` and `status` take `--today YYYY-MM-DD`. `record` loads pairs into a season that has already expired, but warns that they won't be hidden. The exit code is 1 for a line that isn't a pair or a request, 2 for a command that's refused, and 3 for a damaged file or a failed read or write.
+`record`, `check`, `serve` and `status` take `--today YYYY-MM-DD`. `record` loads pairs into a season that has already expired, but warns that they won't be hidden. The exit code is 1 for a line that isn't a pair or a request, 2 for a command that's refused, and 3 for a damaged file or a failed read or write. `check` and `serve` also take `--keep-going`, which is described below.
 
 `expire` works on a full disk. For that, a store sets aside just under 1 MB in four files, `.room-for-expire-N`, which the sizes that commands print leave out. An older store gains them by its next successful change. `expire` gives up as many as it needs, usually one, and then sets the room aside again. If there's still no room, it exits with 3 and loses no pair, so free some room elsewhere and run it again. That can happen if another program takes the room first, if a snapshot of the disk holds on to it, or if the store has over 15,000 filters.
 
@@ -64,6 +64,22 @@ These are typical round trips through a pipe, on a disk that syncs in well under
 
 The first request reads the log, which took up to 20 ms. Beside a busy `serve`, one pass in a hundred took over 10 to 25 ms. A million passes piped in took about 1 s and 15 MB of memory, and ten million took 11 to 19 s and 18 MB. A million offers took 14 MB, and one offer of a million profiles took 0.5 s and 150 MB.
 
+### When a filter is damaged
+A damaged file stops `check` and `serve`. If it's a sealed filter, `N.filter`, add `--keep-going` to keep members browsing until you've restored a copy or the filter's season has expired. It changes nothing on a sound store, so you can also leave it on, as long as someone watches for its warning.
+
+    $ ./seen check db candidates --keep-going > safe
+    seen: warning: "db/79.filter" is damaged, so pairs that can't be looked up in it are hidden
+
+It goes on past a filter that's damaged, the wrong size, missing or on a bad sector. It warns once of each, and then exits with 3 in place of 0 or 1. A recorded pair is still never offered, so the price is that more are wrongly hidden, whatever the limit and `status` say.
+
+| A filter of 10 million pairs (24 MB) | Of 100,000 new pairs, `check` printed | In |
+|-|-|-|
+| Sound | 99,998 | 0.04 s |
+| With one byte changed | 99,994 | 0.04 s |
+| All zeros, or missing | None, as it may have held any of them | 0.03 to 0.06 s |
+
+The option repairs nothing, and `verify` still reports the damage. Damage to the log or the manifest, too many open files and a pass that fails still stop the command. A pass fails if it sets off a merge that needs the damaged filter, which may happen at each seal in that filter's own season. Start `serve` again, as after any other stop.
+
 ## How it works
 1. A pair is hashed with the store's random key. The hash goes into a log, and into the open quotient filter, which is in memory.
 2. A full filter is sealed into a file. Its hashes are cut down to the shortest fingerprints that the limit can afford, so they get longer as the store fills.
@@ -83,7 +99,7 @@ With the default settings and 100 million pairs, a store took 204 MB. Recording 
 - A hash that's recorded joins the open filter, or is sealed along with all that the filter and the log held. What's left at the end is logged in its own season, and the manifest is saved, before `recorded` is printed.
 - A seal writes the fingerprint of every hash in the open filter, and no other.
 - A lookup in a sealed filter never misses a fingerprint that it was written with, if the blocks that it reads are those that were encoded for it. That covers placing, packing and finding them.
-- `check` opens just the log and the filters that the manifest lists for unexpired seasons. A hash passes only if that log lacks it and each of those filters has said no, and is hidden only if one of them said yes.
+- `check` asks just the log and the filters that the manifest lists for unexpired seasons. A hash passes only if that log lacks it and each of those filters has said no, even with `--keep-going`. It's hidden only if one of them said yes or, with that option, couldn't be read.
 - For each batch, `check` prints just the lines that passed, in order. Each was looked up by its own pair's hash, under the key of the store that answered.
 
 **`serve` answers what it's asked.** These stages too are proved one by one.
@@ -92,6 +108,11 @@ With the default settings and 100 million pairs, a store took 204 MB. Recording 
 - A turn gives its passes to the store in order, in that day's season. If it succeeds, it has committed as many as it reports. It neither reads input nor writes answers.
 - A run of passes and bad lines is answered line for line, with no more `ok`s than the number that's given as recorded.
 - No series of commits makes a store's manifest look like another store's, or an older copy's.
+
+**`--keep-going` gets past damage, and says so.** These are about opening one filter, and looking up one batch or offer.
+- With it, no damage or bad sector makes the lookups fail. Nor does a filter that's the wrong size, missing or on a bad sector make opening it fail, while the manifest can be read and lists it.
+- A failure is gone past only with the option, and only once the command has warned of some filter. A filter that's been warned of isn't warned of again.
+- If no filter fails to open or to answer, no warning is noted. A file that's gone is warned of only if the manifest, read afterward, still lists it.
 
 **Every fingerprint survives a merge or a resize.**
 - The old filters are read to their ends, and what comes out matches their counts and digests. The new filter is written with just those fingerprints. A merge passes them on in order, if each filter gave its own in order.
@@ -112,7 +133,7 @@ With the default settings and 100 million pairs, a store took 204 MB. Recording 
 - A merge is committed only if the whole store's estimated rate is then within the limit.
 - A seal uses a width at which the open filter's hashes keep the store within its limit, unless it's already the whole 62-bit hash.
 
-**Options are passed on.** Once the command line is read, `init` asks for a store with just the settings on it, and `record`, `check` and `status` are given the day of `--today`, or else the clock's. `serve` is given `--today` as it stands.
+**Options are passed on.** Once the command line is read, `init` asks for a store with just the settings on it, and `record`, `check` and `status` are given the day of `--today`, or else the clock's. `serve` is given `--today` as it stands. A command starts with `--keep-going` on just if it's a `check` or a `serve` that was given it.
 
 The proofs don't rule out a panic, or say that a command finishes. They take the standard library's claims as given, and say nothing of what a disk keeps in a crash.
 
@@ -127,6 +148,7 @@ The proofs don't rule out a panic, or say that a command finishes. They take the
 - Reading the options and that each takes effect, telling a blank line from a bad one, and that every byte of an id counts in its hash. A `check` is compared with its exact answer over small batches, and over two full ones of the real size and a short one.
 - That `serve` cuts its input into lines, holds no answer back, keeps a page in order, passes each turn's count on to its answers, and carries the right log from one request to the next. Two `serve`s are compared with a plain model.
 - That `serve` answers just the passes that were committed when it fails, warns once, refuses a replaced store, and holds no lock, log or filter while it waits.
+- That with `--keep-going` a whole `check` or `serve` answers from the blocks that are left, names each damaged filter, exits with 3, and stops for anything else. Also that it acts as without the option on a sound store, at each moment of every kind of change.
 - That a lookup fetches each block from the right place in its file, and says no to a fingerprint that isn't there.
 - That real pairs are hidden at the estimated rate, and how many bits a store needs as it grows.
 - Crashes and commands that run at the same time. The tests try a kill, a power cut and a failing disk at the file operations of each kind of change, and a disk that garbles a new filter. They run commands two at a time and `serve`s three at a time, put another store in a running command's folder, and kill the real program.
