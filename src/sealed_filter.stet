@@ -10,8 +10,7 @@ import ./slot_set { slots_per_block }
 import ./sources { Source }
 
 // It keeps the block that it read last, so lookups are quickest in the order of their hashes.
-// Each block has its own checksum, so a lookup can be trusted whatever the rest of the file is
-// like.
+// Each block has its own checksum, so damage elsewhere in the file doesn't spoil a lookup.
 pub type SealedFilter {
   pub readonly header: Header,
   folder: Text,
@@ -88,7 +87,8 @@ pub fn unopened(folder: io.Folder, name: Str, header: Header) -> SealedFilter {
 
 // Fails if the file has the wrong size, but leaves it open for the blocks that are still whole.
 pub fn SealedFilter.open_file(edit self, folder: io.Folder) {
-  proved require folder.name == @folder
+  proved require folder.name == @folder and @file is none
+  claim if @file is some(file) { file.name == folder.name_of(@name) }
 
   @file = folder.open(@name)
   if @file?.size() != @header.file_size() { fail @damaged() }

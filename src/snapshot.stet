@@ -177,7 +177,7 @@ fn open_filter(folder: io.Folder, file: FilterFile, edit tolerance: Tolerance) -
   var filter = sealed_filter.unopened(folder, file.name(), file.header)
   filter.open_file(folder) catch failure {
     // A commit removes a file only once it's unlisted, and that's no damage. Asking just whether
-    // the manifest has changed would never get an answer beside a busy writer.
+    // the manifest has changed might never get an answer beside a busy writer.
     if failure is io.Error { reason: :missing, .. }
         and not store.load_manifest(folder).filters.has(file) {
       fail failure
