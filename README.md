@@ -91,7 +91,9 @@ With the default settings and 100 million pairs, a store took 204 MB. Recording 
 
 ## How sure it is
 ### Proved
-**A recorded pair isn't offered again.** Each of these stages is proved by itself. No one claim runs from `record` to `check`.
+No rule in bold is proved from end to end. What's proved is each step that's listed under it, by itself. That a whole command takes those steps, and gives the right exit code, is only tested.
+
+**A recorded pair isn't offered again.**
 - A line is a pair just when it has two ids, and each is a whole word of it, byte for byte, apart from any byte-order marks before it.
 - Up to the end of the input or a bad line, `record` gives every pair to the store, hashed with that store's key, and `check` puts every pair in a batch that's answered, once and in order.
 - The open filter finds, and reads out in order, just the hashes that were added to it, however it grows.
@@ -99,20 +101,21 @@ With the default settings and 100 million pairs, a store took 204 MB. Recording 
 - A hash that's recorded joins the open filter, or is sealed along with all that the filter and the log held. What's left at the end is logged in its own season, and the manifest is saved, before `recorded` is printed.
 - A seal writes the fingerprint of every hash in the open filter, and no other.
 - A lookup in a sealed filter never misses a fingerprint that it was written with, if the blocks that it reads are those that were encoded for it. That covers placing, packing and finding them.
-- `check` asks just the log and the filters that the manifest lists for unexpired seasons. A hash passes only if that log lacks it and each of those filters has said no, even with `--keep-going`. It's hidden only if one of them said yes or, with that option, couldn't be read.
+- `check` asks just the log and the filters that the manifest lists for unexpired seasons. A hash passes only if that log lacks it and each of those filters has said no, even with `--keep-going`. It's hidden only if one of them said yes or, with that option, a lookup of it failed.
 - For each batch, `check` prints just the lines that passed, in order. Each was looked up by its own pair's hash, under the key of the store that answered.
 
-**`serve` answers what it's asked.** These stages too are proved one by one.
-- A line is a pass or an offer just when its words make one, and each pair in it is hashed as `record` and `check` hash it.
-- An offer's answer comes from a new look at the store, as of `--today` or the clock, which writes nothing. It has at most COUNT profiles, none twice and none that the store said to hide, and leaves out a safe one only if it's full.
-- A turn gives its passes to the store in order, in that day's season. If it succeeds, it has committed as many as it reports. It neither reads input nor writes answers.
-- A run of passes and bad lines is answered line for line, with no more `ok`s than the number that's given as recorded.
-- No series of commits makes a store's manifest look like another store's, or an older copy's.
+**`serve` answers what it's asked.**
+- A line is a pass or an offer just when its words make one. Its pairs are hashed by the same function as in `record` and `check`. That `serve` gives that function the store's key is only tested.
+- An offer reads the manifest afresh, and writes nothing to the store. Its answer has at most COUNT profiles, none twice and none that the store said to hide, and leaves out a safe one only if it's full.
+- In each turn at writing, `serve` gives its passes to the store in order, in that day's season. A turn that succeeds has committed as many as it counts. No turn waits for input, or for answers to be read.
+- Given a count of recorded passes, the step that answers them prints at most that many `ok`s, and one line for each request that it takes. That it's given the turn's count, and so that `ok` means safely on the disk, is only tested.
+- However commands change a store, its manifest is never mistaken for another store's, or an older copy's.
 
 **`--keep-going` gets past damage, and says so.** These are about opening one filter, and looking up one batch or offer.
-- With it, no damage or bad sector makes the lookups fail. Nor does a filter that's the wrong size, missing or on a bad sector make opening it fail, while the manifest can be read and lists it.
-- A failure is gone past only with the option, and only once the command has warned of some filter. A filter that's been warned of isn't warned of again.
-- If no filter fails to open or to answer, no warning is noted. A file that's gone is warned of only if the manifest, read afterward, still lists it.
+- With the option, a command isn't stopped by a lookup that meets damage or a bad sector. That it still shows the safe pairs whose blocks are intact is only tested.
+- Nor is it stopped by opening a filter that's the wrong size, gone or on a bad sector, so long as the manifest can be read and lists it.
+- Neither step goes past a failure without the option, or before the command has warned of some filter. No filter is warned of twice.
+- Filters that open and answer aren't counted as damaged. A file that's gone is warned of only if the manifest, read afterward, still lists it.
 
 **Every fingerprint survives a merge or a resize.**
 - The old filters are read to their ends, and what comes out matches their counts and digests. The new filter is written with just those fingerprints. A merge passes them on in order, if each filter gave its own in order.
@@ -121,19 +124,20 @@ With the default settings and 100 million pairs, a store took 204 MB. Recording 
 
 **Seasons don't mix, and no file drops out.**
 - After a seal, a merge or a resize, the manifest lists the new filter in place of just what it was built from, in the same season, and every other filter as it was.
-- A commit goes ahead only if the locked folder's manifest is still the one that it started from. Files are written and removed only through an open folder, apart from clearing away abandoned saves.
+- A change is committed only if the folder's manifest, read again, is still the one that it started from. Files are written and removed through a folder that's held open, and not by a path that may have come to mean another store. The exception is clearing away abandoned saves.
 - No commit changes the store's key, its limit or how many seasons it keeps. None drops a file unless its season gets a new filter or is noted as deleted.
 - With N seasons kept, a pair's season lasts for at least the 3(N − 1) calendar months after the one that it was recorded in, and has expired by month 3N.
-- Only `expire` deletes seasons, and only by the clock. It drops just the expired seasons from the manifest, and the store then refuses to be read for a day that would need one.
-- A manifest reads back as it was written. Apart from the files that set room aside, a commit removes a file only after it has saved the manifest, and only if the file is unlisted and has the name of a log or a filter that the store could have made.
-- `verify` succeeds only once it has read the log and every listed filter, even of an expired season.
+- Only `expire` deletes seasons, and only by the clock. It drops just the expired seasons from the manifest, and no `check` or offer is then answered for a day that would need one.
+- A manifest's bytes decode to the manifest that they were made from. Saving and loading those bytes is only tested.
+- Apart from the files that set room aside, a commit removes a file only after it has saved the manifest, and only if the file is unlisted and has the name of a log or a filter that the store could have made.
+- The search for damage behind `verify` succeeds only once it has read the log and every listed filter, even of an expired season.
 
-**The limit is kept.**
+**Merges and seals keep to the limit.** This is about the estimate, which leaves out what `--keep-going` hides because of damage.
 - The estimate counts each hash that a stored fingerprint hides, over the log and every filter. Being within the limit means that this is at most one in `--one-in` of all hashes.
 - A merge is committed only if the whole store's estimated rate is then within the limit.
-- A seal uses a width at which the open filter's hashes keep the store within its limit, unless it's already the whole 62-bit hash.
+- A seal uses a width at which the open filter's hashes keep the store within its limit, or else the whole 62-bit hash. In that case the store may go over.
 
-**Options are passed on.** Once the command line is read, `init` asks for a store with just the settings on it, and `record`, `check` and `status` are given the day of `--today`, or else the clock's. `serve` is given `--today` as it stands. A command starts with `--keep-going` on just if it's a `check` or a `serve` that was given it.
+**Options are passed on.** Once the command line is read, `init` asks for a store with just the settings on it, and `record`, `check` and `status` are given the day of `--today`, or else the clock's. `serve` is given `--today`, but that its requests then go by it is only tested. A command starts with `--keep-going` on just if it's a `check` or a `serve` that was given it.
 
 The proofs don't rule out a panic, or say that a command finishes. They take the standard library's claims as given, and say nothing of what a disk keeps in a crash.
 
@@ -146,12 +150,12 @@ The proofs don't rule out a panic, or say that a command finishes. They take the
 ### Only tested
 - That the stages add up, and that valid commands succeed. The tests compare the filters and the commands with plain models.
 - Reading the options and that each takes effect, telling a blank line from a bad one, and that every byte of an id counts in its hash. A `check` is compared with its exact answer over small batches, and over two full ones of the real size and a short one.
-- That `serve` cuts its input into lines, holds no answer back, keeps a page in order, passes each turn's count on to its answers, and carries the right log from one request to the next. Two `serve`s are compared with a plain model.
+- That `serve` cuts its input into lines, answers every request in order, holds no answer back, keeps a page in order, and carries the right log from one request to the next. Two `serve`s are compared with a plain model.
 - That `serve` answers just the passes that were committed when it fails, warns once, refuses a replaced store, and holds no lock, log or filter while it waits.
-- That with `--keep-going` a whole `check` or `serve` answers from the blocks that are left, names each damaged filter, exits with 3, and stops for anything else. Also that it acts as without the option on a sound store, at each moment of every kind of change.
+- That with `--keep-going` a whole `check` or `serve` answers from the blocks that are left, names each damaged filter, takes a folder or a pipe in a filter's place for a missing one, exits with 3, and stops for anything else. Also that it acts as without the option on a sound store, at each moment of every kind of change.
 - That a lookup fetches each block from the right place in its file, and says no to a fingerprint that isn't there.
-- That real pairs are hidden at the estimated rate, and how many bits a store needs as it grows.
-- Crashes and commands that run at the same time. The tests try a kill, a power cut and a failing disk at the file operations of each kind of change, and a disk that garbles a new filter. They run commands two at a time and `serve`s three at a time, put another store in a running command's folder, and kill the real program.
+- That real pairs are hidden at the estimated rate, that `status` prints it, that filters do get merged when the limit allows, and how many bits a store needs as it grows.
+- Crashes, and commands that run at the same time, including the lock that makes writers take turns. The tests try a kill, a power cut and a failing disk at the file operations of each kind of change, and a disk that garbles a new filter. They run commands two at a time and `serve`s three at a time, put another store in a running command's folder, and kill the real program.
 - That `expire` frees a full disk: after each kind of change has been killed or run out of room, after its own kill or power cut, and again and again. The full disk is a simulated one.
 - That `record` warns of an expired season just when it should.
 - That a store which the first version wrote, in src/golden/, can still be used.
