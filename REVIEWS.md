@@ -62,3 +62,55 @@ In a scratch copy, these ten slips together passed `stet prove`, and each by its
 - `verify` reads only the manifest, or `status` prints the limit as the estimate.
 - The manifest is saved under another name, or writers share the lock.
 - One bad block hides the rest of its filter, or a folder in a filter's place stops `--keep-going`.
+
+## 2027-01-08, at e4773e4
+A second review of the same code, which looked where the first didn't: full disks, power cuts, the clock, slow disks and copies of a live store. It found two more bugs, and neither loses a pair. The numbers go on from those above. Bugs 1 and 2 are still open.
+
+### Bug 3: last season's merge that doesn't fit stops `record` and `serve`, with a third of the disk free
+Run in 2027-Q1, on a disk of 36 MB. Nothing is damaged. I imitated the disk by failing the real program's writes with ENOSPC. On any disk, bash's `ulimit -f 15000` stops the same `record` at the same place, with another message.
+
+    seen init db
+    seen generate 8000000 | seen record db --today 2026-10-01  # exits with 3, as its last merge doesn't fit
+    seen generate 600000 --skip 8000000 > new
+    seen record db new
+
+**Right:** `recorded 600,000 pairs`. They need 2.3 MB, nearly 15 MB is free, and their season needs no merge of 2026-Q4's filters. With 7,750,000 pairs in place of 8,000,000, the store is slightly larger, and the same `record` succeeds on the same disk.
+
+**Seen:** `seen: "db/64.filter": the disk is full` and exit code 3, on each of five runs, with 13 MB or more still free afterward. The last 350,000 pairs were never recorded. `serve` stopped after 250,000 passes, and a `record` two seasons later failed too. `expire`, which README.md advises for a full disk, had nothing to delete. This looks like bug 2, but it happens on a sound store.
+
+### Bug 4: once `expire` fails to remove a file, nothing can be recorded
+Run in 2027. NOTES.md counts a folder in a filter's place as a missing filter.
+
+    seen init db --seal-at 10
+    seen generate 30 | seen record db --today 2025-10-01
+    rm db/3.filter; mkdir db/3.filter; touch db/3.filter/x
+    echo 'pass ann bo' | seen serve db --keep-going  # ok
+    seen expire db                                   # names db/3.filter, and exits with 3
+    echo 'pass ann di' | seen serve db --keep-going
+
+A file that a failing disk won't delete does the same. To see that, leave out the third line, and run `expire` and `serve` under `strace -f -P 3.filter -e inject=unlinkat:error=EIO`.
+
+**Right:** the second pass gets `ok`, as the first did. NOTES.md says that a damaged file fails the "commands that need it". No pass needs this one, and the store no longer lists it. README.md offers waiting for the season to expire as a way out of damage.
+
+**Seen:** `seen: "db/3.filter": the folder isn't empty` and exit code 3, from that pass and from `record`, `compact`, `resize` and `expire`, until I removed the folder by hand. Meanwhile `verify` passed, and the expired season's sound `4.filter` was never deleted.
+
+### More gaps for the owner to decide
+I saw each of these.
+
+13. **A clock that's behind loses passes, with no warning.** With the clock at 1970, as after a bad boot, `pass ann bo` got `ok` from a store that already had 2027-Q1. Once the clock was right, the same `serve` showed `bo`.
+14. **A clock that's ahead is trusted too.** Two years ahead, `check` printed a recorded pair with no warning, and `expire` deleted the current season. Once the clock was right, `check` refused every day up to 2028-01-01, as NOTES.md says, while `record` and `verify` succeeded. No command lifts that refusal.
+15. **A copy that's made while passes arrive may be unusable.** At about 300 passes a second, 4 of 20 copies by `tar --sort=name` had a damaged log, which even `--keep-going` can't get past. The 40 by `cp` were sound, as were 20 made under `flock STORE`. A copy is README.md's cure for damage, but it doesn't say how to make one.
+16. **Copying back just an older manifest loses pairs, and `verify` passes.** The pairs of a newer filter were offered again, and `expire` then deleted that filter without a word, though it was sound and in the current season. So gap 1's way of copying back one file is safe only for a filter.
+17. **One pass can take as long as merging its whole season.** The pass that brought a season to 64 million pairs took 9.2 s, and so did the offer behind it. README.md gives about 1 ms, and warns only of a long `record`, `compact` or `resize`. Nor does it say that a merge needs room for a second copy of the season.
+18. **A `resize` that fails still sets the load for later filters.** After `resize db 9` ran out of room, the next filter took 6.7 MB in place of 0.8 MB. `status` doesn't show the load.
+19. **A `check` that spans the turn of a quarter is refused if `expire` deletes a season meanwhile.** It printed no answers, asked "is the date right?" and exited with 2, though the clock was right throughout.
+
+### Tried, with nothing else found
+- 26,000 power cuts, modelled from the real program's system calls. Each kept a random part of what wasn't synced, and many followed a kill or a failed sync. Every store then verified, took a new pair, and hid every confirmed one. The model did fail when I made it ignore the log's syncs.
+- About 5,500 random commands on an imitated disk that kept filling, as the quarters passed. No confirmed pair was lost, and all 1,163 `expire`s succeeded with no room free.
+- One `serve --keep-going` across three turns of a quarter by the clock, with a filter lost and then expired. Also a time zone in which the quarter had already turned.
+- Syncs of 10 ms. With up to twelve busy `serve`s, each got a fair share, and the slowest pass took 3 s.
+- Ten quarters of growth and expiry, with and without frequent compacting, at up to 120 times `--expected-pairs`, and with the same pairs recorded again and again. At each quarter's end the estimate was within the limit, with at most 20 filters.
+- Every system error on reading a filter with `--keep-going`, signals, sockets, terminals, non-blocking and full standard streams, odd names in STORE, and a link to STORE that's switched under a `serve`.
+
+I didn't try a real full disk or power cut, a network file system, or a store that two users share.
