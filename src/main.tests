@@ -10,7 +10,7 @@ import ./pairs
 import ./slot_set
 import ./scenes {
   answers, damage_warning, expiry_warning, fill_disk, flip_a_bit, free_bytes, limit_warning,
-  output_of, pair_lines, pass_lines, record_expired,
+  output_of, pair_lines, pass_lines, record_expired, set_clock,
 }
 
 // The limit is so strict that no test will meet a wrongly hidden pair, so answers can be exact.
@@ -1220,5 +1220,36 @@ test "a serve that keeps going takes no moment of a change for damage" with scen
       ["verify db"],
       first_input: "offer m0 3 p0 p1 p9\n",
     )
+  })
+}
+
+const clock_refusal = "seen: the clock reads earlier than 2027; is the clock right?\n"
+
+test "nothing is recorded by a clock that's been reset to 1970" with scenarios {
+  with_store(() => {
+    serve = start_command("serve db")
+    expect answers(serve, "pass ann bo\n") == "ok\n"
+    before = manifest_in("db")
+    set_clock(Moment.epoch())
+
+    expect answers(serve, "offer ann 1 bo cy\nann\npass ann cy\nann\n") == "show cy\nerror 3\n"
+    expect serve.exit_code() == 2 and serve.stderr() == clock_refusal
+    expect run_command("record db", input: "ann cy\n")
+      == CommandResult { exit_code: 2, stderr: clock_refusal }
+    expect manifest_in("db") == before
+  })
+}
+
+test "a clock that's been reset stops no other command, and none with --today" with scenarios {
+  with_store(() => {
+    set_clock(Moment.epoch())
+    expect output_of("record db --today 1970-01-01", "ann bo\n") == "recorded 1 pair\n"
+    expect output_of("serve db --today 1970-01-01", "pass ann cy\n") == "ok\n"
+    expect output_of("check db", "ann bo\nann cy\nann di\n") == "ann di\n"
+    for command in [
+      "init new", "status db", "verify db", "compact db", "resize db 50", "expire db",
+    ] {
+      _ = output_of(command)
+    }
   })
 }

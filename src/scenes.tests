@@ -1,5 +1,5 @@
 // Helpers for tests that run the real main on a simulated machine.
-import server/scenarios { HostProcess, read_file_bytes, run_command, write_file }
+import server/scenarios { HostProcess, move_clock, read_file_bytes, run_command, write_file }
 
 // Runs a command that has to succeed quietly, and returns what it printed.
 pub fn output_of(arguments: Str, input: Str = "") -> Text {
@@ -14,6 +14,8 @@ pub fn pair_lines(from: Int, to: Int) -> Text {
   for number in from..to { lines.add("m{number % 3} p{number / 3}\n") }
   lines
 }
+
+pub fn set_clock(to: Moment) { move_clock(to - Clock.now()) }
 
 pub fn free_bytes() -> Int { scenarios.main_host().edit_disk(disk => disk.free_bytes) }
 
