@@ -134,6 +134,12 @@ fn run(command: Command, edit tolerance: Tolerance) {
   claim before commands.show_status(_, day) { command is :status(_, when) and when.means(day) }
   claim before serving.serve(_, day, _) { command is :serve(_, when, _) and day == when.today }
 
+  // Whatever the clock does, no pair goes into a season before 2027 unless --today asks for that.
+  claim before store.Store.start_recording(_, season, _) {
+    season >= seasons.of(Date { year: 2027, month: 1, day: 1 })
+      or (command is :record(_, _, when) | :serve(_, when, _) and when.today is not none)
+  }
+
   // Only `serve` goes on from an earlier replay of the log.
   claim before hash_log.replay(_, _, _, known) { command is :serve(_, _, _) or known.is_nothing() }
 
