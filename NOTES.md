@@ -13,6 +13,7 @@ None.
 7. After `expire` is killed or loses power on a full disk, the store verifies, and running `expire` again finishes the job, with no repair by hand.
 8. With `--keep-going`, no damage to a sealed filter leaves a `check` or an offer unanswered.
 9. On a sound store, `--keep-going` changes no answer, message or exit code, whatever other commands are running.
+10. No pair is confirmed by a clock that reads earlier than 2027.
 
 ## Other rules
 - The limit is for the whole store, and it gives way before a pair is refused. A store that outgrows even the longest fingerprints still records pairs, and warns.
@@ -23,7 +24,7 @@ None.
 - Blank lines are skipped. At any other line that isn't a pair, `record` or `check` stops, once it has recorded or answered the lines before it.
 - `check` prints safe lines as they were given, in order and with any repeats. Each ends with a line feed alone, even if it came with CRLF. It records nothing.
 - `record` counts repeats in what it prints. Recording a pair again in a later season hides it until that season expires.
-- All of a `record`'s pairs belong to the season in which the command started.
+- All of a `record`'s pairs belong to the season in which the command started. So that's when a clock before 2027 is refused, even if there's no input. One that's reset later doesn't stop it.
 - A `record` that fails or is killed may have recorded some of its pairs. Running it again is safe.
 - A `record` that has recorded any pair, even a repeat, warns if by the clock its season has expired when it ends. That comes before any other message, and changes neither its output nor its exit code. One that fails warns too, if it had committed some of its pairs.
 - Commands that change a store take turns, in no set order. A `record` keeps its turn until its input ends, and a `serve` only while it writes the passes that it has already read. It then leaves a tenth as long for others, up to 0.1 s.

@@ -31,6 +31,8 @@ Build it with `stet build -o tmp/seen`. A pair is a line of two words, `MEMBER P
 
 `record`, `check`, `serve` and `status` take `--today YYYY-MM-DD`. `record` loads pairs into a season that has already expired, but warns that they won't be hidden. The exit code is 1 for a line that isn't a pair or a request, 2 for a command that's refused, and 3 for a damaged file or a failed read or write. `check` and `serve` also take `--keep-going`, which is described below.
 
+While the clock reads earlier than 2027-01-01 in UTC, as it may after a bad boot, a `record` or a pass without `--today` is refused. Any later clock is believed, and one that's ahead lets pairs expire early.
+
 `expire` works on a full disk. For that, a store sets aside just under 1 MB in four files, `.room-for-expire-N`, which the sizes that commands print leave out. An older store gains them by its next successful change. `expire` gives up as many as it needs, usually one, and then sets the room aside again. If there's still no room, it exits with 3 and loses no pair, so free some room elsewhere and run it again. That can happen if another program takes the room first, if a snapshot of the disk holds on to it, or if the store has over 15,000 filters.
 
 `check`, `verify` and an offer need an open file for each filter that they read, and exit with 3 if they can't have that many. A store over its limit merges nothing, so it may come to need a higher `ulimit -n`.

@@ -91,7 +91,7 @@ pub fn Follower.record(edit self, hashes: [Hash], edit receipt: Receipt?) {
   @look_again()
   opened = store.open(@path, @seen)
   began = Clock.monotonic()
-  season = seasons.of(@date())  // The wait for a turn may have outlasted a season.
+  season = seasons.of(store.day_to_record(@today))  // The wait may have outlasted a season.
   var recording = opened.start_recording(season, replace(edit @log, Replayed {})), count = 0
   at_start = recording.store.manifest
   {

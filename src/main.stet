@@ -145,7 +145,8 @@ fn run(command: Command, edit tolerance: Tolerance) {
 
   match command {
     :init(folder, options) => store.create(folder.path(), options.settings())
-    :record(folder, file, when) => commands.record(folder.path(), file?.path(), when.date())
+    :record(folder, file, when) =>
+      commands.record(folder.path(), file?.path(), store.day_to_record(when.today))
     :check(folder, file, when, _) =>
       commands.check(folder.path(), file?.path(), when.date(), edit tolerance)
     :serve(folder, when, _) => serving.serve(folder.path(), when.today, edit tolerance)

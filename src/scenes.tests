@@ -15,7 +15,8 @@ pub fn pair_lines(from: Int, to: Int) -> Text {
   lines
 }
 
-pub fn set_clock(to: Moment) { move_clock(to - Clock.now()) }
+// The clock moves by whole milliseconds, so this allows one for rounding.
+pub fn set_clock(to: Moment) { move_clock(to - Clock.now() + 1ms) }
 
 pub fn free_bytes() -> Int { scenarios.main_host().edit_disk(disk => disk.free_bytes) }
 

@@ -30,6 +30,7 @@ pub table Refusal  | message: Literal {
   limit_too_strict | "no fingerprints are long enough for that many pairs at that rate"
   season_deleted   | "a season that hadn't expired by that day has been deleted; is the date right?"
   store_replaced   | "another store has taken that folder since the command began"
+  clock_reset      | "the clock reads earlier than 2027; is the clock right?"
 }
 
 // `folder` is the one that was locked, wherever `path` has come to lead since.
