@@ -7,6 +7,7 @@ import tasks
 import ./filter_writer { Header }
 import ./fingerprints
 import ./pairs
+import ./status
 import ./slot_set
 import ./scenes {
   answers, damage_warning, expiry_warning, fill_disk, flip_a_bit, free_bytes, limit_warning,
@@ -1278,6 +1279,62 @@ test "a clock that's been reset stops no other command, and none with --today" w
       "init new", "status db", "verify db", "compact db", "resize db 50", "expire db",
     ] {
       _ = output_of(command)
+    }
+  })
+}
+
+fn limit_file_size(bytes: Int) {
+  scenarios.main_host().edit_disk(disk => { disk.max_file_size = bytes })
+}
+
+// How many fingerprints each sealed filter of this year's first quarter has.
+fn counts_this_season(folder: Str) -> List<Int> {
+  filters = manifest_in(folder).filters.filter(filter => seasons.name(filter.season) == "2027-Q1")
+  filters.map(filter => Int(filter.count()))
+}
+
+// The two commands that record pairs.
+type Recorder = record | serve | serve_keeping_going
+
+fn Recorder.expect_records(self, folder: Str, from: Int, to: Int) {
+  if self is :record {
+    expect output_of("record {folder}", pair_lines(from, to))
+      == "recorded {status.counted(to - from, "pair")}\n"
+  } else {
+    option = if self is :serve { "" } else { "--keep-going" }
+    expect output_of("serve {folder} {option}", pass_lines(from, to)) == "ok\n".repeat(to - from)
+  }
+}
+
+test "last season's merge that doesn't fit doesn't stop this season's pairs" with scenarios {
+  recorder = each(Recorder.all)
+  with_store(() => {
+    _ = output_of("init big --seal-at 1000")
+    limit_file_size(30_000)
+    outcome = run_command("record big --today 2026-10-01", input: pair_lines(0, 8000))
+    expect outcome.exit_code == 3
+
+    recorder.expect_records("big", 8000, 10_400)
+    expect output_of("check big", pair_lines(0, 10_400)) == ""
+  })
+}
+
+test "last season's damage doesn't stop this season's pairs or merges, but is still reported"
+    with scenarios {
+  recorder = each(Recorder.all)
+  has_log = each(false, true)
+  with_store(() => {
+    last_season = "record db --today 2026-10-01"
+    stopped = CommandResult { exit_code: 3, stderr: "seen: \"db/1.filter\" is damaged\n" }
+    _ = output_of(last_season, pair_lines(0, 3))
+    flip_a_bit("db/1.filter")
+    expect run_command(last_season, input: pair_lines(3, 6)) == stopped
+    if has_log { _ = output_of(last_season, "ann bo") }
+
+    recorder.expect_records("db", 6, 15)
+    expect counts_this_season("db") == [6, 3]
+    for command in ["check db", "verify db", "compact db", "resize db 50"] {
+      expect run_command(command, input: pair_lines(0, 3)) == stopped
     }
   })
 }
