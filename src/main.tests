@@ -1338,3 +1338,37 @@ test "last season's damage doesn't stop this season's pairs or merges, but is st
     }
   })
 }
+
+type Few = Int where 0 <= it <= 7
+type OldQuarter = Int where 0 <= it < 2
+
+// Some pairs of last year are recorded, its filters are harmed, and some of this season's follow.
+data Round { quarter: OldQuarter, old_count: Few, harm: Harm, recorder: Recorder, count: Few }
+
+type Rounds = List<Round> where it.size <= 6
+
+test "a season is recorded and merged the same, whatever befalls the others' filters" (
+  rounds: Rounds,
+) with scenarios {
+  with_store(() => {
+    for folder in ["sound", "harmed"] { _ = output_of("init {folder} --seal-at 3") }
+    for number, round in rounds {
+      from = number * 10
+      day = "--today 2026-{["07", "10"][round.quarter]}-01"
+      _ = output_of("record sound {day}", pair_lines(from, from + round.old_count))
+      _ = run_command("record harmed {day}", input: pair_lines(from, from + round.old_count))
+
+      for filter in manifest_in("harmed").filters {
+        path = "harmed/{filter.name()}"
+        is_old = seasons.name(filter.season) != "2027-Q1"
+        if is_old and read_file_bytes(path) is not none { round.harm.apply(path) }
+      }
+
+      for folder in ["sound", "harmed"] {
+        round.recorder.expect_records(folder, from, from + round.count)
+      }
+
+      expect counts_this_season("harmed") == counts_this_season("sound")
+    }
+  })
+}

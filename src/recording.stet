@@ -59,6 +59,13 @@ pub fn Recording.add(edit self, hash: Hash) {
       and @store.manifest == old @store.manifest
   }
 
+  // It needs no filter of another season, and it doesn't go past a merge that fails in its own.
+  claim before Store.merge(_, merge) {
+    merge.smaller.season == old @season and merge.larger.season == old @season
+  }
+
+  claim if succeeds { Store.merge never failed }
+
   if @filter.add(hash) { @unlogged.push(hash) }
   seal_at = @store.manifest.settings.seal_at
   if @filter.count < seal_at { return }

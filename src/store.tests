@@ -304,3 +304,31 @@ test "what's set aside has room for the manifest of 15,000 filters" {
   expire_in_spring()
   expect load_manifest(open_to_read("db")).seasons() == [seasons.of(spring)]
 }
+
+// Winter has a filter and a log, which make a merge once the log is sealed.
+fn leave_a_merge_in_winter() {
+  create("db", Settings { ..small, expected_pairs: 1000 })
+  record_numbers([1, 2, 3, 4, 5, 6, 7])
+}
+
+// The steps are shorter than a manifest, so each file that's saved gets to be the one that fails.
+test "a season's first pair needs no room for the last one's merge" {
+  leave_a_merge_in_winter()
+  filter_size = io.read("db/1.filter").size
+  Fs.free_bytes = filter_size + 300 + 40 * each(0..filter_size / 30)
+  record_numbers([8], spring)
+  expect found([1, 2, 3, 4, 5, 6, 7, 8]) == List.filled(8, true)
+
+  manifest = snapshot.verify(open_to_read("db"))
+  expect not io.list_names("db").any(name => manifest.is_leftover(name))
+  expect spare.names.all(name => io.exists("db/{name}"))
+}
+
+test "seasons that take turns have their filters merged" {
+  create("db", Settings { ..small, expected_pairs: 1000 })
+  for number in 0..32 {
+    record_numbers([number], if number % 2 == 0 { winter } else { spring })
+  }
+
+  expect filter_counts().sorted() == [1, 2, 4, 8, 16]
+}
