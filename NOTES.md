@@ -14,6 +14,7 @@ None.
 8. With `--keep-going`, no damage to a sealed filter leaves a `check` or an offer unanswered.
 9. On a sound store, `--keep-going` changes no answer, message or exit code, whatever other commands are running.
 10. No pair is confirmed by a clock that reads earlier than 2027.
+11. A `record` or a pass never fails because another season's filters can't be merged.
 
 ## Other rules
 - The limit is for the whole store, and it gives way before a pair is refused. A store that outgrows even the longest fingerprints still records pairs, and warns.
@@ -29,11 +30,12 @@ None.
 - A `record` that has recorded any pair, even a repeat, warns if by the clock its season has expired when it ends. That comes before any other message, and changes neither its output nor its exit code. One that fails warns too, if it had committed some of its pairs.
 - Commands that change a store take turns, in no set order. A `record` keeps its turn until its input ends, and a `serve` only while it writes the passes that it has already read. It then leaves a tenth as long for others, up to 0.1 s.
 - `check` ignores an expired season at once, but only `expire` deletes it, and only by the clock. Until then it counts towards the estimated rate.
-- `init`, `record`, `compact`, `resize` and a pass set aside the room for `expire` before they write, and exit with 3 if it doesn't fit. `expire` does so afterward, and succeeds even if only some of it fits.
+- `init`, `record`, `compact`, `resize` and a pass set aside the room for `expire` before they write, and exit with 3 if it doesn't fit. `expire` does so afterward, and succeeds even if only some of it fits. The others borrow that room only to clear away a filter that was never committed, and put it back before they go on.
 - `check` or an offer refuses to answer for a day on which a deleted season hadn't yet expired, as it might after a clock has been wrong.
 - `check` stops with a refusal if another store has taken its folder since it began. So does a command that changes the store, even if it's a copy that has been restored, and it leaves the newcomer as it is.
 - Other files in STORE are left alone, unless they're named `N.log` or `N.filter` for a number that the store has reached. Those are removed. The names `.room-for-expire-1` to `-4` are the store's too, and `init` takes a folder with only those for empty.
 - STORE may be a symbolic link, but the files in it may not.
+- A seal sets off merges only in the season that was sealed. The first pair of a season seals the log of the one before, and says nothing if one of those merges fails. It does stop if that log can't be sealed, or the manifest can't be saved. Merges that are left undone wait for `compact`, or their season's next seal.
 - A merge that the limit refuses isn't an error. The filters stay apart.
 - There's no repair for a damaged file. Commands that need it fail until the store is restored from a copy, or, for a log or a filter, until its season has expired and been deleted. Only `--keep-going` gets past a filter.
 - Apart from the load, settings are fixed by `init`, which refuses a limit that the expected number of pairs couldn't keep.

@@ -80,7 +80,7 @@ It goes on past a filter that's damaged, the wrong size, missing or on a bad sec
 | With one byte changed | 99,994 | 0.04 s |
 | All zeros, or missing | None, as it may have held any of them | 0.03 to 0.06 s |
 
-The option repairs nothing, and `verify` still reports the damage. Damage to the log or the manifest, too many open files and a pass that fails still stop the command. A pass fails if it sets off a merge that needs the damaged filter, which may happen at each seal in that filter's own season. Start `serve` again, as after any other stop.
+The option repairs nothing, and `verify` still reports the damage. Damage to the log or the manifest, too many open files and a pass that fails still stop the command. A pass fails if it sets off a merge that needs the damaged filter, which may happen at each seal in that filter's own season. Start `serve` again, as after any other stop. Neither a pass nor a `record` is stopped by a merge in another season, whether that meets damage or doesn't fit on the disk.
 
 ## How it works
 1. A pair is hashed with the store's random key. The hash goes into a log, and into the open quotient filter, which is in memory.

@@ -4,6 +4,7 @@
 // narrower one shortens its fingerprints, and each bit that they lose doubles what they hide.
 import ./manifests { FilterFile, Manifest }
 import ./rates { Rate }
+import ./seasons { Season }
 
 // A merge doesn't cut fingerprints much shorter than a new filter's. Otherwise many small merges,
 // each of them affordable, would leave none of the limit for the pairs that are still to come.
@@ -15,9 +16,12 @@ pub type Sizes = similar | any_sizes
 
 pub data Merge { smaller: FilterFile, larger: FilterFile }
 
-// Returns the next merge to make, taking small filters first.
-pub fn next(manifest: Manifest, sizes: Sizes) -> Merge? {
+// Returns the next merge to make, taking small filters first. With no `season`, it may be in any.
+pub fn next(manifest: Manifest, sizes: Sizes, season: Season? = none) -> Merge? {
   claim if result is some(merge) { is_allowed(manifest, merge) }
+  claim if result is some(merge) and season is some(only) {
+    merge.smaller.season == only and merge.larger.season == only
+  }
 
   // The store isn't added up again for each merge that's weighed.
   claim Manifest.rate.calls.size <= 1
@@ -28,6 +32,7 @@ pub fn next(manifest: Manifest, sizes: Sizes) -> Merge? {
   shortest = manifest.width_to_seal(0) - max_bits_below_new
   by_size = manifest.filters.sorted_by(filter => filter.count())
   for position, larger in by_size {
+    if season is some(only) and larger.season != only { continue }
     for smaller in by_size[..position] {
       if sizes is :similar and larger.count() * 2 > smaller.count() * 3 { continue }
       is_shortening = smaller.width() != larger.width()

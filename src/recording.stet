@@ -38,7 +38,11 @@ pub fn Store.start_recording(
     result.season == season and result.store.has_replayed(result.logged)
   }
 
-  if not @manifest.can_log(season) { @seal_log() }
+  if @manifest.log is some(LogFile { season: other, .. }) and other != season {
+    @seal_log()
+    @merge_if_possible(other)
+  }
+
   filter = @open_filter(known)
   Recording { store: self, season, logged: proof_only(filter), filter, unlogged: [] }
 }

@@ -77,14 +77,20 @@ pub fn open(path: Path, seen: read Sighting? = none) -> Store {
 
   var store = open_to_expire(path)
   if seen is some(earlier) { earlier.refuse_other(store.folder, store.manifest) }
+  store.make_ready()
+  store
+}
 
-  // What a killed command left may take up the room that this one needs.
-  manifest = store.manifest
-  if store.folder.list_names().any(name => manifest.is_leftover(name)) { store.commit(manifest) }
+fn Store.make_ready(edit self) {
+  // What a killed or failed change left may take up the room that the next one needs. A filter that
+  // it never committed may not even have left room for a manifest.
+  leftovers = @folder.list_names().filter(name => @manifest.is_leftover(name))
+  if not leftovers.is_empty() {
+    @commit(@manifest, may_use_spare: leftovers.has(filter_name(@manifest.next_id)))
+  }
 
   // This comes before the change, which may fill the disk.
-  spare.set_aside(store.folder)
-  store
+  spare.set_aside(@folder)
 }
 
 // Like `open`, but it needs no room on the disk.
@@ -116,6 +122,7 @@ fn save_manifest(folder: io.Folder, manifest: Manifest) {
 pub fn Store.compact(edit self) {
   @refuse_if_replaced()
   @seal_log()
+  @merge_all(:similar)
   @merge_all(:any_sizes)
 }
 
@@ -190,14 +197,14 @@ fn Store.append(edit self, hashes: [Hash], season: Season) {
 
 fn Store.seal_log(edit self) {
   // What's sealed is just what the log held, in the log's own season.
-  claim before Store.seal(store, filter, season) {
+  claim before Store.replace_log(store, filter, season) {
     store.manifest.log?.season == season and store.has_replayed(filter)
   }
 
-  if @manifest.log is some(log) { @seal(@open_filter(), log.season) }
+  if @manifest.log is some(log) { @replace_log(@open_filter(), log.season) }
 }
 
-// The sealed filter takes the log's place, so `filter` has to hold all that the log does.
+// Seals `filter`, and makes the merges that this sets off in its season.
 fn Store.seal(edit self, filter: OpenFilter, season: Season) {
   proved require @manifest.can_log(season)
   claim if succeeds {
@@ -210,9 +217,10 @@ fn Store.seal(edit self, filter: OpenFilter, season: Season) {
   claim @manifest.can_log(season)
 
   @replace_log(filter, season)
-  @merge_all(:similar)
+  @merge_all(:similar, season)
 }
 
+// The sealed filter takes the log's place, so `filter` has to hold all that the log does.
 fn Store.replace_log(edit self, filter: OpenFilter, season: Season) {
   proved require @manifest.can_log(season)
   claim @manifest.can_log(season)
@@ -239,10 +247,21 @@ fn Store.replace_log(edit self, filter: OpenFilter, season: Season) {
   @commit(next)
 }
 
-fn Store.merge_all(edit self, sizes: Sizes) {
+fn Store.merge_all(edit self, sizes: Sizes, season: Season? = none) {
   claim @manifest.log == old @manifest.log
 
-  while merge_plan.next(@manifest, sizes) is some(merge) { @merge(merge) }
+  while merge_plan.next(@manifest, sizes, season) is some(merge) { @merge(merge) }
+}
+
+// Merges a season that the command doesn't need, so the store can still be used if a merge fails.
+fn Store.merge_if_possible(edit self, season: Season) {
+  claim @manifest.log == old @manifest.log
+
+  @merge_all(:similar, season) catch failure {
+    // If the merge got as far as replacing the manifest, it's the sync of that which failed.
+    if load_manifest(@folder) != @manifest { fail failure }
+    @make_ready()
+  }
 }
 
 fn Store.merge(edit self, merge: Merge) {

@@ -324,6 +324,36 @@ test "a season's first pair needs no room for the last one's merge" {
   expect spare.names.all(name => io.exists("db/{name}"))
 }
 
+test "wherever a merge ran out of room, the next season has that room back" {
+  leave_a_merge_in_winter()
+  filter_size = io.read("db/1.filter").size
+  Fs.free_bytes = filter_size + 300 + 40 * each(0..filter_size / 30)
+  record_numbers([8]) catch io.Error { reason: :full, .. } {}
+  record_numbers([9], spring)
+  expect found([1, 8, 9]) == [true, true, true]
+  expect spare.names.all(name => io.exists("db/{name}"))
+}
+
+test "a season's first pair is safe, whichever step of the last one's merge fails" {
+  leave_a_merge_in_winter()
+  store = open("db")
+  Fs.failing_changes = [each(0..40)]
+  outcome: Manifest? = {
+    var recording = store.start_recording(seasons.of(spring))
+    recording.add(8 << 50)
+    recording.finish()
+    recording.store.manifest
+  } catch io.Error(_) {
+    none
+  }
+
+  Fs.failing_changes = []
+  Disk.restart(each(0..4))
+  manifest = snapshot.verify(open_to_read("db"))
+  expect not found([1, 2, 3, 4, 5, 6, 7]).has(false)
+  if outcome is some(committed) { expect manifest == committed and found([8]) == [true] }
+}
+
 test "seasons that take turns have their filters merged" {
   create("db", Settings { ..small, expected_pairs: 1000 })
   for number in 0..32 {
