@@ -1372,3 +1372,61 @@ test "a season is recorded and merged the same, whatever befalls the others' fil
     }
   })
 }
+
+// Puts a folder that isn't empty at this path, which no command can delete.
+fn obstruct(path: Str) {
+  if read_file_bytes(path) is not none { remove_file(path) }
+  write_file("{path}/x", "in the way")
+}
+
+test "a file that can't be deleted stops no change, and only expire names it" with scenarios {
+  with_store(() => {
+    _ = output_of("init old --seal-at 10")
+    record_expired("old", "2025-10-01", "2025-Q4", pair_lines(0, 30))
+    obstruct("old/3.filter")
+    stderr = "seen: \"old/3.filter\": the folder isn't empty\n"
+    expect run_command("expire old")
+      == CommandResult { exit_code: 3, stdout: "deleted 2025-Q4\n", stderr }
+    expect read_file_bytes("old/4.filter") is none
+
+    for number, recorder in Recorder.all {
+      recorder.expect_records("old", number * 15, number * 15 + 15)
+    }
+
+    for command in ["compact old", "resize old 50", "verify old"] { _ = output_of(command) }
+    expect run_command("expire old") == CommandResult { exit_code: 3, stderr }
+
+    remove_file("old/3.filter/x")
+    expect output_of("expire old") == ""
+  })
+}
+
+test "recording goes on past an old season's damage and a file that's in the way" with scenarios {
+  scenarios.run(main, autostart: false, () => {
+    _ = output_of("init db --one-in 1000000000000 --expected-pairs 100 --seal-at 3")
+    record_expired("db", "2020-01-01", "2020-Q1", "ann bo\nann cy\nann di\nann ed\nann flo\n")
+    write_file("db/1.filter", "oops\n")
+    passes = "gus hal ida jo kim lee max".words().map(profile => "pass ann {profile}\n").join("")
+    offer = "offer ann 3 gus bo jo max flo ned\n"
+    expect run_command("serve db --today 2021-01-01", input: passes + offer) == CommandResult {
+      stdout: "{"ok\n".repeat(7)}show bo flo ned\n",
+      stderr: expiry_warning("2021-Q1"),
+    }
+
+    seven = "bo ann\nbo cy\nbo di\nbo ed\nbo flo\nbo gus\nbo hal\n"
+    record_expired("db", "2020-04-01", "2020-Q2", seven)
+    expect run_command("verify db")
+      == CommandResult { exit_code: 3, stderr: "seen: \"db/1.filter\" is damaged\n" }
+
+    obstruct("db/1.log")
+    record_expired("db", "1970-01-01", "1970-Q1", "cy ann\n")
+    expect run_command("expire db") == CommandResult {
+      exit_code: 3,
+      stdout: "deleted 1970-Q1\ndeleted 2020-Q1\ndeleted 2020-Q2\ndeleted 2021-Q1\n",
+      stderr: "seen: \"db/1.log\": the folder isn't empty\n",
+    }
+
+    last = "pass di ann\npass di bo\npass di cy\npass di ed\noffer di 2 ann ed flo bo gus hal\n"
+    expect output_of("serve db", last) == "ok\nok\nok\nok\nshow flo gus\n"
+  })
+}
