@@ -1430,3 +1430,57 @@ test "recording goes on past an old season's damage and a file that's in the way
     expect output_of("serve db", last) == "ok\nok\nok\nok\nshow flo gus\n"
   })
 }
+
+type FileNumber = Int where 1 <= it <= 12
+
+// Something takes a file's name, unless that file is in use, and then the store is changed.
+data Obstacle { number: FileNumber, is_log: Bool, then: Step }
+
+type Obstacles = List<Obstacle> where it.size <= 12
+
+fn names_in_use(manifest: manifests.Manifest) -> List<Text> {
+  var names = manifest.filters.map(filter => filter.name())
+  if manifest.log is some(log) { names.push(log.name()) }
+  names
+}
+
+test "whichever names are in the way, each change works and clears away all else" (
+  obstacles: Obstacles,
+) with scenarios {
+  with_store(() => {
+    var stuck = Map<Text, Int>()
+    for obstacle in obstacles {
+      name = "{obstacle.number}.{if obstacle.is_log { "log" } else { "filter" }}"
+      if not names_in_use(manifest_in("db")).has(name) {
+        obstruct("db/{name}")
+        stuck[name] = obstacle.number
+      }
+
+      match obstacle.then {
+        :record(from, count) => {
+          Recorder.all[from % 3].expect_records("db", from, from + count)
+          expect output_of("check db", pair_lines(from, from + count)) == ""
+        }
+        :compact => _ = output_of("compact db")
+        :resize(load) => _ = output_of("resize db {load}")
+        :expire => {
+          outcome = run_command("expire db")
+          reached = manifest_in("db").next_id
+          if stuck.any((_, number) => number <= reached) {
+            expect outcome.exit_code == 3
+            expect stuck.any((each_name, _) => outcome.stderr.contains("db/{each_name}"))
+          } else {
+            expect (outcome.exit_code, outcome.stderr) == (0, "")
+          }
+        }
+        :next_season => move_clock(24h * 91)
+        :power_cut => {}  // It could bring back a file that was cleared away.
+      }
+
+      _ = output_of("verify db")
+      files = scenarios.main_host().edit_disk(disk => disk.files.keys())
+      expect files.count(path => path.ends_with(".log") or path.ends_with(".filter"))
+        == names_in_use(manifest_in("db")).size
+    }
+  })
+}

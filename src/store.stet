@@ -341,6 +341,9 @@ fn Store.commit(edit self, take next: Manifest, may_use_spare: Bool = false) {
   claim @manifest == old next or (fails and @manifest == old @manifest)
   claim if succeeds { save_manifest returned _ }
 
+  // A change that has been saved doesn't fail for a file that can't be removed.
+  claim if save_manifest returned _ and io.Folder.list_names never failed { succeeds }
+
   // The room that's set aside never goes to a change that adds a file or a pair.
   proved require if may_use_spare {
     next.next_id == @manifest.next_id and next.logged_count() <= @manifest.logged_count()
