@@ -14,7 +14,7 @@ None.
 8. With `--keep-going`, no damage to a sealed filter leaves a `check` or an offer unanswered.
 9. On a sound store, `--keep-going` changes no answer, message or exit code, whatever other commands are running.
 10. No pair is confirmed by a clock that reads earlier than 2027.
-11. A `record` or a pass never fails because another season's filters can't be merged.
+11. A `record` or a pass never fails because another season's filters can't be merged, or an unneeded file can't be deleted.
 
 ## Other rules
 - The limit is for the whole store, and it gives way before a pair is refused. A store that outgrows even the longest fingerprints still records pairs, and warns.
@@ -33,7 +33,8 @@ None.
 - `init`, `record`, `compact`, `resize` and a pass set aside the room for `expire` before they write, and exit with 3 if it doesn't fit. `expire` does so afterward, and succeeds even if only some of it fits. The others borrow that room only to clear away a filter that was never committed, and put it back before they go on.
 - `check` or an offer refuses to answer for a day on which a deleted season hadn't yet expired, as it might after a clock has been wrong.
 - `check` stops with a refusal if another store has taken its folder since it began. So does a command that changes the store, even if it's a copy that has been restored, and it leaves the newcomer as it is.
-- Other files in STORE are left alone, unless they're named `N.log` or `N.filter` for a number that the store has reached. Those are removed. The names `.room-for-expire-1` to `-4` are the store's too, and `init` takes a folder with only those for empty.
+- Other files in STORE are left alone, unless they're named `N.log` or `N.filter` for a number that the store has reached. Those are removed, and if one can't be, its number is skipped. The names `.room-for-expire-1` to `-4` are the store's too, and `init` takes a folder with only those for empty.
+- Every change tries again to delete the files that the store no longer needs. If several are left, `expire` names one. What a killed save left counts too.
 - STORE may be a symbolic link, but the files in it may not.
 - A seal sets off merges only in the season that was sealed. The first pair of a season seals the log of the one before, and says nothing if one of those merges fails. It does stop if that log can't be sealed, or the manifest can't be saved. Merges that are left undone wait for `compact`, or their season's next seal.
 - A merge that the limit refuses isn't an error. The filters stay apart.

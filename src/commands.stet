@@ -123,8 +123,9 @@ pub fn resize(folder: Path, load: Load) {
 pub fn expire(folder: Path, today: Date) {
   var opened = store.open_to_expire(folder)
   expired = opened.manifest.seasons().filter(season => opened.manifest.is_expired(season, today))
-  opened.delete_expired(today)
+  undeleted = opened.delete_expired(today)
   for season in expired { say("deleted {seasons.name(season)}") }
+  if undeleted is some(failure) { fail failure }
 }
 
 pub fn show_status(folder: Path, today: Date) {

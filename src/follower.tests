@@ -111,7 +111,7 @@ fn Newcomer.displace(self) -> Follower {
     :before_a_seal => record_numbers([2, 3, 4])
     :before_expiry => {
       var opened = store.open("db")
-      opened.delete_expired(spring)
+      expect opened.delete_expired(spring) is none
     }
   }
 

@@ -19,8 +19,8 @@ import ./store { Refusal }
 import ./tolerance { Tolerance }
 
 // Only a commit replaces a manifest or removes a file, and it has rules of its own.
-claim never uses store.save_manifest except [store.create, store.Store.commit]
-claim never uses io.Folder.remove except [store.Store.commit]
+claim never uses store.save_manifest except [store.create, store.Store.replace_manifest]
+claim never uses io.Folder.remove except [store.Store.replace_manifest]
 
 // There's no other way to expire a season than the one that `run` has a rule for.
 claim never uses manifests.Manifest.without_expired except [store.Store.delete_expired]

@@ -1484,3 +1484,16 @@ test "whichever names are in the way, each change works and clears away all else
     }
   })
 }
+
+test "expire names what a killed save left, if that can't be deleted" with scenarios {
+  path = "db/.{each("manifest", "1.filter")}.0123456789abcdef.saving~"
+  with_store(() => {
+    obstruct("db/.notes.0123456789abcdef.saving~")
+    expect output_of("expire db") == ""
+
+    obstruct(path)
+    each(Recorder.all).expect_records("db", 0, 4)
+    outcome = run_command("expire db")
+    expect outcome.exit_code == 3 and outcome.stderr.contains(path)
+  })
+}

@@ -49,6 +49,9 @@ pub fn FilterFile.rate(self) -> Rate { rates.of_filter(@count(), @width()) }
 
 pub fn Manifest.take_id(edit self) -> Size { replace(edit @next_id, @next_id + 1) }
 
+// What the next file may be called.
+pub fn Manifest.next_names(self) -> List<Text> { [log_name(@next_id), filter_name(@next_id)] }
+
 pub fn Manifest.remove(edit self, filter: FilterFile) {
   claim is_permutation(@filters + [filter], old @filters)
 

@@ -34,7 +34,12 @@ pub fn give_up(folder: io.Folder, size: Size) {
   var needed = size + overhead
   for name in reverse names {
     if needed > 0 and folder.stat(name) is some(found) {
-      folder.remove(name)
+      folder.remove(name) catch e {
+        // If it's still there, another will do as well.
+        if folder.stat(name) is not none { continue }
+        fail e
+      }
+
       needed -= found.size
     }
   }

@@ -36,7 +36,7 @@ pub table Refusal  | message: Literal {
 // `folder` is the one that was locked, wherever `path` has come to lead since.
 pub type Store { path: Path, folder: io.Folder, pub readonly manifest: Manifest, _lock: io.Lock }
   claim every method { @manifest.key == old @manifest.key }
-  claim every method except [commit, delete_expired] {
+  claim every method except [commit, replace_manifest, delete_expired] {
     @manifest.last_deleted == old @manifest.last_deleted
   }
 
@@ -133,13 +133,25 @@ pub fn Store.resize(edit self, load: Load) {
   for index in 0..@manifest.filters.size { @resize_filter(index) }
 }
 
-pub fn Store.delete_expired(edit self, today: Date) {
-  claim before Store.commit(store, committed) { committed == store.manifest.without_expired(today) }
+// If a file that the store no longer needs is still there, it returns the failure to delete one.
+pub fn Store.delete_expired(edit self, today: Date) -> io.Error? {
+  claim before Store.replace_manifest(store, committed, _) {
+    committed == store.manifest.without_expired(today)
+  }
 
-  @commit(@manifest.without_expired(today), may_use_spare: true)
+  stuck = @replace_manifest(@manifest.without_expired(today), may_use_spare: true)
 
   // The seasons are gone even if this doesn't all fit, and the next change sets aside the rest.
   spare.set_aside(@folder) catch io.Error { reason: :full, .. } {}
+
+  // Opening the store tried to clear away abandoned saves, but isn't told why one has stayed.
+  abandoned = @folder.list_names().filter(name => is_unfinished_save(name))
+  stuck.values().first() else abandoned.first().map(name => @folder.error(name, :other))
+}
+
+// Whether it's a save of the store's own, and not that of another program in the same folder.
+fn is_unfinished_save(name: Str) -> Bool {
+  file_trees.is_unfinished(name) and (name.starts_with(".manifest.") or name.contains(".filter."))
 }
 
 // Whether `filter` is what the listed log was found to hold.
@@ -165,6 +177,7 @@ fn Store.open_filter(self, take known: Replayed = Replayed {}) -> OpenFilter {
 // durable.
 fn Store.append(edit self, hashes: [Hash], season: Season) {
   proved require @manifest.can_log(season)
+  claim @manifest.can_log(season)
 
   // The hashes go on the end of their season's log, and the manifest then counts them.
   claim if succeeds { Store.commit returned _ }
@@ -336,7 +349,26 @@ fn Store.sealed(self, file: FilterFile) -> SealedFilter {
   sealed_filter.open(@folder, file.name(), file.header)
 }
 
+// A leftover that can't be removed may have a name that the next id would need, so that's skipped.
 fn Store.commit(edit self, take next: Manifest, may_use_spare: Bool = false) {
+  proved require @manifest.may_become(next)
+  proved require if may_use_spare { next == @manifest }
+  claim @manifest == Manifest { ..old next, next_id: @manifest.next_id }
+    or (fails and @manifest == old @manifest)
+  claim if succeeds { save_manifest returned _ }
+
+  var stuck = @replace_manifest(next, may_use_spare)
+  while @manifest.next_names().any(name => stuck.has(name)) {
+    stuck = @replace_manifest(Manifest { ..@manifest, next_id: @manifest.next_id + 1 }, false)
+  }
+}
+
+// Returns the names of the leftovers that it couldn't remove, and why.
+fn Store.replace_manifest(
+  edit self,
+  take next: Manifest,
+  may_use_spare: Bool,
+) -> Map<Text, io.Error> {
   proved require @manifest.may_become(next)
   claim @manifest == old next or (fails and @manifest == old @manifest)
   claim if succeeds { save_manifest returned _ }
@@ -379,10 +411,15 @@ fn Store.commit(edit self, take next: Manifest, may_use_spare: Bool = false) {
   }
 
   @manifest = next
+  var stuck = Map<Text, io.Error>()
   for name in @folder.list_names() {
+    if not @manifest.is_leftover(name) { continue }
+
     // If a power cut brings a leftover back, the next commit removes it.
-    if @manifest.is_leftover(name) { @folder.remove(name, durable: false) }
+    @folder.remove(name, durable: false) catch e { stuck[name] = e }
   }
+
+  stuck
 }
 
 // The lock keeps out other commands, but not someone who moves the store or restores it from a

@@ -146,7 +146,7 @@ fn Change.make(self, take recording: Recording) {
     :seal => for hash in hashes_of([7, 8, 9]) { recording.add(hash) }
     :compact => recording.store.compact()
     :resize => recording.store.resize(50)
-    :expire => recording.store.delete_expired(spring)
+    :expire => _ = recording.store.delete_expired(spring)
   }
 }
 
@@ -243,7 +243,8 @@ test "a store sets aside at most 1 MB" {
 
 fn expire_in_spring() {
   var store = open_to_expire("db")
-  store.delete_expired(spring)
+  undeleted = store.delete_expired(spring)
+  expect undeleted is none
 }
 
 test "with nothing set aside, expiring loses nothing, and needs only a manifest's room" {
@@ -361,4 +362,30 @@ test "seasons that take turns have their filters merged" {
   }
 
   expect filter_counts().sorted() == [1, 2, 4, 8, 16]
+}
+
+test "a disk error on deleting one file stops no change, and leaves no other file behind" {
+  create("db", small)
+  record_numbers([1, 2, 3, 4, 5])
+  FileControl.remove_in.answer_next(:failed(:other))
+  var store = open_to_expire("db")
+  expect store.delete_expired(spring) == io.Error { path: "db/1.filter", reason: :other }
+  drop(store)
+  expect io.list_names("db") == spare.names + ["1.filter", "manifest"]
+
+  for _ in 0..2 { FileControl.remove_in.answer_next(:failed(:other)) }
+  record_numbers([6], spring)
+  expect io.exists("db/1.filter") and found([6], spring) == [true]
+
+  expire_in_spring()
+  expect io.list_names("db") == spare.names + ["3.log", "manifest"]
+}
+
+test "expiring frees a full disk, though one of the files that are set aside can't be deleted" {
+  create("db", small)
+  record_numbers([1])
+  Fs.free_bytes = 0
+  FileControl.remove_in.answer_next(:failed(:other))
+  expire_in_spring()
+  expect io.list_names("db") == spare.names + ["manifest"]
 }
