@@ -65,3 +65,82 @@ test "a lost filter is gone past at the first try, though the store has changed 
   expect found_by(earlier, [1, 2, 5], edit tolerance) == [true, true, true]
   expect tolerance.has_warned()
 }
+
+// What another command may commit while a snapshot is being opened.
+type Change = pass | seal | compact | resize
+
+fn Change.make(self, number: Int) {
+  match self {
+    :pass => record_numbers([number])
+    :seal => record_numbers([number, number + 1])
+    :compact => {
+      var opened = store.open("db")
+      opened.compact()
+    }
+    :resize => {
+      var opened = store.open("db")
+      opened.resize(50)
+    }
+  }
+}
+
+// Opens every season, and has the store changed each time that it has chosen a file to open.
+// `tried` gets each manifest that it goes by.
+fn open_beside(
+  changes: [Change],
+  edit tolerance: Tolerance,
+  edit tried: List<Manifest>,
+) -> Snapshot {
+  var made = 0
+  of_seasons(store.open_to_read("db"), edit tolerance, Replayed {}, (manifest, _) => {
+    _ = tried.push_unique(manifest)
+
+    // A change that needs a lost filter fails, but may have committed first.
+    if changes.get(made) is some(change) {
+      change.make(100 + 2 * made) catch _ {}
+    }
+
+    made += 1
+    true
+  })
+}
+
+type Recorded = Int where 2 <= it <= 15
+type Changes = List<Change> where 1 <= it.size <= 8
+
+test "a lost filter is reported at the first try, however the store changes meanwhile" (
+  count: Recorded,
+  routine: Changes,
+) {
+  store.create("db", small)
+  record_numbers(List.filled_by(count, number => Int(number)))
+  filters = store.load_manifest(store.open_to_read("db")).filters
+  name = filters[each(0..filters.size)].name()
+  io.remove("db/{name}")
+
+  var strict = Tolerance.new(keeps_going: false), tried = List<Manifest>()
+  changes = List.filled_by(30, turn => routine[turn % routine.size])
+  failure: io.Error? = {
+    _ = open_beside(changes, edit strict, edit tried)
+    none
+  } catch io.Error(e) {
+    e
+  }
+
+  expect failure == io.Error { path: "db/{name}", reason: :missing } and tried.size == 1
+}
+
+test "a sound store isn't called damaged, however it changes meanwhile" (
+  count: Recorded,
+  changes: Changes,
+  keeps_going: Bool,
+) {
+  store.create("db", small)
+  numbers = List.filled_by(count, number => Int(number))
+  record_numbers(numbers)
+
+  var tolerance = Tolerance.new(keeps_going), tried = List<Manifest>()
+  var view = open_beside(changes, edit tolerance, edit tried)
+  expect not view.has_each(hashes_of(numbers), edit tolerance).has(false)
+  expect not tolerance.has_warned()
+}
