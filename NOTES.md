@@ -15,6 +15,7 @@ None.
 9. On a sound store, `--keep-going` changes no answer, message or exit code, whatever other commands are running.
 10. No pair is confirmed by a clock that reads earlier than 2027.
 11. A `record` or a pass never fails because another season's filters can't be merged, or an unneeded file can't be deleted.
+12. A missing filter is reported promptly, however busy the store is, and a sound store is never called damaged.
 
 ## Other rules
 - The limit is for the whole store, and it gives way before a pair is refused. A store that outgrows even the longest fingerprints still records pairs, and warns.

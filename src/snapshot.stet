@@ -14,6 +14,10 @@ import ./tolerance { Tolerance }
 
 pub type Snapshot { pub readonly manifest: Manifest, log: Replayed, sealed: List<SealedFilter> }
 
+// A commit has unlisted and removed a file since the manifest was read. That's no damage, and it's
+// the only reason to try again: beside a busy writer, the manifest has always changed.
+data Outdated {}
+
 // Opens the seasons that haven't expired by `today`. Of the log, it reads just what `known` lacks.
 pub fn as_of(
   folder: io.Folder,
@@ -113,10 +117,13 @@ fn of_seasons(
       edit tolerance,
       log,
       season => is_wanted(manifest, season),
-    ) catch io.Error(e) {
-      // Another command may have committed since, and removed a file that this manifest lists.
-      if e.reason is :missing and store.load_manifest(folder) != manifest { continue }
-      fail e
+    ) catch Outdated(_) {
+      // A writer may get ahead of every try, which mustn't keep a lost filter from being found.
+      for file in manifest.filters.filter(listed => is_wanted(manifest, listed.season)) {
+        _ = open_filter(folder, file, edit tolerance) catch Outdated(_) { continue }
+      }
+
+      continue
     }
   }
 }
@@ -130,7 +137,10 @@ fn open_files(
 ) -> Snapshot {
   var replayed = Replayed {}
   if manifest.log is some(log) and is_wanted(log.season) {
-    replayed = hash_log.replay(folder, log.name(), log.extent, known)
+    replayed = hash_log.replay(folder, log.name(), log.extent, known) catch io.Error(e) {
+      if e.reason is :missing and store.load_manifest(folder).log?.id != log.id { fail Outdated {} }
+      fail e
+    }
   }
 
   sealed =
@@ -174,13 +184,16 @@ fn open_filter(folder: io.Folder, file: FilterFile, edit tolerance: Tolerance) -
     not fails Damaged(_) and not fails io.Error { reason: :missing | :other, .. }
   }
 
+  // It sends the reader back to try again only if the file has been unlisted.
+  claim if fails Outdated(_) {
+    any store.load_manifest(_) returned now { not now.filters.has(file) }
+  }
+
   var filter = sealed_filter.unopened(folder, file.name(), file.header)
   filter.open_file(folder) catch failure {
-    // A commit removes a file only once it's unlisted, and that's no damage. Asking just whether
-    // the manifest has changed might never get an answer beside a busy writer.
     if failure is io.Error { reason: :missing, .. }
         and not store.load_manifest(folder).filters.has(file) {
-      fail failure
+      fail Outdated {}
     }
 
     tolerance.excuse(file.name(), () => fail failure)

@@ -53,7 +53,7 @@ test "a filter that was merged away isn't taken for a lost one" {
   earlier = make_store()
   record_numbers([3, 4])
   var tolerance = Tolerance.new(keeps_going: true)
-  expect found_by(earlier, [5], edit tolerance) fails io.Error { reason: :missing, .. }
+  expect found_by(earlier, [5], edit tolerance) fails Outdated {}
   expect not tolerance.has_warned()
 }
 
@@ -143,4 +143,13 @@ test "a sound store isn't called damaged, however it changes meanwhile" (
   var view = open_beside(changes, edit tolerance, edit tried)
   expect not view.has_each(hashes_of(numbers), edit tolerance).has(false)
   expect not tolerance.has_warned()
+}
+
+test "a lost log is reported, though the store has changed since" {
+  _ = make_store()
+  record_numbers([3])
+  io.remove("db/2.log")
+  var tolerance = Tolerance.new(keeps_going: each(true, false)), tried = List<Manifest>()
+  expect open_beside([:resize], edit tolerance, edit tried) fails io.Error { reason: :missing, .. }
+  expect tried.size == 1
 }
