@@ -87,7 +87,7 @@ The option repairs nothing, and `verify` still reports the damage. Damage to the
 ## How it works
 1. A pair is hashed with the store's random key. The hash goes into a log, and into the open quotient filter, which is in memory.
 2. A full filter is sealed into a file. Its hashes are cut down to the shortest fingerprints that the limit can afford, so they get longer as the store fills.
-3. Sealed filters of one season and a similar size are merged, by reading both out in sorted order into a larger one. That shortens the wider filter's fingerprints, and so may raise the rate. A merge may use at most half of what's left of the limit, and may not cut fingerprints more than two bits shorter than a new filter's.
+3. Sealed filters of that season and a similar size are merged, by reading both out in sorted order into a larger one. That shortens the wider filter's fingerprints, and so may raise the rate. A merge may use at most half of what's left of the limit, and may not cut fingerprints more than two bits shorter than a new filter's.
 4. Each change takes effect by replacing one small manifest, so a crash leaves nothing to repair.
 5. A `serve` keeps the open filter in memory. For each offer, or run of passes, it reads the manifest again, and just what the log has gained.
 
@@ -141,6 +141,14 @@ No rule in bold is proved from end to end. What's proved is each step that's lis
 - A merge is committed only if the whole store's estimated rate is then within the limit.
 - A seal uses a width at which the open filter's hashes keep the store within its limit, or else the whole 62-bit hash. In that case the store may go over.
 
+**A clock that's been reset records nothing.**
+- Without `--today`, no `record` or pass puts a pair in a season before 2027, whatever the clock does.
+- The step that picks the day for new pairs refuses just when there's no `--today` and the clock reads earlier than 2027.
+
+**An old season or an unneeded file doesn't stop a change.**
+- The merges that a full open filter sets off are all in its own season, and adding its last pair fails if one of them does. That a season's first pair gets past a failed merge in the season before is only tested.
+- The step that saves a manifest and clears away files succeeds once that's saved, if the folder can be listed. That the rest of a command gets past such a file is only tested.
+
 **Options are passed on.** Once the command line is read, `init` asks for a store with just the settings on it, and `record`, `check` and `status` are given the day of `--today`, or else the clock's. `serve` is given `--today`, but that its requests then go by it is only tested. A command starts with `--keep-going` on just if it's a `check` or a `serve` that was given it.
 
 The proofs don't rule out a panic, or say that a command finishes. They take the standard library's claims as given, and say nothing of what a disk keeps in a crash.
@@ -161,5 +169,8 @@ The proofs don't rule out a panic, or say that a command finishes. They take the
 - That real pairs are hidden at the estimated rate, that `status` prints it, that filters do get merged when the limit allows, and how many bits a store needs as it grows.
 - Crashes, and commands that run at the same time, including the lock that makes writers take turns. The tests try a kill, a power cut and a failing disk at the file operations of each kind of change, and a disk that garbles a new filter. They run commands two at a time and `serve`s three at a time, put another store in a running command's folder, and kill the real program.
 - That `expire` frees a full disk: after each kind of change has been killed or run out of room, after its own kill or power cut, and again and again. The full disk is a simulated one.
+- That a season is recorded and merged the same whatever has befallen the others' filters, and wherever their merges ran out of room.
+- That a file which can't be deleted has its number skipped, and is named by `expire` alone.
+- That a missing filter or log is reported at the first try, whatever is committed meanwhile, and that a sound store is then not called damaged.
 - That `record` warns of an expired season just when it should.
 - That a store which the first version wrote, in src/golden/, can still be used.

@@ -2,7 +2,8 @@
 // replace the manifest, and remove the files that it no longer lists. So a crash leaves the old
 // state or the new one, and there's nothing to recover.
 //
-// Don't use a Store again after a change has failed, as either manifest may be on the disk.
+// Don't use a Store again after a change has failed, as either manifest may be on the disk. The one
+// place that does, `merge_if_possible`, looks first to see which.
 part recording
 
 import file_changes
@@ -81,6 +82,7 @@ pub fn open(path: Path, seen: read Sighting? = none) -> Store {
   store
 }
 
+// Clears away leftovers, and sets room aside.
 fn Store.make_ready(edit self) {
   // What a killed or failed change left may take up the room that the next one needs. A filter that
   // it never committed may not even have left room for a manifest.
@@ -122,7 +124,7 @@ fn save_manifest(folder: io.Folder, manifest: Manifest) {
 pub fn Store.compact(edit self) {
   @refuse_if_replaced()
   @seal_log()
-  @merge_all(:similar)
+  @merge_all(:similar)  // These come first, as after any other seal.
   @merge_all(:any_sizes)
 }
 
