@@ -35,7 +35,7 @@ While the clock reads earlier than 2027-01-01 in UTC, as it may after a bad boot
 
 `expire` works on a full disk. For that, a store sets aside just under 1 MB in four files, `.room-for-expire-N`, which the sizes that commands print leave out. An older store gains them by its next successful change. `expire` gives up as many as it needs, usually one, and then sets the room aside again. If there's still no room, it exits with 3 and loses no pair, so free some room elsewhere and run it again. That can happen if another program takes the room first, if a snapshot of the disk holds on to it, or if the store has over 15,000 filters.
 
-A file that the store no longer needs, and can't delete, stops no other command. `expire` deletes all else that it should and prints its usual lines. It then names such a file and exits with 3, on each run until none is left.
+A file that the store no longer needs, and can't delete, stops no other command. `expire` deletes all else that it should and prints its usual lines. It then names such a file and exits with 3, on each run until none is left. Meanwhile a pass takes about half as long again.
 
 `check`, `verify` and an offer need an open file for each filter that they read, and exit with 3 if they can't have that many. A store over its limit merges nothing, so it may come to need a higher `ulimit -n`.
 
