@@ -1497,3 +1497,33 @@ test "expire names what a killed save left, if that can't be deleted" with scena
     expect outcome.exit_code == 3 and outcome.stderr.contains(path)
   })
 }
+
+test "repeats, a last line with no line feed and a name that's in the way lose no pair"
+    with scenarios {
+  scenarios.run(main, autostart: false, () => {
+    _ = output_of("init db --one-in 1000000000000 --expected-pairs 100 --seasons 2 --seal-at 3")
+    obstruct("db/1.log")
+    expect output_of("record db --today 2999-03-31", "ann bo\nann cy\n") == "recorded 2 pairs\n"
+    write_file("passes", "ann cy\nann di\nann di\nbo ann\ncy ann")
+    expect output_of("record db passes --today 2999-04-01") == "recorded 5 pairs\n"
+    expect output_of("status db --today 2999-07-01").lines() == [
+      "2999-Q1 (expired)",
+      "  3.filter: 2 fingerprints of 48 bits, in 2,828 bytes",
+      "2999-Q2",
+      "  4.filter: 3 fingerprints of 48 bits, in 2,828 bytes",
+      "  5.log: 1 pair, not yet sealed",
+      "wrongly hidden: 1 in 56,294,308,155,752 (the limit is 1 in 1,000,000,000,000)",
+    ]
+
+    expect output_of("compact db") == "compacted to 5,656 bytes in 2 filters\n"
+    expect output_of("resize db 1") == "resized to 5,464 bytes in 2 filters\n"
+    candidates = "ann bo\nann cy\nann di\nbo ann\ncy ann\ndi  ann\nann bo\n"
+    expect output_of("check db - --today 2999-07-01", candidates) == "ann bo\ndi  ann\nann bo\n"
+  })
+}
+
+test "made-up pairs are the same in every version" with scenarios {
+  with_store(() => {
+    expect output_of("generate 2 --skip 1") == "m2433363436 p2298633409\nm2539140574 p479680206\n"
+  })
+}
