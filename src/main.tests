@@ -7,21 +7,15 @@ import tasks
 import ./filter_writer { Header }
 import ./fingerprints
 import ./pairs
-import ./status
 import ./slot_set
 import ./scenes {
-  answers, damage_warning, expiry_warning, fill_disk, flip_a_bit, free_bytes, limit_warning,
-  output_of, pair_lines, pass_lines, record_expired, set_clock,
+  Change, Harm, PairNumber, Recorder, Step, answers, copy_first_store, damage_warning, disk_changes,
+  expect_expire_frees_a_full_disk, expiry_warning, fill_disk, flip_a_bit, free_bytes, init_tiny,
+  limit_warning, manifest_in, obstruct, output_of, pair_lines, pass_lines, record_expired,
+  set_clock, with_store, with_used_store,
 }
 
-// The limit is so strict that no test will meet a wrongly hidden pair, so answers can be exact.
-fn with_store(scene: fn()) {
-  scenarios.run(main, autostart: false, () => {
-    expect output_of("init db --one-in 1000000000000 --expected-pairs 8 --seal-at 3 --seasons 2")
-      == ""
-    scene()
-  })
-}
+pub fn with_no_store(scene: fn()) { scenarios.run(main, autostart: false, scene) }
 
 test "a check prints the candidates that weren't recorded, as they were given" with scenarios {
   with_store(() => {
@@ -90,9 +84,7 @@ test "no pair is offered if a file is damaged or gone" with scenarios {
   with_store(() => {
     _ = output_of("record db", pair_lines(0, 4))
     path = "db/{each("manifest", "1.filter", "2.log")}"
-    var bytes = read_file_bytes(path) else panic("the store has no such file")
-    bytes[bytes.size / 2] ^= 1
-    write_file(path, bytes)
+    flip_a_bit(path)
     expect run_command(each("check db", "verify db", "compact db"), input: pair_lines(0, 4))
       == CommandResult { exit_code: 3, stderr: "seen: \"{path}\" is damaged\n" }
 
@@ -108,9 +100,7 @@ test "verify finds damage in any file, even one of an expired season" with scena
     _ = output_of("record db", pair_lines(3, 12))
     record_expired("db", "2025-01-01", "2025-Q1", "ann bo")
     path = "db/{each("1.filter", "4.filter", "5.filter", "6.log")}"
-    var bytes = read_file_bytes(path) else panic("the store has no such file")
-    bytes[bytes.size / 2] ^= 1
-    write_file(path, bytes)
+    flip_a_bit(path)
     expect run_command("verify db")
       == CommandResult { exit_code: 3, stderr: "seen: \"{path}\" is damaged\n" }
   })
@@ -223,11 +213,6 @@ test "status follows a store as it's compacted and resized" with scenarios {
   })
 }
 
-fn manifest_in(folder: Str) -> manifests.Manifest {
-  saved = read_file_bytes("{folder}/manifest") else panic("there's no such store")
-  manifests.decode(saved) else panic("the manifest is damaged")
-}
-
 test "each option of init sets its own setting, and the others keep their defaults" with scenarios {
   usual = Settings {
     one_in: 1000,
@@ -283,7 +268,7 @@ test "status marks a season as expired by --today, or else by the clock" with sc
 
 test "old history is loaded, checked, listed and expired as the options say" with scenarios {
   uuid = "123e4567-e89b-12d3-a456-42661417400"
-  scenarios.run(main, autostart: false, () => {
+  with_no_store(() => {
     options = "--one-in 1000000000000 --expected-pairs 8 --seasons 2 --seal-at 4 --load 1"
     expect output_of("init db {options}") == ""
     passes = "{uuid}0 {uuid}1\n7 42\nann bo\nann cy\n"
@@ -312,14 +297,11 @@ test "old history is loaded, checked, listed and expired as the options say" wit
   })
 }
 
-// This limit has room for just four whole hashes.
 test "a store that outgrows its limit warns and stops merging, but still records" with scenarios {
   with_store(() => {
-    _ = output_of("init tiny --one-in {1 << 60} --expected-pairs 1 --seal-at 2")
-    expect run_command("record tiny", input: pair_lines(0, 8)) == CommandResult {
-      stdout: "recorded 8 pairs\n",
-      stderr: "seen: warning: the store has outgrown its limit on wrongly hidden profiles\n",
-    }
+    init_tiny()
+    expect run_command("record tiny", input: pair_lines(0, 8))
+      == CommandResult { stdout: "recorded 8 pairs\n", stderr: limit_warning }
 
     expect output_of("compact tiny").ends_with(" in 3 filters\n")
     expect output_of("check tiny", pair_lines(0, 9)) == pair_lines(8, 9)
@@ -357,13 +339,9 @@ test "a clock that jumps ahead and back never lets a pair through afterward" wit
   })
 }
 
-// The first version wrote these files. A change to both the writing and the reading of a format
-// would pass the other tests, and yet make a store like this one forget its pairs.
-const first_store = embed "golden/store/"
-
 test "a store that an earlier version wrote still hides its pairs" with scenarios {
   with_store(() => {
-    for (name, bytes) in first_store { write_file("kept/{name}", bytes) }
+    copy_first_store(to: "kept")
     expect output_of("check kept", pair_lines(0, 620)) == pair_lines(610, 620)
 
     _ = output_of("record kept", pair_lines(610, 615))
@@ -381,17 +359,6 @@ test "made-up pairs repeat from run to run, and can be recorded" with scenarios 
     expect safe.lines().size == 3 and safe == output_of("generate 3 --skip 5")
   })
 }
-
-// With few pairs, steps often record the same one again.
-type PairNumber = Int where 0 <= it < 20
-
-type Step =
-  | record(PairNumber, PairNumber)
-  | compact
-  | resize(Load)
-  | expire
-  | next_season
-  | power_cut
 
 type Steps = List<Step> where it.size <= 20
 
@@ -423,29 +390,6 @@ test "a store agrees with a plain list of when each pair was recorded" (steps: S
 
       expect output_of("check db", pair_lines(0, 40)) == safe
     }
-  })
-}
-
-// Each command that changes a store, arranged so that it has work to do in `with_used_store`.
-table Change     | arguments: Str {
-  log            | "record db one"
-  seal_and_merge | "record db several"
-  new_season     | "record db one --today 2027-04-01"
-  compact        | "compact db"
-  resize         | "resize db 50"
-  expire         | "expire db"
-}
-
-// The store has an expired filter, and a filter and a log that hold the pairs in the file `old`.
-fn with_used_store(scene: fn()) {
-  with_store(() => {
-    write_file("old", pair_lines(0, 4))
-    write_file("one", pair_lines(4, 5))
-    write_file("several", pair_lines(5, 8))
-    write_file("all", pair_lines(0, 9))
-    record_expired("db", "2026-01-01", "2026-Q1", "ann bo")
-    _ = output_of("record db old")
-    scene()
   })
 }
 
@@ -510,15 +454,6 @@ test "expire gives an expired season's room back to a full disk" with scenarios 
     expect free_bytes() >= expired.size
     expect output_of("check db all") == pair_lines(4, 9)
   })
-}
-
-// The store has an expired 2026-Q1, as in `with_used_store`.
-fn expect_expire_frees_a_full_disk() {
-  fill_disk()
-  expect output_of("expire db") == "deleted 2026-Q1\n"
-  expect free_bytes() > 0
-  _ = output_of("verify db")
-  expect output_of("check db old") == ""
 }
 
 test "expire frees a full disk after any change was killed or failed" with scenarios {
@@ -591,7 +526,7 @@ test "an expire that's cut short on a full disk loses nothing, and the next one 
 
 test "a store of the first version can be freed from its next change on" with scenarios {
   with_store(() => {
-    for (name, bytes) in first_store { write_file("kept/{name}", bytes) }
+    copy_first_store(to: "kept")
     _ = output_of(each("record kept", "compact kept", "resize kept 50", "expire kept"))
     move_clock(24h * 365)
     fill_disk()
@@ -648,17 +583,14 @@ test "a record warns if the current season expires while it runs" with scenarios
 
 test "a record warns of an expired season first, and only if it recorded a pair" with scenarios {
   with_store(() => {
-    _ = output_of("init tiny --one-in {1 << 60} --expected-pairs 1 --seal-at 2")
+    init_tiny()
     count = each(0, 1, 2, 8)
     has_bad_line = each(false, true)
     input = pair_lines(0, count) + if has_bad_line { "ann\n" } else { "" }
 
     var expected = CommandResult { stdout: "recorded {count.with_noun("pair", "pairs")}\n" }
     if count > 0 { expected.stderr += expiry_warning("2017-Q1") }
-    if count == 8 {
-      expected.stderr += "seen: warning: the store has outgrown its limit on wrongly hidden profiles\n"
-    }
-
+    if count == 8 { expected.stderr += limit_warning }
     if has_bad_line {
       expected.stderr += "seen: line {count + 1} isn't MEMBER PROFILE\n"
       expected.exit_code = 1
@@ -686,7 +618,7 @@ test "a record that fails warns first, just if it had recorded a pair" with scen
 }
 
 test "serve takes passes and answers offers, beside the other commands" with scenarios {
-  scenarios.run(main, autostart: false, () => {
+  with_no_store(() => {
     _ = output_of("init db --one-in 1000000000000 --expected-pairs 100 --seasons 2 --seal-at 3")
     record_expired("db", "2020-03-31", "2020-Q1", "ann bo\n")
     first = "offer ann 2 bo cy cy di ed\npass ann cy\noffer ann 2 bo cy cy di ed\npass ann di\n"
@@ -771,11 +703,9 @@ test "a pass that waits for its turn into the next quarter is recorded there" wi
   })
 }
 
-fn disk_changes() -> Int { scenarios.main_host().edit_disk(disk => disk.changes_tried) }
-
 test "a serve that gets no pass writes nothing" with scenarios {
   with_store(() => {
-    for (name, bytes) in first_store { write_file("kept/{name}", bytes) }
+    copy_first_store(to: "kept")
     before = disk_changes()
     expect run_command("serve kept", input: "offer m0 2 p0 p999\npass m0\npass m0 p999")
       == CommandResult { exit_code: 1, stdout: "show p999\nerror 2\nerror 3\n" }
@@ -798,7 +728,7 @@ test "passes leave the same filters and log as a record of their pairs" with sce
 
 test "serve gives each warning once, at the first pass that it applies to" with scenarios {
   with_store(() => {
-    _ = output_of("init tiny --one-in {1 << 60} --expected-pairs 1 --seal-at 2 --seasons 1")
+    init_tiny("--seasons 1")
     serve = start_command("serve tiny --today 2027-03-01")
     _ = answers(serve, pass_lines(0, 3))
     move_clock(24h * 31)
@@ -828,9 +758,7 @@ test "serve stops as check does if a file is damaged or gone, though it had read
     serve = start_command("serve db")
     expect answers(serve, "{pass_lines(0, 4)}offer m0 1 p0\n") == "ok\nok\nok\nok\nshow\n"
     path = "db/{each("manifest", "1.filter", "2.log")}"
-    var bytes = read_file_bytes(path) else panic("the store has no such file")
-    bytes[bytes.size / 2] ^= 1
-    if each(true, false) { write_file(path, bytes) } else { remove_file(path) }
+    if each(true, false) { flip_a_bit(path) } else { remove_file(path) }
 
     check = run_command("check db", input: "m0 p0\n")
     expect answers(serve, "ann\noffer m0 1 p0\nann\n") == "error 6\n"
@@ -1014,8 +942,6 @@ test "three serves at once lose none of each other's passes" with scenarios {
   })
 }
 
-type Harm = flip | lengthen | halve | overwrite | remove
-
 // Whether it spoils this block of a filter. Beyond the last, the manifest says that there's
 // nothing.
 fn Harm.spoils(self, block: Int, block_count: Int) -> Bool {
@@ -1024,17 +950,6 @@ fn Harm.spoils(self, block: Int, block_count: Int) -> Bool {
     :lengthen => false
     :halve => block >= block_count / 2
     :overwrite | :remove => true
-  }
-}
-
-fn Harm.apply(self, path: Str) {
-  bytes = read_file_bytes(path) else panic("the store has no such file")
-  match self {
-    :flip => flip_a_bit(path)
-    :lengthen => write_file(path, bytes + [0])
-    :halve => write_file(path, bytes[..bytes.size / 2])
-    :overwrite => write_file(path, List.filled(bytes.size, u8(0)))
-    :remove => remove_file(path)
   }
 }
 
@@ -1146,7 +1061,7 @@ test "no other command takes --keep-going" with scenarios {
 
 test "serve and check keep going past a filter until it expires, but not past a log"
     with scenarios {
-  scenarios.run(main, autostart: false, () => {
+  with_no_store(() => {
     _ = output_of("init db --one-in 1000000000000 --expected-pairs 100 --seasons 2 --seal-at 3")
     record_expired("db", "2020-03-31", "2020-Q1", "ann bo\nann cy\nann di\n")
     serve = "serve db --keep-going --today 2020-04-01"
@@ -1293,19 +1208,6 @@ fn counts_this_season(folder: Str) -> List<Int> {
   filters.map(filter => Int(filter.count()))
 }
 
-// The two commands that record pairs.
-type Recorder = record | serve | serve_keeping_going
-
-fn Recorder.expect_records(self, folder: Str, from: Int, to: Int) {
-  if self is :record {
-    expect output_of("record {folder}", pair_lines(from, to))
-      == "recorded {status.counted(to - from, "pair")}\n"
-  } else {
-    option = if self is :serve { "" } else { "--keep-going" }
-    expect output_of("serve {folder} {option}", pass_lines(from, to)) == "ok\n".repeat(to - from)
-  }
-}
-
 test "last season's merge that doesn't fit doesn't stop this season's pairs" with scenarios {
   recorder = each(Recorder.all)
   with_store(() => {
@@ -1373,12 +1275,6 @@ test "a season is recorded and merged the same, whatever befalls the others' fil
   })
 }
 
-// Puts a folder that isn't empty at this path, which no command can delete.
-fn obstruct(path: Str) {
-  if read_file_bytes(path) is not none { remove_file(path) }
-  write_file("{path}/x", "in the way")
-}
-
 test "a file that can't be deleted stops no change, and only expire names it" with scenarios {
   with_store(() => {
     _ = output_of("init old --seal-at 10")
@@ -1402,7 +1298,7 @@ test "a file that can't be deleted stops no change, and only expire names it" wi
 }
 
 test "recording goes on past an old season's damage and a file that's in the way" with scenarios {
-  scenarios.run(main, autostart: false, () => {
+  with_no_store(() => {
     _ = output_of("init db --one-in 1000000000000 --expected-pairs 100 --seal-at 3")
     record_expired("db", "2020-01-01", "2020-Q1", "ann bo\nann cy\nann di\nann ed\nann flo\n")
     write_file("db/1.filter", "oops\n")
@@ -1500,7 +1396,7 @@ test "expire names what a killed save left, if that can't be deleted" with scena
 
 test "repeats, a last line with no line feed and a name that's in the way lose no pair"
     with scenarios {
-  scenarios.run(main, autostart: false, () => {
+  with_no_store(() => {
     _ = output_of("init db --one-in 1000000000000 --expected-pairs 100 --seasons 2 --seal-at 3")
     obstruct("db/1.log")
     expect output_of("record db --today 2999-03-31", "ann bo\nann cy\n") == "recorded 2 pairs\n"
