@@ -1,52 +1,20 @@
 // These tests run the real main on a simulated machine, whose clock starts on 2027-03-01.
+import tasks
 import server/scenarios {
   CommandResult, check_all_or_nothing, check_concurrent, move_clock, power_loss, read_file,
   read_file_bytes, remove_file, run_command, start_command, write_file,
 }
-import tasks
 import ./filter_writer { Header }
 import ./fingerprints
 import ./pairs
 import ./slot_set
-import ./scenes {
+import ./scenes/helpers {
   Change, Harm, PairNumber, Recorder, Step, answers, copy_first_store, damage_warning, disk_changes,
-  expect_expire_frees_a_full_disk, expiry_warning, fill_disk, flip_a_bit, free_bytes, init_tiny,
-  limit_warning, manifest_in, obstruct, output_of, pair_lines, pass_lines, record_expired,
-  set_clock, with_store, with_used_store,
+  expect_expire_frees_a_full_disk, expiry_warning, fill_disk, flip_a_bit, free_bytes, manifest_in,
+  obstruct, output_of, pair_lines, pass_lines, record_expired, with_store, with_used_store,
 }
 
 pub fn with_no_store(scene: fn()) { scenarios.run(main, autostart: false, scene) }
-
-test "a check prints the candidates that weren't recorded, as they were given" with scenarios {
-  with_store(() => {
-    write_file("passes", "ann bo\r\n\nann cy")
-    expect output_of("record db passes") == "recorded 2 pairs\n"
-    expect output_of("check db", "bo ann\nann\tbo\n \nann  di\nann cy\nbo ann")
-      == "bo ann\nann  di\nbo ann\n"
-    expect output_of("check db -") == ""
-  })
-}
-
-test "a pair is hidden until its own season expires" with scenarios {
-  with_store(() => {
-    _ = output_of("record db", "ann bo\nann cy")
-    _ = output_of("record db --today 2027-04-01", "ann cy")
-    expect output_of("check db --today 2027-06-30", "ann bo\nann cy") == ""
-    expect output_of("check db --today 2027-07-01", "ann bo\nann cy") == "ann bo\n"
-    move_clock(24h * 214)
-    expect output_of("check db", "ann bo\nann cy") == "ann bo\nann cy\n"
-  })
-}
-
-test "a bad line stops a command, once the lines before it are dealt with" with scenarios {
-  with_store(() => {
-    stderr = "seen: line 3 isn't MEMBER PROFILE\n"
-    expect run_command("record db", input: "ann bo\n\nann\nann cy\n")
-      == CommandResult { exit_code: 1, stdout: "recorded 1 pair\n", stderr }
-    expect run_command("check db", input: "ann bo\nann cy\na b c\nann di\n")
-      == CommandResult { exit_code: 1, stdout: "ann cy\n", stderr }
-  })
-}
 
 test "a store that's missing isn't taken for an empty one" with scenarios {
   with_store(() => {
@@ -103,43 +71,6 @@ test "verify finds damage in any file, even one of an expired season" with scena
     flip_a_bit(path)
     expect run_command("verify db")
       == CommandResult { exit_code: 3, stderr: "seen: \"{path}\" is damaged\n" }
-  })
-}
-
-test "a pair is hidden whatever its ids are made of" with scenarios {
-  with_store(() => {
-    id: List<u8> = each([0], [0xff, 0xfe], copy "zoë".bytes, List.filled(200_000, u8('x')))
-    write_file("passes", concat([id, " bo\nann ", id, "\n"]))
-    write_file("candidates", concat(["ann ", id, "\nann bo\n", id, " bo"]))
-    expect output_of("record db passes") == "recorded 2 pairs\n"
-    expect output_of("check db candidates") == "ann bo\n"
-  })
-}
-
-// Code that tidied numbers, case, punctuation or Unicode would take some of these for the same id.
-const lookalikes = """
-  7 007 07 70 +7 -7 7.0 0x7 #7 0 00 -0 ann Ann ANN @ann ann, ann. 'ann' a-nn a_nn %61nn
-  ann\u{0} ann\u{a0} ann\u{feff} \u{200b}ann zoe zo\u{eb} zoe\u{308}
-  """
-
-test "a pair doesn't hide another whose member or profile only looks the same" with scenarios {
-  ids = lookalikes.words().list()
-  recorded = ids[each(0..ids.size)]
-  with_store(() => {
-    _ = output_of("record db", on_both_sides([recorded]))
-    expect output_of("check db", on_both_sides(ids))
-      == on_both_sides(ids.filter(id => id != recorded))
-  })
-}
-
-fn on_both_sides(ids: [Str]) -> Text { ids.map(id => "{id} 42\n42 {id}\n").join("") }
-
-test "pairs from joined files are hidden, though each file had a byte-order mark" with scenarios {
-  with_store(() => {
-    second_file = "\u{feff}ann cy\n"
-    expect output_of("record db", "\u{feff}ann bo\n{second_file}") == "recorded 2 pairs\n"
-    expect output_of("check db", second_file) == ""
-    expect output_of("check db", "ann bo\nann cy\n") == ""
   })
 }
 
@@ -254,18 +185,6 @@ test "a sealed or a merged filter has the load that init or a resize asked for" 
   })
 }
 
-test "status marks a season as expired by --today, or else by the clock" with scenarios {
-  with_store(() => {
-    _ = output_of("record db", "ann bo")
-    expect output_of("status db").starts_with("2027-Q1\n")
-    expect output_of("status db --today 2027-07-01").starts_with("2027-Q1 (expired)\n")
-
-    move_clock(24h * 365)
-    expect output_of("status db").starts_with("2027-Q1 (expired)\n")
-    expect output_of("status db --today 2027-06-30").starts_with("2027-Q1\n")
-  })
-}
-
 test "old history is loaded, checked, listed and expired as the options say" with scenarios {
   uuid = "123e4567-e89b-12d3-a456-42661417400"
   with_no_store(() => {
@@ -294,48 +213,6 @@ test "old history is loaded, checked, listed and expired as the options say" wit
 
     expect output_of("expire db") == "deleted 2017-Q1\ndeleted 2020-Q1\n"
     expect output_of("verify db") == "verified 0 fingerprints\n"
-  })
-}
-
-test "a store that outgrows its limit warns and stops merging, but still records" with scenarios {
-  with_store(() => {
-    init_tiny()
-    expect run_command("record tiny", input: pair_lines(0, 8))
-      == CommandResult { stdout: "recorded 8 pairs\n", stderr: limit_warning }
-
-    expect output_of("compact tiny").ends_with(" in 3 filters\n")
-    expect output_of("check tiny", pair_lines(0, 9)) == pair_lines(8, 9)
-  })
-}
-
-test "expire deletes the files of expired seasons, and no others" with scenarios {
-  with_store(() => {
-    _ = output_of("record db --today 2026-10-01", pair_lines(0, 3))
-    record_expired("db", "2026-09-30", "2026-Q3", pair_lines(3, 6))
-    record_expired("db", "2025-01-01", "2025-Q1", pair_lines(6, 7))
-    expect output_of("expire db") == "deleted 2025-Q1\ndeleted 2026-Q3\n"
-    expect output_of("expire db") == ""
-
-    expect ["1.filter", "2.filter", "3.log"].map(name => read_file_bytes("db/{name}") is not none)
-      == [true, false, false]
-    expect output_of("check db", pair_lines(0, 7)) == pair_lines(3, 7)
-  })
-}
-
-test "a clock that jumps ahead and back never lets a pair through afterward" with scenarios {
-  with_store(() => {
-    _ = output_of("record db", "ann bo")
-    move_clock(24h * 3650)
-    _ = output_of("record db", "ann cy")
-    _ = output_of("compact db")
-    expect output_of("check db --today 2027-03-02", "ann bo\nann cy") == ""
-
-    expect output_of("expire db") == "deleted 2027-Q1\n"
-    move_clock(24h * -3650)
-    expect run_command("check db", input: "ann bo") == CommandResult {
-      exit_code: 2,
-      stderr: "seen: a season that hadn't expired by that day has been deleted; is the date right?\n",
-    }
   })
 }
 
@@ -534,89 +411,6 @@ test "a store of the first version can be freed from its next change on" with sc
   })
 }
 
-test "a record warns after a mistyped year" with scenarios {
-  with_store(() => {
-    expect run_command("record db --today 2017-01-08", input: "ann bo") == CommandResult {
-      stdout: "recorded 1 pair\n",
-      stderr: "seen: warning: 2017-Q1 has already expired, so these pairs won't be hidden\n",
-    }
-  })
-}
-
-type FewSeasons = Int where 1 <= it <= 5
-type NearYear = Int where 2025 <= it <= 2028
-type Month = Int where 1 <= it <= 12
-type Days = Int where -400 <= it <= 400
-
-test "a record warns just when a check would then offer its pair, however long it took" (
-  kept: FewSeasons,
-  year: NearYear,
-  month: Month,
-  clock_moves: Days,
-) with scenarios {
-  with_store(() => {
-    _ = output_of("init other --seasons {kept}")
-    record = start_command("record other --today {year}-{month.zero_pad(2)}-01")
-    record.type_text("ann bo\n")
-    expect record.wait_for_exit(1s) is none
-    move_clock(24h * clock_moves)
-    record.close_input()
-    expect record.wait_for_exit(1s) == 0 and record.stdout() == "recorded 1 pair\n"
-
-    is_offered = output_of("check other", "ann bo") != ""
-    season = "{year}-Q{month.ceil_div(3)}"
-    expect record.stderr() == if is_offered { expiry_warning(season) } else { "" }
-  })
-}
-
-test "a record warns if the current season expires while it runs" with scenarios {
-  with_store(() => {
-    _ = output_of("init brief --seasons 1")
-    record = start_command("record brief")
-    record.type_text("ann bo\n")
-    expect record.wait_for_exit(1s) is none
-    move_clock(24h * 31)
-    record.close_input()
-    expect record.wait_for_exit(1s) == 0 and record.stderr() == expiry_warning("2027-Q1")
-  })
-}
-
-test "a record warns of an expired season first, and only if it recorded a pair" with scenarios {
-  with_store(() => {
-    init_tiny()
-    count = each(0, 1, 2, 8)
-    has_bad_line = each(false, true)
-    input = pair_lines(0, count) + if has_bad_line { "ann\n" } else { "" }
-
-    var expected = CommandResult { stdout: "recorded {count.with_noun("pair", "pairs")}\n" }
-    if count > 0 { expected.stderr += expiry_warning("2017-Q1") }
-    if count == 8 { expected.stderr += limit_warning }
-    if has_bad_line {
-      expected.stderr += "seen: line {count + 1} isn't MEMBER PROFILE\n"
-      expected.exit_code = 1
-    }
-
-    // The second time, every pair is a repeat.
-    for _ in 0..2 {
-      expect run_command("record tiny --today 2017-01-08", input: input) == expected
-    }
-  })
-}
-
-test "a record that fails warns first, just if it had recorded a pair" with scenarios {
-  with_store(() => {
-    // It either has another season's log to seal first, or a filter of its own to merge with.
-    earlier = "record db --today {each("2027-01-08", "2017-01-08")}"
-    expect run_command(earlier, input: pair_lines(10, 14)).exit_code == 0
-    fill_disk(leaving: each(0..30) * 500)
-    outcome = run_command("record db --today 2017-01-08", input: pair_lines(0, 7))
-    has_recorded = output_of("check db --today 2017-01-08", pair_lines(0, 1)) == ""
-    warning = if has_recorded { expiry_warning("2017-Q1") } else { "" }
-    expect outcome.stderr.strip_prefix(warning) is some(rest)
-      and rest.lines().size == if outcome.exit_code == 0 { 0 } else { 1 }
-  })
-}
-
 test "serve takes passes and answers offers, beside the other commands" with scenarios {
   with_no_store(() => {
     _ = output_of("init db --one-in 1000000000000 --expected-pairs 100 --seasons 2 --seal-at 3")
@@ -691,18 +485,6 @@ test "an offer doesn't wait for a writer, though a pass after it does" with scen
   })
 }
 
-test "a pass that waits for its turn into the next quarter is recorded there" with scenarios {
-  with_store(() => {
-    record = start_command("record db")
-    expect record.wait_for_exit(1s) is none
-    serve = start_command("serve db")
-    expect answers(serve, "pass ann bo\n") == ""
-    move_clock(24h * 31)
-    record.close_input()
-    expect answers(serve, "") == "ok\n" and output_of("status db").starts_with("2027-Q2\n")
-  })
-}
-
 test "a serve that gets no pass writes nothing" with scenarios {
   with_store(() => {
     copy_first_store(to: "kept")
@@ -723,23 +505,6 @@ test "passes leave the same filters and log as a record of their pairs" with sce
     _ = output_of("record twin", pair_lines(0, count))
     expect output_of("serve db", pass_lines(0, count)) == "ok\n".repeat(count)
     expect output_of("status db") == output_of("status twin")
-  })
-}
-
-test "serve gives each warning once, at the first pass that it applies to" with scenarios {
-  with_store(() => {
-    init_tiny("--seasons 1")
-    serve = start_command("serve tiny --today 2027-03-01")
-    _ = answers(serve, pass_lines(0, 3))
-    move_clock(24h * 31)
-    expect answers(serve, "offer m0 1 p0\n") == "show\n" and serve.stderr() == ""
-    expect answers(serve, pass_lines(2, 4)) == "ok\nok\n"
-    expect serve.stderr() == expiry_warning("2027-Q1")
-
-    for number in 4..8 {
-      expect answers(serve, pass_lines(number, number + 1)) == "ok\n"
-      expect serve.stderr() == expiry_warning("2027-Q1") + limit_warning
-    }
   })
 }
 
@@ -869,20 +634,6 @@ test "two serves agree with a plain list of when each pair was recorded" (steps:
 }
 
 fn spaced(profiles: [PairNumber]) -> Text { profiles.map(profile => " {profile}").join("") }
-
-test "a serve that runs into a new quarter records there, and stops hiding the expired one"
-    with scenarios {
-  with_store(() => {
-    serve = start_command("serve db")
-    expect answers(serve, "pass ann bo\npass ann cy\n") == "ok\nok\n"
-    move_clock(24h * 31)
-    expect answers(serve, "pass ann cy\noffer ann 3 bo cy di\n") == "ok\nshow di\n"
-    move_clock(24h * 91)
-    expect answers(serve, "offer ann 3 bo cy di\n") == "show bo di\n"
-    move_clock(24h * 92)
-    expect answers(serve, "offer ann 3 bo cy di\n") == "show bo cy di\n" and serve.stderr() == ""
-  })
-}
 
 // The first pass is logged, the second sets off a seal and a merge, and the third starts a log.
 test "no kill, power cut or disk failure loses a pass that was answered" with scenarios {
@@ -1139,65 +890,6 @@ test "a serve that keeps going takes no moment of a change for damage" with scen
   })
 }
 
-const clock_refusal = "seen: the clock reads earlier than 2027; is the clock right?\n"
-
-test "nothing is recorded by a clock that's been reset to 1970" with scenarios {
-  with_store(() => {
-    serve = start_command("serve db")
-    expect answers(serve, "pass ann bo\n") == "ok\n"
-    before = manifest_in("db")
-    set_clock(Moment.epoch())
-
-    expect answers(serve, "offer ann 1 bo cy\nann\npass ann cy\nann\n") == "show cy\nerror 3\n"
-    expect serve.exit_code() == 2 and serve.stderr() == clock_refusal
-    expect run_command("record db", input: "ann cy\n")
-      == CommandResult { exit_code: 2, stderr: clock_refusal }
-    expect manifest_in("db") == before
-  })
-}
-
-test "the clock is believed from the first day of 2027 in UTC" with scenarios {
-  (command, input) = each(("record db", "ann bo\n"), ("serve db", "pass ann bo\n"))
-  offset = each(24h * -40_000, 1m * -1, 0s, 24h * 40_000)
-  with_store(() => {
-    set_clock(Moment.from_seconds(1_798_761_600) + offset)
-    outcome = run_command(command, input: input)
-    expect (outcome.exit_code, outcome.stderr)
-      == if offset < 0s { (2, clock_refusal) } else { (0, "") }
-    expect output_of("check db", "ann bo\n") == if offset < 0s { "ann bo\n" } else { "" }
-  })
-}
-
-test "a pass is refused if the clock is reset while it waits, but not a record that had begun"
-    with scenarios {
-  with_store(() => {
-    record = start_command("record db")
-    expect record.wait_for_exit(1s) is none
-    serve = start_command("serve db")
-    expect answers(serve, "pass ann bo\n") == ""
-    set_clock(Moment.epoch())
-    record.type_text("ann cy\n")
-    record.close_input()
-    expect answers(serve, "") == "" and serve.exit_code() == 2
-    expect record.exit_code() == 0
-    expect output_of("check db --today 2027-03-01", "ann bo\nann cy\n") == "ann bo\n"
-  })
-}
-
-test "a clock that's been reset stops no other command, and none with --today" with scenarios {
-  with_store(() => {
-    set_clock(Moment.epoch())
-    expect output_of("record db --today 1970-01-01", "ann bo\n") == "recorded 1 pair\n"
-    expect output_of("serve db --today 1970-01-01", "pass ann cy\n") == "ok\n"
-    expect output_of("check db", "ann bo\nann cy\nann di\n") == "ann di\n"
-    for command in [
-      "init new", "status db", "verify db", "compact db", "resize db 50", "expire db",
-    ] {
-      _ = output_of(command)
-    }
-  })
-}
-
 fn limit_file_size(bytes: Int) {
   scenarios.main_host().edit_disk(disk => { disk.max_file_size = bytes })
 }
@@ -1391,30 +1083,6 @@ test "expire names what a killed save left, if that can't be deleted" with scena
     each(Recorder.all).expect_records("db", 0, 4)
     outcome = run_command("expire db")
     expect outcome.exit_code == 3 and outcome.stderr.contains(path)
-  })
-}
-
-test "repeats, a last line with no line feed and a name that's in the way lose no pair"
-    with scenarios {
-  with_no_store(() => {
-    _ = output_of("init db --one-in 1000000000000 --expected-pairs 100 --seasons 2 --seal-at 3")
-    obstruct("db/1.log")
-    expect output_of("record db --today 2999-03-31", "ann bo\nann cy\n") == "recorded 2 pairs\n"
-    write_file("passes", "ann cy\nann di\nann di\nbo ann\ncy ann")
-    expect output_of("record db passes --today 2999-04-01") == "recorded 5 pairs\n"
-    expect output_of("status db --today 2999-07-01").lines() == [
-      "2999-Q1 (expired)",
-      "  3.filter: 2 fingerprints of 48 bits, in 2,828 bytes",
-      "2999-Q2",
-      "  4.filter: 3 fingerprints of 48 bits, in 2,828 bytes",
-      "  5.log: 1 pair, not yet sealed",
-      "wrongly hidden: 1 in 56,294,308,155,752 (the limit is 1 in 1,000,000,000,000)",
-    ]
-
-    expect output_of("compact db") == "compacted to 5,656 bytes in 2 filters\n"
-    expect output_of("resize db 1") == "resized to 5,464 bytes in 2 filters\n"
-    candidates = "ann bo\nann cy\nann di\nbo ann\ncy ann\ndi  ann\nann bo\n"
-    expect output_of("check db - --today 2999-07-01", candidates) == "ann bo\ndi  ann\nann bo\n"
   })
 }
 

@@ -2,9 +2,9 @@
 import server/scenarios {
   HostProcess, move_clock, read_file_bytes, remove_file, run_command, write_file,
 }
-import ./layouts { Load }
-import ./main { with_no_store }
-import ./manifests { Manifest }
+import ../layouts { Load }
+import ../main { with_no_store }
+import ../manifests { Manifest }
 
 // Stores to start from
 
@@ -37,7 +37,7 @@ pub fn init_tiny(options: Str = "") {
 
 // The first version wrote these files. A change to both the writing and the reading of a format
 // would pass the other tests, and yet make a store like this one forget its pairs.
-const first_store = embed "golden/store/"
+const first_store = embed "../golden/store/"
 
 pub fn copy_first_store(to: Str) {
   for (name, bytes) in first_store { write_file("{to}/{name}", bytes) }
