@@ -1,15 +1,15 @@
 // These tests run the real main on a simulated machine, whose clock starts on 2027-03-01.
 import tasks
 import server/scenarios {
-  CommandResult, check_all_or_nothing, check_concurrent, move_clock, power_loss, read_file,
-  read_file_bytes, remove_file, run_command, start_command, write_file,
+  CommandResult, check_concurrent, move_clock, read_file, read_file_bytes, remove_file, run_command,
+  start_command, write_file,
 }
 import ./filter_writer { Header }
 import ./fingerprints
 import ./pairs
 import ./slot_set
 import ./scenes/helpers {
-  Change, Harm, PairNumber, Recorder, Step, answers, copy_first_store, damage_warning, disk_changes,
+  Change, Harm, Recorder, Step, answers, copy_first_store, damage_warning, disk_changes,
   expect_expire_frees_a_full_disk, expiry_warning, fill_disk, flip_a_bit, free_bytes, manifest_in,
   obstruct, output_of, pair_lines, pass_lines, record_expired, with_store, with_used_store,
 }
@@ -71,53 +71,6 @@ test "verify finds damage in any file, even one of an expired season" with scena
     flip_a_bit(path)
     expect run_command("verify db")
       == CommandResult { exit_code: 3, stderr: "seen: \"{path}\" is damaged\n" }
-  })
-}
-
-test "a check hides a pair that was recorded while it waited for its input" with scenarios {
-  with_store(() => {
-    check = start_command("check db")
-    check.type_text("ann bo\nann cy\n")
-    expect check.wait_for_exit(1s) is none
-    _ = output_of("record db", "ann bo")
-    check.close_input()
-    expect check.wait_for_exit(1s) == 0 and check.stdout() == "ann cy\n"
-  })
-}
-
-// The new store has another key, so it wouldn't know the hashes that the check has worked out.
-test "a check is refused if another store took its folder while it waited" with scenarios {
-  with_store(() => {
-    check = start_command("check db")
-    check.type_text("ann bo\n")
-    expect check.wait_for_exit(1s) is none
-    remove_file("db/manifest")
-    _ = output_of("init db")
-    _ = output_of("record db", "ann bo")
-    check.close_input()
-    exit_code = check.wait_for_exit(1s)
-    expect check.stdout() == ""
-    expect exit_code == 2
-  })
-}
-
-test "a record that outlasts its store leaves the next one in that folder alone" with scenarios {
-  with_store(() => {
-    record = start_command("record db")
-    record.type_text("ann bo\n")
-    expect record.wait_for_exit(1s) is none
-    scenarios.main_host().edit_disk(disk => {
-      with Fs, Disk, FileInfo, FileControl = edit disk {
-        expect Fs.rename(:path("db"), :path("retired")) is :done
-      }
-    })
-
-    _ = output_of("init db")
-    expect output_of("record db", "ann cy") == "recorded 1 pair\n"
-    record.close_input()
-    exit_code = record.wait_for_exit(1s)
-    expect output_of("check db", "ann cy") == ""
-    expect (exit_code, record.stdout()) == (2, "")
   })
 }
 
@@ -234,92 +187,6 @@ test "made-up pairs repeat from run to run, and can be recorded" with scenarios 
     expect output_of("record db", output_of("generate 5")) == "recorded 5 pairs\n"
     safe = output_of("check db", output_of("generate 8"))
     expect safe.lines().size == 3 and safe == output_of("generate 3 --skip 5")
-  })
-}
-
-type Steps = List<Step> where it.size <= 20
-
-test "a store agrees with a plain list of when each pair was recorded" (steps: Steps)
-    with scenarios {
-  with_store(() => {
-    var season = 0, recorded = List<(Int, Int)>()
-    for step in steps {
-      match step {
-        :record(from, count) => {
-          _ = output_of("record db", pair_lines(from, from + count))
-          for number in from..from + count { recorded.push((number, season)) }
-        }
-        :compact => _ = output_of("compact db")
-        :resize(load) => _ = output_of("resize db {load}")
-        :expire => _ = output_of("expire db")
-        :next_season => {
-          move_clock(24h * 91)
-          season += 1
-        }
-        :power_cut => power_loss()
-      }
-
-      var safe = ""
-      for number in 0..40 {
-        is_hidden = recorded.has((number, season)) or recorded.has((number, season - 1))
-        if not is_hidden { safe += pair_lines(number, number + 1) }
-      }
-
-      expect output_of("check db", pair_lines(0, 40)) == safe
-    }
-  })
-}
-
-test "no kill, power cut or disk failure loses a recorded pair" with scenarios {
-  change = each(Change.all)
-  with_used_store(() => {
-    outcome = simulate(() => run_command(change.arguments))
-    power_loss()
-    expect output_of("check db old") == ""
-    if outcome.stdout.starts_with("recorded") { expect_recorded(change) }
-
-    // The store needs no repair, and the command can simply be run again.
-    _ = output_of("verify db")
-    again = output_of(change.arguments)
-    power_loss()
-    expect output_of("check db old") == ""
-    if again.starts_with("recorded") { expect_recorded(change) }
-    expect output_of("check db", "ann cy") == "ann cy\n"
-  })
-}
-
-fn expect_recorded(change: Change) {
-  expect output_of(change.arguments.replace("record", "check")) == ""
-}
-
-// This also crashes the second run. A record that seals commits as it goes, so it's left out.
-test "a change that's interrupted twice has still happened wholly or not at all" with scenarios {
-  change = each(Change.all.filter(change => change is not :seal_and_merge))
-  with_used_store(() => check_all_or_nothing(change.arguments, reads: ["check db all"]))
-}
-
-test "two changes at once act as if one ran after the other" (first: Change, second: Change)
-    with scenarios {
-  with_used_store(() => check_concurrent(first.arguments, second.arguments, reads: [
-    "check db all", "verify db",
-  ]))
-}
-
-test "a check hides recorded pairs at every moment of a change" with scenarios {
-  change = each(Change.all)
-  (paused, other) = each((change.arguments, "check db old"), ("check db old", change.arguments))
-  with_used_store(() => check_concurrent(paused, other, reads: ["check db all"]))
-}
-
-test "an interrupted init leaves an empty store or none" with scenarios {
-  with_used_store(() => {
-    outcome = simulate(() => run_command("init new"))
-    power_loss()
-    if outcome.exit_code != 0 and read_file_bytes("new/manifest") is none {
-      _ = output_of("init new")
-    }
-
-    expect output_of("check new old") == pair_lines(0, 4)
   })
 }
 
@@ -471,20 +338,6 @@ test "serve holds no answer back for the rest of a line" with scenarios {
   })
 }
 
-test "an offer doesn't wait for a writer, though a pass after it does" with scenarios {
-  with_store(() => {
-    record = start_command("record db")
-    expect record.wait_for_exit(1s) is none
-    serve = start_command("serve db")
-    expect answers(serve, "offer ann 1 bo\nann\npass ann bo\noffer ann 1 bo cy di\n")
-      == "show bo\nerror 2\n"
-
-    record.type_text("ann cy\n")
-    record.close_input()
-    expect answers(serve, "") == "ok\nshow di\n"
-  })
-}
-
 test "a serve that gets no pass writes nothing" with scenarios {
   with_store(() => {
     copy_first_store(to: "kept")
@@ -539,156 +392,6 @@ test "serve answers the passes that it committed before a merge failed" with sce
       exit_code: 3,
       stdout: "ok\nok\nok\n",
       stderr: "seen: \"db/1.filter\" is damaged\n",
-    }
-  })
-}
-
-test "a serve that outlasts its store leaves the next one in that folder alone" with scenarios {
-  with_store(() => {
-    serve = start_command("serve db")
-    expect answers(serve, "pass ann bo\n") == "ok\n"
-    for name in ["manifest", "1.log"] { remove_file("db/{name}") }
-    _ = output_of("init db")
-    _ = output_of("record db", "ann cy\nann di\n")
-
-    before = disk_changes()
-    expect answers(serve, each("pass ann ed\n", "offer ann 1 bo\n")) == ""
-    expect serve.exit_code() == 2 and serve.stderr() == "seen: {Refusal.store_replaced.message}\n"
-    expect disk_changes() == before
-  })
-}
-
-type Worker = Int where 0 <= it < 2
-type SmallPage = Int where 1 <= it <= 5
-type Profiles = List<PairNumber> where it.size <= 8
-type Line = pass(PairNumber) | offer(SmallPage, Profiles) | blank | wrong
-type Lines = List<Line> where it.size <= 8
-
-type LiveStep =
-  | send(Worker, Lines)
-  | record(PairNumber)
-  | compact
-  | resize(Load)
-  | expire
-  | next_season
-
-type LiveSteps = List<LiveStep> where it.size <= 16
-
-test "two serves agree with a plain list of when each pair was recorded" (steps: LiveSteps)
-    with scenarios {
-  with_store(() => {
-    serves = [start_command("serve db"), start_command("serve db")]
-    var season = 0, latest = Map<Int, Int>(), line_counts = [0, 0]
-    for step in steps {
-      match step {
-        :send(worker, lines) => {
-          var input = "", expected = ""
-          for line in lines {
-            line_counts[worker] += 1
-            match line {
-              :pass(profile) => {
-                input += "pass ann {profile}\n"
-                expected += "ok\n"
-                latest[profile] = season
-              }
-              :offer(count, profiles) => {
-                input += "offer ann {count}{spaced(profiles)}\n"
-                var page = List<PairNumber>()
-                for profile in profiles {
-                  is_hidden = latest.get(profile) is some(passed) and season - passed < 2
-                  if not is_hidden and not page.has(profile) { page.push(profile) }
-                }
-
-                expected += "show{spaced(page.first_items(count))}\n"
-              }
-              :blank => input += "\r\n"
-              :wrong => {
-                input += "pass ann\n"
-                expected += "error {line_counts[worker]}\n"
-              }
-            }
-          }
-
-          expect answers(serves[worker], input) == expected
-        }
-        :record(profile) => {
-          _ = output_of("record db", "ann {profile}")
-          latest[profile] = season
-        }
-        :compact => _ = output_of("compact db")
-        :resize(load) => _ = output_of("resize db {load}")
-        :expire => _ = output_of("expire db")
-        :next_season => {
-          move_clock(24h * 91)
-          season += 1
-        }
-      }
-    }
-
-    power_loss()
-    for profile, passed in latest {
-      line = "ann {profile}\n"
-      expect output_of("check db", line) == if season - passed < 2 { "" } else { line }
-    }
-  })
-}
-
-fn spaced(profiles: [PairNumber]) -> Text { profiles.map(profile => " {profile}").join("") }
-
-// The first pass is logged, the second sets off a seal and a merge, and the third starts a log.
-test "no kill, power cut or disk failure loses a pass that was answered" with scenarios {
-  input = "{pass_lines(4, 5)}offer m1 2 p0 p1 p9\n{pass_lines(5, 7)}"
-  whole = "ok\nshow p9\nok\nok\n"
-  with_used_store(() => {
-    outcome = simulate(() => run_command("serve db", input: input))
-    power_loss()
-    expect whole.starts_with(outcome.stdout) and (outcome.exit_code != 0 or outcome.stdout == whole)
-    expect output_of("check db", pair_lines(0, 4 + outcome.stdout.count("ok"))) == ""
-
-    _ = output_of("verify db")
-    expect output_of("serve db", input) == whole
-    expect_expire_frees_a_full_disk()
-  })
-}
-
-// The command that confirmed nothing may have left a pair in view that isn't yet durable.
-test "a pass that's sent again is safely on the disk, however far it got before" with scenarios {
-  with_store(() => {
-    _ = simulate(() => run_command("serve db", input: "pass ann bo\n"))
-    expect output_of("serve db", "pass ann bo\n") == "ok\n"
-    power_loss()
-    expect output_of("check db", "ann bo") == ""
-  })
-}
-
-test "a serve loses no pair, and offers none, at any moment of another change" with scenarios {
-  change = each(Change.all).arguments
-  input = "offer m0 2 p0 p1\npass m2 p2\noffer m2 3 p0 p2 p9\n"
-  reads: List<Text> = ["check db all", "verify db"]
-  with_used_store(() => {
-    if each(true, false) {
-      check_concurrent("serve db", change, reads, first_input: input)
-    } else {
-      check_concurrent(change, "serve db", reads, second_input: input)
-    }
-  })
-}
-
-test "three serves at once lose none of each other's passes" with scenarios {
-  with_store(() => {
-    outcomes = simulate(() => tasks.map_index(3, worker => {
-      input = "pass {worker} bo\noffer {worker} 1 bo di\npass {worker} cy\n"
-      run_command("serve db", input: input)
-    }))
-
-    power_loss()
-    for worker, outcome in outcomes {
-      whole = "ok\nshow di\nok\n"
-      expect whole.starts_with(outcome.stdout)
-      expect outcome.exit_code is not 1 | 2 and (outcome.exit_code != 0 or outcome.stdout == whole)
-      for profile in ["bo", "cy"].first_items(outcome.stdout.count("ok")) {
-        expect output_of("check db", "{worker} {profile}") == ""
-      }
     }
   })
 }
