@@ -1,15 +1,11 @@
-// These tests run the real main on a simulated machine, whose clock starts on 2027-03-01.
-import tasks
-import server/scenarios {
-  CommandResult, move_clock, read_file, read_file_bytes, remove_file, run_command, start_command,
-  write_file,
-}
+// The command line: what each command prints, and that each option takes effect. The other tests of
+// whole commands are in scenes/, in a file for each rule.
+import server/scenarios { CommandResult, run_command }
 import ./scenes/helpers {
-  Change, Harm, Recorder, Step, answers, copy_first_store, expect_expire_frees_a_full_disk,
-  expiry_warning, fill_disk, flip_a_bit, free_bytes, manifest_in, obstruct, output_of, pair_lines,
-  record_expired, with_store, with_used_store,
+  copy_first_store, expiry_warning, manifest_in, output_of, pair_lines, record_expired, with_store,
 }
 
+// Runs the real main on a simulated machine, whose clock starts on 2027-03-01.
 pub fn with_no_store(scene: fn()) { scenarios.run(main, autostart: false, scene) }
 
 test "a store that's missing isn't taken for an empty one" with scenarios {
@@ -32,15 +28,6 @@ test "init refuses a used folder and impossible settings" with scenarios {
     ] {
       expect run_command("init other {option}").exit_code == 2
     }
-  })
-}
-
-test "a day's pairs can be recorded from a file in the store's folder" with scenarios {
-  with_store(() => {
-    write_file("db/20270301.log", "ann bo\n")
-    outcome = run_command("record db db/20270301.log")
-    expect read_file("db/20270301.log") == "ann bo\n"
-    expect outcome == CommandResult { stdout: "recorded 1 pair\n" }
   })
 }
 
@@ -157,299 +144,6 @@ test "made-up pairs repeat from run to run, and can be recorded" with scenarios 
     expect output_of("record db", output_of("generate 5")) == "recorded 5 pairs\n"
     safe = output_of("check db", output_of("generate 8"))
     expect safe.lines().size == 3 and safe == output_of("generate 3 --skip 5")
-  })
-}
-
-test "expire gives an expired season's room back to a full disk" with scenarios {
-  with_used_store(() => {
-    expired = read_file_bytes("db/2.filter") else panic("the store has no such file")
-    fill_disk()
-    expect output_of("expire db") == "deleted 2026-Q1\n"
-    expect free_bytes() >= expired.size
-    expect output_of("check db all") == pair_lines(4, 9)
-  })
-}
-
-test "expire frees a full disk after any change was killed or failed" with scenarios {
-  change = each(Change.all.filter(change => change is not :expire))
-  with_used_store(() => {
-    _ = simulate(() => run_command(change.arguments))
-    expect_expire_frees_a_full_disk()
-  })
-}
-
-// The steps are shorter than a manifest, so each file that's saved gets to be the one that fails.
-test "expire frees a full disk wherever a change ran out of room" with scenarios {
-  change = each(Change.all.filter(change => change is not :expire))
-  with_used_store(() => {
-    for room in 0..10_000 by 40 {
-      fill_disk(leaving: room)
-      if run_command(change.arguments).exit_code == 0 { break }
-    }
-
-    expect_expire_frees_a_full_disk()
-  })
-}
-
-test "expire frees the disk each time that it fills, with no other change between" with scenarios {
-  with_store(() => {
-    for year in 2027..2057 {
-      _ = output_of("record db --today {year}-01-01", "ann {year}")
-    }
-
-    for year in 2027..2057 {
-      fill_disk()
-      expect output_of("expire db") == ""
-      expect output_of("check db", "ann {year}") == ""
-
-      move_clock(24h * 365)
-      fill_disk()
-      expect output_of("expire db") == "deleted {year}-Q1\n"
-      expect free_bytes() > 0
-    }
-  })
-}
-
-// What may happen to the room that an interrupted expire had made for itself.
-type Meanwhile = nothing | record_takes_it | another_program_takes_it
-
-test "an expire that's cut short on a full disk loses nothing, and the next one finishes"
-    with scenarios {
-  meanwhile = each(Meanwhile.all)
-  with_used_store(() => {
-    fill_disk()
-    _ = simulate(() => run_command("expire db"))
-    _ = output_of("verify db")
-    expect output_of("check db old") == ""
-
-    match meanwhile {
-      :nothing => {}
-      :record_takes_it => {
-        _ = run_command("record db several")
-        fill_disk()
-      }
-      :another_program_takes_it => fill_disk()
-    }
-
-    _ = output_of("expire db")
-    expect read_file_bytes("db/2.filter") is none
-    _ = output_of("verify db")
-    expect output_of("check db old") == ""
-  })
-}
-
-test "a store of the first version can be freed from its next change on" with scenarios {
-  with_store(() => {
-    copy_first_store(to: "kept")
-    _ = output_of(each("record kept", "compact kept", "resize kept 50", "expire kept"))
-    move_clock(24h * 365)
-    fill_disk()
-    expect output_of("expire kept") == "deleted 2027-Q1\n"
-  })
-}
-
-test "a waiting serve lets expire free a full disk" with scenarios {
-  with_used_store(() => {
-    serve = start_command("serve db --today 2026-01-01")
-    expect answers(serve, "offer ann 1 bo\n") == "show\n"
-    expect_expire_frees_a_full_disk()
-    expect answers(serve, "offer ann 1 bo\n") == "" and serve.exit_code() == 2
-  })
-}
-
-fn limit_file_size(bytes: Int) {
-  scenarios.main_host().edit_disk(disk => { disk.max_file_size = bytes })
-}
-
-// How many fingerprints each sealed filter of this year's first quarter has.
-fn counts_this_season(folder: Str) -> List<Int> {
-  filters = manifest_in(folder).filters.filter(filter => seasons.name(filter.season) == "2027-Q1")
-  filters.map(filter => Int(filter.count()))
-}
-
-test "last season's merge that doesn't fit doesn't stop this season's pairs" with scenarios {
-  recorder = each(Recorder.all)
-  with_store(() => {
-    _ = output_of("init big --seal-at 1000")
-    limit_file_size(30_000)
-    outcome = run_command("record big --today 2026-10-01", input: pair_lines(0, 8000))
-    expect outcome.exit_code == 3
-
-    recorder.expect_records("big", 8000, 10_400)
-    expect output_of("check big", pair_lines(0, 10_400)) == ""
-  })
-}
-
-test "last season's damage doesn't stop this season's pairs or merges, but is still reported"
-    with scenarios {
-  recorder = each(Recorder.all)
-  has_log = each(false, true)
-  with_store(() => {
-    last_season = "record db --today 2026-10-01"
-    stopped = CommandResult { exit_code: 3, stderr: "seen: \"db/1.filter\" is damaged\n" }
-    _ = output_of(last_season, pair_lines(0, 3))
-    flip_a_bit("db/1.filter")
-    expect run_command(last_season, input: pair_lines(3, 6)) == stopped
-    if has_log { _ = output_of(last_season, "ann bo") }
-
-    recorder.expect_records("db", 6, 15)
-    expect counts_this_season("db") == [6, 3]
-    for command in ["check db", "verify db", "compact db", "resize db 50"] {
-      expect run_command(command, input: pair_lines(0, 3)) == stopped
-    }
-  })
-}
-
-type Few = Int where 0 <= it <= 7
-type OldQuarter = Int where 0 <= it < 2
-
-// Some pairs of last year are recorded, its filters are harmed, and some of this season's follow.
-data Round { quarter: OldQuarter, old_count: Few, harm: Harm, recorder: Recorder, count: Few }
-
-type Rounds = List<Round> where it.size <= 6
-
-test "a season is recorded and merged the same, whatever befalls the others' filters" (
-  rounds: Rounds,
-) with scenarios {
-  with_store(() => {
-    for folder in ["sound", "harmed"] { _ = output_of("init {folder} --seal-at 3") }
-    for number, round in rounds {
-      from = number * 10
-      day = "--today 2026-{["07", "10"][round.quarter]}-01"
-      _ = output_of("record sound {day}", pair_lines(from, from + round.old_count))
-      _ = run_command("record harmed {day}", input: pair_lines(from, from + round.old_count))
-
-      for filter in manifest_in("harmed").filters {
-        path = "harmed/{filter.name()}"
-        is_old = seasons.name(filter.season) != "2027-Q1"
-        if is_old and read_file_bytes(path) is not none { round.harm.apply(path) }
-      }
-
-      for folder in ["sound", "harmed"] {
-        round.recorder.expect_records(folder, from, from + round.count)
-      }
-
-      expect counts_this_season("harmed") == counts_this_season("sound")
-    }
-  })
-}
-
-test "a file that can't be deleted stops no change, and only expire names it" with scenarios {
-  with_store(() => {
-    _ = output_of("init old --seal-at 10")
-    record_expired("old", "2025-10-01", "2025-Q4", pair_lines(0, 30))
-    obstruct("old/3.filter")
-    stderr = "seen: \"old/3.filter\": the folder isn't empty\n"
-    expect run_command("expire old")
-      == CommandResult { exit_code: 3, stdout: "deleted 2025-Q4\n", stderr }
-    expect read_file_bytes("old/4.filter") is none
-
-    for number, recorder in Recorder.all {
-      recorder.expect_records("old", number * 15, number * 15 + 15)
-    }
-
-    for command in ["compact old", "resize old 50", "verify old"] { _ = output_of(command) }
-    expect run_command("expire old") == CommandResult { exit_code: 3, stderr }
-
-    remove_file("old/3.filter/x")
-    expect output_of("expire old") == ""
-  })
-}
-
-test "recording goes on past an old season's damage and a file that's in the way" with scenarios {
-  with_no_store(() => {
-    _ = output_of("init db --one-in 1000000000000 --expected-pairs 100 --seal-at 3")
-    record_expired("db", "2020-01-01", "2020-Q1", "ann bo\nann cy\nann di\nann ed\nann flo\n")
-    write_file("db/1.filter", "oops\n")
-    passes = "gus hal ida jo kim lee max".words().map(profile => "pass ann {profile}\n").join("")
-    offer = "offer ann 3 gus bo jo max flo ned\n"
-    expect run_command("serve db --today 2021-01-01", input: passes + offer) == CommandResult {
-      stdout: "{"ok\n".repeat(7)}show bo flo ned\n",
-      stderr: expiry_warning("2021-Q1"),
-    }
-
-    seven = "bo ann\nbo cy\nbo di\nbo ed\nbo flo\nbo gus\nbo hal\n"
-    record_expired("db", "2020-04-01", "2020-Q2", seven)
-    expect run_command("verify db")
-      == CommandResult { exit_code: 3, stderr: "seen: \"db/1.filter\" is damaged\n" }
-
-    obstruct("db/1.log")
-    record_expired("db", "1970-01-01", "1970-Q1", "cy ann\n")
-    expect run_command("expire db") == CommandResult {
-      exit_code: 3,
-      stdout: "deleted 1970-Q1\ndeleted 2020-Q1\ndeleted 2020-Q2\ndeleted 2021-Q1\n",
-      stderr: "seen: \"db/1.log\": the folder isn't empty\n",
-    }
-
-    last = "pass di ann\npass di bo\npass di cy\npass di ed\noffer di 2 ann ed flo bo gus hal\n"
-    expect output_of("serve db", last) == "ok\nok\nok\nok\nshow flo gus\n"
-  })
-}
-
-type FileNumber = Int where 1 <= it <= 12
-
-// Something takes a file's name, unless that file is in use, and then the store is changed.
-data Obstacle { number: FileNumber, is_log: Bool, then: Step }
-
-type Obstacles = List<Obstacle> where it.size <= 12
-
-fn names_in_use(manifest: manifests.Manifest) -> List<Text> {
-  var names = manifest.filters.map(filter => filter.name())
-  if manifest.log is some(log) { names.push(log.name()) }
-  names
-}
-
-test "whichever names are in the way, each change works and clears away all else" (
-  obstacles: Obstacles,
-) with scenarios {
-  with_store(() => {
-    var stuck = Map<Text, Int>()
-    for obstacle in obstacles {
-      name = "{obstacle.number}.{if obstacle.is_log { "log" } else { "filter" }}"
-      if not names_in_use(manifest_in("db")).has(name) {
-        obstruct("db/{name}")
-        stuck[name] = obstacle.number
-      }
-
-      match obstacle.then {
-        :record(from, count) => {
-          Recorder.all[from % 3].expect_records("db", from, from + count)
-          expect output_of("check db", pair_lines(from, from + count)) == ""
-        }
-        :compact => _ = output_of("compact db")
-        :resize(load) => _ = output_of("resize db {load}")
-        :expire => {
-          outcome = run_command("expire db")
-          reached = manifest_in("db").next_id
-          if stuck.any((_, number) => number <= reached) {
-            expect outcome.exit_code == 3
-            expect stuck.any((each_name, _) => outcome.stderr.contains("db/{each_name}"))
-          } else {
-            expect (outcome.exit_code, outcome.stderr) == (0, "")
-          }
-        }
-        :next_season => move_clock(24h * 91)
-        :power_cut => {}  // It could bring back a file that was cleared away.
-      }
-
-      _ = output_of("verify db")
-      files = scenarios.main_host().edit_disk(disk => disk.files.keys())
-      expect files.count(path => path.ends_with(".log") or path.ends_with(".filter"))
-        == names_in_use(manifest_in("db")).size
-    }
-  })
-}
-
-test "expire names what a killed save left, if that can't be deleted" with scenarios {
-  path = "db/.{each("manifest", "1.filter")}.0123456789abcdef.saving~"
-  with_store(() => {
-    obstruct("db/.notes.0123456789abcdef.saving~")
-    expect output_of("expire db") == ""
-
-    obstruct(path)
-    each(Recorder.all).expect_records("db", 0, 4)
-    outcome = run_command("expire db")
-    expect outcome.exit_code == 3 and outcome.stderr.contains(path)
   })
 }
 
