@@ -1,24 +1,11 @@
 import io
 import sim
 import system { FakeDisk }
-import ./manifests { Settings }
 import ./damage { Damaged }
+import ./small_store { files_in, hashes_of, record_numbers, small, spring, winter }
 import ./store { Refusal }
 
 with Fs, Disk, FileInfo, FileControl = FakeDisk.new()
-
-const small = Settings { one_in: 1 << 40, expected_pairs: 100, seasons: 1, seal_at: 4, load: 90 }
-const winter = Date { year: 2027, month: 1, day: 8 }
-const spring = Date { year: 2027, month: 4, day: 1 }
-
-fn hashes_of(numbers: [Int]) -> List<Hash> { numbers.map(number => Hash(number << 50)) }
-
-// Records as another command would.
-fn record_numbers(numbers: [Int]) {
-  var recording = store.open("db").start_recording(seasons.of(winter))
-  for hash in hashes_of(numbers) { recording.add(hash) }
-  recording.finish()
-}
 
 fn Follower.has_numbers(edit self, numbers: [Int]) -> List<Bool> {
   var strict = Tolerance.new(keeps_going: false)
@@ -85,10 +72,6 @@ test "a follower adds nothing to a log that was written over since its last turn
   Fs.time += 1_000_000_000
   io.open_to_write("db/1.log").write_at(0, [9])
   expect follower.record_numbers([2]) fails Damaged { .. }
-}
-
-fn files_in(folder: Path) -> List<(Text, List<u8>)> {
-  io.list_names(folder).map(name => (copy name, io.read("{folder}/{name}")))
 }
 
 type Newcomer = new_store | copy_in_new_folder | shorter_log | before_a_seal | before_expiry

@@ -1,24 +1,16 @@
 import system { FakeDisk, FsError }
 import ./manifests { Settings }
+import ./small_store { hashes_of, record_numbers, saved_manifest, small }
 
 with Fs, Disk, FileInfo, FileControl = FakeDisk.new()
 
-const small = Settings { one_in: 1 << 40, expected_pairs: 100, seasons: 1, seal_at: 2, load: 90 }
-const today = Date { year: 2027, month: 1, day: 8 }
-
-fn hashes_of(numbers: [Int]) -> List<Hash> { numbers.map(number => Hash(number << 50)) }
-
-fn record_numbers(numbers: [Int]) {
-  var recording = store.open("db").start_recording(seasons.of(today))
-  for hash in hashes_of(numbers) { recording.add(hash) }
-  recording.finish()
-}
+const sealing_often = Settings { ..small, seal_at: 2 }
 
 // Returns the manifest of a new store, which has 1 and 2 in a filter.
 fn make_store() -> Manifest {
-  store.create("db", small)
+  store.create("db", sealing_often)
   record_numbers([1, 2])
-  store.load_manifest(store.open_to_read("db"))
+  saved_manifest()
 }
 
 fn found_by(manifest: Manifest, numbers: [Int], edit tolerance: Tolerance) -> List<Bool> {
@@ -112,9 +104,9 @@ test "a lost filter is reported at the first try, however the store changes mean
   count: Recorded,
   routine: Changes,
 ) {
-  store.create("db", small)
+  store.create("db", sealing_often)
   record_numbers(List.filled_by(count, number => Int(number)))
-  filters = store.load_manifest(store.open_to_read("db")).filters
+  filters = saved_manifest().filters
   name = filters[each(0..filters.size)].name()
   io.remove("db/{name}")
 
@@ -135,7 +127,7 @@ test "a sound store isn't called damaged, however it changes meanwhile" (
   changes: Changes,
   keeps_going: Bool,
 ) {
-  store.create("db", small)
+  store.create("db", sealing_often)
   numbers = List.filled_by(count, number => Int(number))
   record_numbers(numbers)
 

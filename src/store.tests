@@ -1,23 +1,11 @@
 import file_details
 import system { FakeDisk, OpenFile }
-import time { Date }
 import ./samples { filter_file, manifest_of }
+import ./small_store { files_in, hashes_of, record_numbers, saved_manifest, small, spring, winter }
 import ./snapshot
 import ./tolerance { Tolerance }
 
 with Fs, Disk, FileInfo, FileControl = FakeDisk.new()
-
-const small = Settings { one_in: 1_000_000, expected_pairs: 100, seasons: 1, seal_at: 4, load: 90 }
-const winter = Date { year: 2027, month: 1, day: 8 }
-const spring = Date { year: 2027, month: 4, day: 1 }
-
-fn hashes_of(numbers: [Int]) -> List<Hash> { numbers.map(number => Hash(number << 50)) }
-
-fn record_numbers(numbers: [Int], today: Date = winter) {
-  var recording = open("db").start_recording(seasons.of(today))
-  for hash in hashes_of(numbers) { recording.add(hash) }
-  recording.finish()
-}
 
 fn found(numbers: [Int], today: Date = winter) -> List<Bool> {
   var strict = Tolerance.new(keeps_going: false)
@@ -65,9 +53,7 @@ test "a store is never made over another, nor with a limit that it can't keep" {
   expect create("db", small) fails Refusal.not_empty
 }
 
-fn filter_counts() -> List<Int> {
-  load_manifest(open_to_read("db")).filters.map(filter => Int(filter.count()))
-}
+fn filter_counts() -> List<Int> { saved_manifest().filters.map(filter => Int(filter.count())) }
 
 test "full filters merge as they're sealed, and compacting merges the rest" {
   create("db", Settings { ..small, expected_pairs: 1000 })
@@ -102,11 +88,11 @@ test "a resize rewrites every filter, and leaves each in its season" {
   create("db", Settings { ..small, expected_pairs: 1000 })
   record_numbers(List.filled_by(28, number => Int(number)))
   record_numbers([100, 101, 102, 103, 104], spring)
-  before = load_manifest(open_to_read("db"))
+  before = saved_manifest()
 
   var store = open("db")
   store.resize(1)
-  after = load_manifest(open_to_read("db"))
+  after = saved_manifest()
   expect filter_counts() == [16, 8, 4, 4] and after.log == before.log
   for index, file in after.filters {
     expect file.season == before.filters[index].season
@@ -118,10 +104,6 @@ test "a resize rewrites every filter, and leaves each in its season" {
 
 type Replacement = moved | removed | relinked | overwritten
 type Change = log | seal | compact | resize | expire
-
-fn files_in(folder: Path) -> List<(Text, List<u8>)> {
-  io.list_names(folder).map(name => (copy name, io.read("{folder}/{name}")))
-}
 
 // Puts these files where `db` leads, in place of the store in the folder `first`.
 fn Replacement.put(self, files: [(Text, List<u8>)]) {
@@ -219,7 +201,7 @@ test "a new filter that doesn't read back replaces nothing" {
   create("db", Settings { ..small, expected_pairs: 1000 })
   numbers = List.filled_by(13, number => Int(number))
   record_numbers(numbers)
-  before = load_manifest(open_to_read("db"))
+  before = saved_manifest()
   expect filter_counts() == [8, 4] and before.logged_count() == 1
 
   var store = open("db")
@@ -303,7 +285,7 @@ test "what's set aside has room for the manifest of 15,000 filters" {
   io.save("db/manifest", manifest.encode())
   Fs.free_bytes = 0
   expire_in_spring()
-  expect load_manifest(open_to_read("db")).seasons() == [seasons.of(spring)]
+  expect saved_manifest().seasons() == [seasons.of(spring)]
 }
 
 // Winter has a filter and a log, which make a merge once the log is sealed.
