@@ -9,7 +9,7 @@ import ./pair_reader { BadLine, PairReader }
 import ./pairs { HashKey }
 import ./seasons
 import ./snapshot { Snapshot }
-import ./status { counted }
+import ./status
 import ./store
 import ./tolerance { Tolerance }
 import ./warnings { warn_if_expired, warn_if_outgrown }
@@ -55,7 +55,7 @@ pub fn record(folder: Path, input: Path?, today: Date) {
   manifest = recording.store.manifest
   drop(recording)  // Printing may block, and other commands needn't wait for that.
   if count > 0 { _ = warn_if_expired(manifest, seasons.of(today)) }
-  say("recorded {counted(count, "pair")}")
+  say("recorded {count.with_noun("pair")}")
   _ = warn_if_outgrown(manifest)
   if reader.bad_line is some(line) { fail line }
 }
@@ -134,7 +134,8 @@ pub fn show_status(folder: Path, today: Date) {
 
 pub fn verify(folder: Path) {
   manifest = snapshot.verify(store.open_to_read(folder))
-  say("verified {counted(manifest.sealed_count() + manifest.logged_count(), "fingerprint")}")
+  count = manifest.sealed_count() + manifest.logged_count()
+  say("verified {count.with_noun("fingerprint")}")
 }
 
 pub fn generate(skip: Size, count: Size) {
@@ -143,7 +144,7 @@ pub fn generate(skip: Size, count: Size) {
 
 fn filters_and_size(manifest: Manifest) -> Text {
   size = manifest.filters.sum(filter => filter.header.file_size())
-  "{counted(size, "byte")} in {counted(manifest.filters.size, "filter")}"
+  "{size.with_noun("byte")} in {manifest.filters.size.with_noun("filter")}"
 }
 
 // The store is read only now, so pairs that were recorded while the batch was arriving count too.

@@ -13,15 +13,15 @@ pub fn parse(line: [u8]) -> Pair? {
   claim if result is some(pair) { ids == [pair.member, pair.profile] } else { ids.size != 2 }
 
   var words = line.words()
-  member = try next_id(edit words)
-  profile = try next_id(edit words)
-  if next_id(edit words) is not none { return none }
+  member = try next_word(edit words)
+  profile = try next_word(edit words)
+  if next_word(edit words) is not none { return none }
   Pair { member, profile }
 }
 
 pub fn is_blank(line: [u8]) -> Bool {
   var words = line.words()
-  next_id(edit words) is none
+  next_word(edit words) is none
 }
 
 // An id is a whole word, byte for byte, apart from any byte-order marks before it.
@@ -35,8 +35,9 @@ spec fn unmarked(word: [u8]) -> [u8] {
   if word.starts_with("\u{feff}") { unmarked(word[3..]) } else { word }
 }
 
-// A file may begin with a byte-order mark, so joining files can put one before any id.
-pub fn next_id(edit words: ByteWordParts) -> [u8]? {
+// Returns the next word without any byte-order marks before it. A file may begin with one, so
+// joining files can put it before any word.
+pub fn next_word(edit words: ByteWordParts) -> [u8]? {
   spec ids = ids_among((old words).remaining())
   claim if result is some(id) { ids == [id] + ids_among(words.remaining()) } else { ids.is_empty() }
 

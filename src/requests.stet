@@ -1,6 +1,6 @@
 // What `serve` is asked, a line at a time.
 import ./fingerprints { Hash }
-import ./pairs { HashKey, Pair, ids_among, next_id }
+import ./pairs { HashKey, Pair, ids_among, next_word }
 
 pub type PageSize = Int where 1 <= it <= 1_000_000
 
@@ -30,18 +30,18 @@ pub fn parse(line: [u8], key: HashKey) -> Request? {
   }
 
   var words = line.words()
-  verb = try next_id(edit words)
-  member = try next_id(edit words)
-  third = try next_id(edit words)
+  verb = try next_word(edit words)
+  member = try next_word(edit words)
+  third = try next_word(edit words)
   if verb == "pass".bytes {
-    if next_id(edit words) is not none { return none }
+    if next_word(edit words) is not none { return none }
     return :pass(Pair { member, profile: third }.hash(key))
   }
 
   if verb != "offer".bytes { return none }
   count = try PageSize.of(try third.parse_digits(10))
   var candidates = List<Candidate>()
-  while next_id(edit words) is some(profile) {
+  while next_word(edit words) is some(profile) {
     candidates.push(Candidate { profile, hash: Pair { member, profile }.hash(key) })
   }
 

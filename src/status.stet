@@ -14,7 +14,7 @@ pub fn describe(manifest: Manifest, today: Date) -> Text {
     }
 
     if manifest.log is some(log) and log.season == season {
-      lines.push("  {log.name()}: {counted(log.extent.count, "pair")}, not yet sealed")
+      lines.push("  {log.name()}: {log.extent.count.with_noun("pair")}, not yet sealed")
     }
   }
 
@@ -24,11 +24,7 @@ pub fn describe(manifest: Manifest, today: Date) -> Text {
   lines.join("\n")
 }
 
-pub fn counted(count: Int, noun: Str) -> Text {
-  "{count.with_commas()} {noun}{if count == 1 { "" } else { "s" }}"
-}
-
 fn describe_filter(filter: FilterFile) -> Text {
-  contents = "{counted(filter.count(), "fingerprint")} of {filter.width()} bits"
-  "{filter.name()}: {contents}, in {counted(filter.header.file_size(), "byte")}"
+  contents = "{filter.count().with_noun("fingerprint")} of {filter.width()} bits"
+  "{filter.name()}: {contents}, in {filter.header.file_size().with_noun("byte")}"
 }
