@@ -7,10 +7,12 @@ import ./layouts { Load }
 import ./manifests { Manifest }
 import ./pair_reader { BadLine, PairReader }
 import ./pairs { HashKey }
+import ./refusals { Refusal }
 import ./seasons
 import ./snapshot { Snapshot }
 import ./status
 import ./store
+import ./store_folder { load_manifest, open_to_read }
 import ./tolerance { Tolerance }
 import ./warnings { warn_if_expired, warn_if_outgrown }
 
@@ -92,7 +94,7 @@ pub fn check(
       and after PairReader.next(_) returned _ { print_safe returned _ }
   }
 
-  key = store.load_manifest(store.open_to_read(folder)).key
+  key = load_manifest(open_to_read(folder)).key
   var reader = PairReader.new(input, key), batch = Batch.new()
   while reader.next() is some(pair) {
     invariant reader.given.size == print_safe.calls.size * batch_size + batch.lines.size
@@ -129,11 +131,11 @@ pub fn expire(folder: Path, today: Date) {
 }
 
 pub fn show_status(folder: Path, today: Date) {
-  say(status.describe(store.load_manifest(store.open_to_read(folder)), today))
+  say(status.describe(load_manifest(open_to_read(folder)), today))
 }
 
 pub fn verify(folder: Path) {
-  manifest = snapshot.verify(store.open_to_read(folder))
+  manifest = snapshot.verify(open_to_read(folder))
   count = manifest.sealed_count() + manifest.logged_count()
   say("verified {count.with_noun("fingerprint")}")
 }
@@ -154,9 +156,9 @@ fn print_safe(folder: Path, key: HashKey, batch: Batch, today: Date, edit tolera
     hashes == batch.hashes
       and asked.manifest.key == key
       and any snapshot.as_of(from, day) returned view {
-        day == today and identical(view, asked) and any store.open_to_read(path) returned opened {
-          path == folder and identical(opened, from)
-        }
+        day == today
+          and identical(view, asked)
+          and any open_to_read(path) returned opened { path == folder and identical(opened, from) }
       }
   }
 
@@ -168,8 +170,8 @@ fn print_safe(folder: Path, key: HashKey, batch: Batch, today: Date, edit tolera
 
   claim before io.write_stdout(_) { Snapshot.has_each returned _ }
 
-  var view = snapshot.as_of(store.open_to_read(folder), today, edit tolerance)
-  if view.manifest.key != key { fail store.Refusal.store_replaced }
+  var view = snapshot.as_of(open_to_read(folder), today, edit tolerance)
+  if view.manifest.key != key { fail Refusal.store_replaced }
   io.write_stdout(batch.unseen_lines(view.has_each(batch.hashes, edit tolerance)))
 }
 

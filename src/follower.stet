@@ -4,9 +4,12 @@ import tasks
 import time { Date }
 import ./fingerprints { Hash }
 import ./hash_log { Replayed }
+import ./refusals { Refusal }
 import ./seasons { Season }
+import ./sightings { Sighting }
 import ./snapshot
-import ./store { Sighting }
+import ./store
+import ./store_folder { load_manifest, open_to_read }
 import ./tolerance { Tolerance }
 
 // Writers that wait for the lock only try it now and then. So a follower that always has more to
@@ -28,8 +31,8 @@ pub type Follower {
 pub data Receipt { count: Size, season: Season }
 
 pub fn Follower.new(path: Path, today: Date?) -> Follower {
-  folder = store.open_to_read(path)
-  manifest = store.load_manifest(folder)
+  folder = open_to_read(path)
+  manifest = load_manifest(folder)
   Follower { path, today, seen: Sighting { folder, manifest } }
 }
 
@@ -52,7 +55,7 @@ pub fn Follower.has_each(edit self, hashes: [Hash], edit tolerance: Tolerance) -
 
   @look_again()
   var view = snapshot.as_of(@seen.folder, @date(), edit tolerance, replace(edit @log, Replayed {}))
-  if not view.manifest.can_follow(@seen.manifest) { fail store.Refusal.store_replaced }
+  if not view.manifest.can_follow(@seen.manifest) { fail Refusal.store_replaced }
   @seen.manifest = view.manifest
   found = view.has_each(hashes, edit tolerance)
   @log = view.into_log()
@@ -118,8 +121,8 @@ pub fn Follower.record(edit self, hashes: [Hash], edit receipt: Receipt?) {
 
 // This comes first, so that another store's log is never taken for more of this one's.
 fn Follower.look_again(edit self) {
-  folder = store.open_to_read(@path)
-  manifest = store.load_manifest(folder)
+  folder = open_to_read(@path)
+  manifest = load_manifest(folder)
   @seen.refuse_other(folder, manifest)
   @seen.manifest = manifest
 }

@@ -2,8 +2,8 @@ import io
 import sim
 import system { FakeDisk }
 import ./damage { Damaged }
+import ./refusals { Refusal }
 import ./small_store { files_in, hashes_of, record_numbers, small, spring, winter }
-import ./store { Refusal }
 
 with Fs, Disk, FileInfo, FileControl = FakeDisk.new()
 

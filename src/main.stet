@@ -11,11 +11,12 @@ import ./layouts { Load }
 import ./manifests { PairCount, Settings }
 import ./pair_reader { BadLine }
 import ./rates { OneIn }
+import ./refusals { Refusal }
 import ./sealed_filter
 import ./seasons { Kept }
 import ./serving { InvalidRequests }
 import ./spare
-import ./store { Refusal }
+import ./store
 import ./tolerance { Tolerance }
 
 // Only a commit replaces a manifest or removes a file, and it has rules of its own.

@@ -5,6 +5,7 @@ import ./fingerprints { Hash }
 import ./manifests { Manifest, Settings }
 import ./seasons
 import ./store
+import ./store_folder { load_manifest, open_to_read }
 
 pub const small = Settings {
   one_in: 1 << 40,
@@ -26,7 +27,7 @@ pub fn record_numbers(numbers: [Int], today: Date = winter) {
   recording.finish()
 }
 
-pub fn saved_manifest() -> Manifest { store.load_manifest(store.open_to_read("db")) }
+pub fn saved_manifest() -> Manifest { load_manifest(open_to_read("db")) }
 
 pub fn files_in(folder: Path) -> List<(Text, List<u8>)> {
   io.list_names(folder).map(name => (copy name, io.read("{folder}/{name}")))

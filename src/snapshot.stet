@@ -7,9 +7,10 @@ import ./fingerprints { Hash }
 import ./hash_log { Replayed }
 import ./manifests { FilterFile, Manifest }
 import ./readout
+import ./refusals { Refusal }
 import ./sealed_filter { SealedFilter }
 import ./seasons { Season }
-import ./store
+import ./store_folder { load_manifest }
 import ./tolerance { Tolerance }
 
 pub type Snapshot { pub readonly manifest: Manifest, log: Replayed, sealed: List<SealedFilter> }
@@ -29,7 +30,7 @@ pub fn as_of(
 
   // It has just the files that the folder's manifest lists for those seasons.
   claim if succeeds {
-    any store.load_manifest(from) returned (result.manifest) { identical(from, folder) }
+    any load_manifest(from) returned (result.manifest) { identical(from, folder) }
   }
 
   claim if succeeds {
@@ -59,7 +60,7 @@ pub fn as_of(
     known,
     (manifest, season) => not manifest.is_expired(season, today),
   )
-  if not view.manifest.is_complete(today) { fail store.Refusal.season_deleted }
+  if not view.manifest.is_complete(today) { fail Refusal.season_deleted }
   view
 }
 
@@ -109,7 +110,7 @@ fn of_seasons(
   is_wanted: fn(Manifest, Season) -> Bool,
 ) -> Snapshot {
   loop {
-    manifest = store.load_manifest(folder)
+    manifest = load_manifest(folder)
     log = replace(edit known, Replayed {})
     return open_files(
       folder,
@@ -138,7 +139,7 @@ fn open_files(
   var replayed = Replayed {}
   if manifest.log is some(log) and is_wanted(log.season) {
     replayed = hash_log.replay(folder, log.name(), log.extent, known) catch io.Error(e) {
-      if e.reason is :missing and store.load_manifest(folder).log?.id != log.id { fail Outdated {} }
+      if e.reason is :missing and load_manifest(folder).log?.id != log.id { fail Outdated {} }
       fail e
     }
   }
@@ -171,28 +172,26 @@ fn open_filter(folder: io.Folder, file: FilterFile, edit tolerance: Tolerance) -
   // A file that's gone is lost only if the manifest, read after that was found, still lists it.
   claim before Tolerance.excuse(_, _, _) {
     after SealedFilter.open_file(_, _) failed io.Error { reason: :missing, .. } {
-      any store.load_manifest(from) returned now {
-        identical(from, folder) and now.filters.has(file)
-      }
+      any load_manifest(from) returned now { identical(from, folder) and now.filters.has(file) }
     }
   }
 
   // While the manifest can be read and lists it, no damage to it stops a command that keeps going.
   claim if tolerance.keeps_going
-      and store.load_manifest never failed
-      and every store.load_manifest(_) returned now { now.filters.has(file) } {
+      and load_manifest never failed
+      and every load_manifest(_) returned now { now.filters.has(file) } {
     not fails Damaged(_) and not fails io.Error { reason: :missing | :other, .. }
   }
 
   // It sends the reader back to try again only if the file has been unlisted.
   claim if fails Outdated(_) {
-    any store.load_manifest(_) returned now { not now.filters.has(file) }
+    any load_manifest(_) returned now { not now.filters.has(file) }
   }
 
   var filter = sealed_filter.unopened(folder, file.name(), file.header)
   filter.open_file(folder) catch failure {
     if failure is io.Error { reason: :missing, .. }
-        and not store.load_manifest(folder).filters.has(file) {
+        and not load_manifest(folder).filters.has(file) {
       fail Outdated {}
     }
 

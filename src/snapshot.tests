@@ -1,6 +1,8 @@
 import system { FakeDisk, FsError }
 import ./manifests { Settings }
 import ./small_store { hashes_of, record_numbers, saved_manifest, small }
+import ./store
+import ./store_folder { open_to_read }
 
 with Fs, Disk, FileInfo, FileControl = FakeDisk.new()
 
@@ -14,7 +16,7 @@ fn make_store() -> Manifest {
 }
 
 fn found_by(manifest: Manifest, numbers: [Int], edit tolerance: Tolerance) -> List<Bool> {
-  var view = open_files(store.open_to_read("db"), manifest, edit tolerance, Replayed {}, _ => true)
+  var view = open_files(open_to_read("db"), manifest, edit tolerance, Replayed {}, _ => true)
   view.has_each(hashes_of(numbers), edit tolerance)
 }
 
@@ -22,7 +24,7 @@ test "only a filter that's gone or on a failing disk is gone past, and only if t
   manifest = make_store()
   var tolerance = Tolerance.new(keeps_going: each(true, false))
   reason: FsError = each(:other, :missing, :is_folder, :not_file, :too_many, :denied, :link, :busy)
-  folder = store.open_to_read("db")
+  folder = open_to_read("db")
   match each(0..2) {
     0 => Disk.open.answer_next(:failed(reason))
     else => Disk.read_at.answer_next(:failed(reason))
@@ -84,7 +86,7 @@ fn open_beside(
   edit tried: List<Manifest>,
 ) -> Snapshot {
   var made = 0
-  of_seasons(store.open_to_read("db"), edit tolerance, Replayed {}, (manifest, _) => {
+  of_seasons(open_to_read("db"), edit tolerance, Replayed {}, (manifest, _) => {
     _ = tried.push_unique(manifest)
 
     // A change that needs a lost filter fails, but may have committed first.

@@ -11,7 +11,6 @@ import file_trees
 import io
 import time { Date }
 import ./building
-import ./damage { Damaged }
 import ./filter_writer { Header }
 import ./fingerprints { Hash }
 import ./hash_log { Extent, Replayed }
@@ -21,18 +20,12 @@ import ./merge_plan { Merge, Sizes }
 import ./open_filter { OpenFilter }
 import ./pairs { HashKey }
 import ./rates
+import ./refusals { Refusal }
 import ./sealed_filter { SealedFilter }
 import ./seasons { Season }
+import ./sightings { Sighting }
 import ./spare
-
-pub table Refusal  | message: Literal {
-  no_store         | "that folder has no store in it"
-  not_empty        | "a new store needs an empty folder"
-  limit_too_strict | "no fingerprints are long enough for that many pairs at that rate"
-  season_deleted   | "a season that hadn't expired by that day has been deleted; is the date right?"
-  store_replaced   | "another store has taken that folder since the command began"
-  clock_reset      | "the clock reads earlier than 2027; is the clock right?"
-}
+import ./store_folder { load_manifest }
 
 // `folder` is the one that was locked, wherever `path` has come to lead since.
 pub type Store { path: Path, folder: io.Folder, pub readonly manifest: Manifest, _lock: io.Lock }
@@ -40,18 +33,6 @@ pub type Store { path: Path, folder: io.Folder, pub readonly manifest: Manifest,
   claim every method except [commit, replace_manifest, delete_expired] {
     @manifest.last_deleted == old @manifest.last_deleted
   }
-
-// A store as a long-running command last saw it. While its folder is open, no new one can be
-// mistaken for that.
-pub data Sighting { folder: io.Folder, manifest: Manifest }
-
-pub fn Sighting.refuse_other(self, folder: io.Folder, manifest: Manifest) {
-  claim if succeeds { manifest.key == @manifest.key }
-
-  is_in_place =
-    folder.stat() is some(now) and @folder.stat() is some(then) and then.is_same_file(now)
-  if not is_in_place or not manifest.can_follow(@manifest) { fail Refusal.store_replaced }
-}
 
 pub fn create(path: Path, settings: Settings) {
   if rates.affordable_width(settings.expected_pairs, 0, rates.one_in(settings.one_in)) is none {
@@ -105,15 +86,6 @@ pub fn open_to_expire(path: Path) -> Store {
   manifest = load_manifest(folder)
   _ = file_changes.remove_temps(path)
   Store { path, folder, manifest, _lock: lock }
-}
-
-pub fn open_to_read(path: Path) -> io.Folder {
-  io.Folder.open_to_read(path) catch io.Error { reason: :missing, .. } { fail Refusal.no_store }
-}
-
-pub fn load_manifest(folder: io.Folder) -> Manifest {
-  saved = folder.read("manifest") catch io.Error { reason: :missing, .. } { fail Refusal.no_store }
-  manifests.decode(saved) else fail Damaged { file: folder.name_of("manifest") }
 }
 
 fn save_manifest(folder: io.Folder, manifest: Manifest) {

@@ -1,8 +1,10 @@
 import file_details
 import system { FakeDisk, OpenFile }
+import ./damage { Damaged }
 import ./samples { filter_file, manifest_of }
 import ./small_store { files_in, hashes_of, record_numbers, saved_manifest, small, spring, winter }
 import ./snapshot
+import ./store_folder { open_to_read }
 import ./tolerance { Tolerance }
 
 with Fs, Disk, FileInfo, FileControl = FakeDisk.new()

@@ -7,8 +7,8 @@ import ../filter_writer { Header }
 import ../fingerprints
 import ../main { with_no_store }
 import ../pairs
+import ../refusals { Refusal }
 import ../slot_set
-import ../store { Refusal }
 import ./helpers {
   Change, Harm, answers, damage_warning, disk_changes, expiry_warning, manifest_in, output_of,
   pair_lines, pass_lines, record_expired, with_store, with_used_store,

@@ -1,6 +1,6 @@
 // A command is refused once another store has taken its folder, and leaves that store alone.
 import server/scenarios { remove_file, start_command }
-import ../store { Refusal }
+import ../refusals { Refusal }
 import ./helpers { answers, disk_changes, output_of, with_store }
 
 // The new store has another key, so it wouldn't know the hashes that the check has worked out.

@@ -1,8 +1,8 @@
 // `serve` answers each request in order, as it arrives.
 import server/scenarios { CommandResult, read_file_bytes, run_command, start_command, write_file }
 import ../main { with_no_store }
+import ../refusals { Refusal }
 import ../spare
-import ../store { Refusal }
 import ./helpers {
   answers, copy_first_store, disk_changes, expiry_warning, manifest_in, output_of, pair_lines,
   pass_lines, record_expired, with_store,
