@@ -2,6 +2,7 @@
 // filter open, so it holds up no other command, and what `expire` deletes is given back at once.
 import tasks
 import time { Date }
+import ./days
 import ./fingerprints { Hash }
 import ./hash_log { Replayed }
 import ./refusals { Refusal }
@@ -42,7 +43,7 @@ pub fn Follower.has_each(edit self, hashes: [Hash], edit tolerance: Tolerance) -
 
   // The answer is from a snapshot of this store that was taken during the call, as of today.
   claim before snapshot.as_of(folder, day, _, _) {
-    identical(folder, old @seen.folder) and means(old @today, day)
+    identical(folder, old @seen.folder) and days.means(old @today, day)
   }
 
   claim before snapshot.Snapshot.has_each(asked, about, _) {
@@ -54,7 +55,8 @@ pub fn Follower.has_each(edit self, hashes: [Hash], edit tolerance: Tolerance) -
   claim if succeeds { snapshot.Snapshot.has_each returned (result) }
 
   @look_again()
-  var view = snapshot.as_of(@seen.folder, @date(), edit tolerance, replace(edit @log, Replayed {}))
+  today = days.to_read(@today)
+  var view = snapshot.as_of(@seen.folder, today, edit tolerance, replace(edit @log, Replayed {}))
   if not view.manifest.can_follow(@seen.manifest) { fail Refusal.store_replaced }
   @seen.manifest = view.manifest
   found = view.has_each(hashes, edit tolerance)
@@ -85,7 +87,7 @@ pub fn Follower.record(edit self, hashes: [Hash], edit receipt: Receipt?) {
   }
 
   claim before store.Store.start_recording(opened, season, _) {
-    opened.manifest.key == old @seen.manifest.key and is_season_of(old @today, season)
+    opened.manifest.key == old @seen.manifest.key and days.means_season(old @today, season)
   }
 
   rest = @rests_until - Clock.monotonic()
@@ -94,7 +96,7 @@ pub fn Follower.record(edit self, hashes: [Hash], edit receipt: Receipt?) {
   @look_again()
   opened = store.open(@path, @seen)
   began = Clock.monotonic()
-  season = seasons.of(store.day_to_record(@today))  // The wait may have outlasted a season.
+  season = seasons.of(days.to_record(@today))  // The wait may have outlasted a season.
   var recording = opened.start_recording(season, replace(edit @log, Replayed {})), count = 0
   at_start = recording.store.manifest
   {
@@ -125,18 +127,4 @@ fn Follower.look_again(edit self) {
   manifest = load_manifest(folder)
   @seen.refuse_other(folder, manifest)
   @seen.manifest = manifest
-}
-
-fn Follower.date(self) -> Date { @today else time.date(Clock.now()) }
-
-spec fn means(today: Date?, day: Date) -> Bool {
-  today == day or (today is none and last Clock.now returned now and day == time.date(now))
-}
-
-spec fn is_season_of(today: Date?, season: Season) -> Bool {
-  if today is some(day) {
-    season == seasons.of(day)
-  } else {
-    last Clock.now returned now and season == seasons.of(time.date(now))
-  }
 }

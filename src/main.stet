@@ -6,6 +6,7 @@ import time { Date }
 import ./building
 import ./commands
 import ./damage { Damaged }
+import ./days
 import ./hash_log
 import ./layouts { Load }
 import ./manifests { PairCount, Settings }
@@ -25,6 +26,9 @@ claim never uses io.Folder.remove except [store.Store.replace_manifest]
 
 // There's no other way to expire a season than the one that `run` has a rule for.
 claim never uses manifests.Manifest.without_expired except [store.Store.delete_expired]
+
+// The day is picked in one place.
+claim never uses Clock.now except [days.by_clock]
 
 // Every change but `expire` sets room aside before it starts.
 claim never uses store.open_to_expire except [store.open, commands.expire]
@@ -101,12 +105,6 @@ fn Init.settings(self) -> Settings {
   Settings { one_in, expected_pairs, seasons, seal_at, load }
 }
 
-fn When.date(self) -> Date { @today else time.date(Clock.now()) }
-
-spec fn When.means(self, day: Date) -> Bool {
-  @today == day or (@today is none and last Clock.now returned now and day == time.date(now))
-}
-
 fn Command.keeps_going(self) -> Bool {
   self is :check(_, _, _, on_damage) | :serve(_, _, on_damage) and on_damage.keep_going
 }
@@ -127,12 +125,18 @@ fn run(command: Command, edit tolerance: Tolerance) {
       and settings.load == asked.load
   }
 
-  claim before commands.record(_, _, day) { command is :record(_, _, when) and when.means(day) }
-  claim before commands.check(_, _, day, _, _) {
-    command is :check(_, _, when, _) and when.means(day)
+  claim before commands.record(_, _, day) {
+    command is :record(_, _, when) and days.means(when.today, day)
   }
 
-  claim before commands.show_status(_, day) { command is :status(_, when) and when.means(day) }
+  claim before commands.check(_, _, day, _, _) {
+    command is :check(_, _, when, _) and days.means(when.today, day)
+  }
+
+  claim before commands.show_status(_, day) {
+    command is :status(_, when) and days.means(when.today, day)
+  }
+
   claim before serving.serve(_, day, _) { command is :serve(_, when, _) and day == when.today }
 
   // Whatever the clock does, no pair goes into a season before 2027 unless --today asks for that.
@@ -147,16 +151,15 @@ fn run(command: Command, edit tolerance: Tolerance) {
   match command {
     :init(folder, options) => store.create(folder.path(), options.settings())
     :record(folder, file, when) =>
-      commands.record(folder.path(), file?.path(), store.day_to_record(when.today))
+      commands.record(folder.path(), file?.path(), days.to_record(when.today))
     :check(folder, file, when, _) =>
-      commands.check(folder.path(), file?.path(), when.date(), edit tolerance)
+      commands.check(folder.path(), file?.path(), days.to_read(when.today), edit tolerance)
     :serve(folder, when, _) => serving.serve(folder.path(), when.today, edit tolerance)
-    :status(folder, when) => commands.show_status(folder.path(), when.date())
+    :status(folder, when) => commands.show_status(folder.path(), days.to_read(when.today))
     :verify(folder) => commands.verify(folder.path())
     :compact(folder) => commands.compact(folder.path())
     :resize(folder, load) => commands.resize(folder.path(), load)
-    // It has no --today, since a mistyped year would delete every season.
-    :expire(folder) => commands.expire(folder.path(), time.date(Clock.now()))
+    :expire(folder) => commands.expire(folder.path(), days.by_clock())
     :generate(count, options) => commands.generate(options.skip, count)
   }
 }

@@ -15,18 +15,6 @@ pub type Recording {
   }
   claim @store.manifest.can_log(@season)
 
-// The day whose season new pairs belong to: `today`, or else the clock's. A clock that's been reset
-// would put them in a season that has expired by the time it's right again.
-pub fn day_to_record(today: Date?) -> Date {
-  // No other clock is refused, and no day that was asked for.
-  claim fails == (today is none and last Clock.now returned now and time.date(now).year < 2027)
-
-  if today is some(day) { return day }
-  day = time.date(Clock.now())
-  if day.year < 2027 { fail Refusal.clock_reset }
-  day
-}
-
 // Of the log, it reads just what `known` lacks.
 pub fn Store.start_recording(
   take self,

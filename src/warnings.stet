@@ -1,11 +1,11 @@
 // What's said about pairs that have just been recorded. Each returns whether it warned.
 import io
-import time
+import ./days
 import ./manifests { Manifest }
 import ./seasons { Season }
 
 pub fn warn_if_expired(manifest: Manifest, season: Season) -> Bool {
-  if not manifest.is_expired(season, time.date(Clock.now())) { return false }
+  if not manifest.is_expired(season, days.by_clock()) { return false }
   name = seasons.name(season)
   io.print_error("seen: warning: {name} has already expired, so these pairs won't be hidden")
   true
