@@ -123,7 +123,7 @@ pub fn resize(folder: Path, load: Load) {
 }
 
 pub fn expire(folder: Path, today: Date) {
-  var opened = store.open_to_expire(folder)
+  var opened = store.lock(folder)
   expired = opened.manifest.seasons().filter(season => opened.manifest.is_expired(season, today))
   undeleted = opened.delete_expired(today)
   for season in expired { say("deleted {seasons.name(season)}") }

@@ -31,7 +31,7 @@ claim never uses manifests.Manifest.without_expired except [store.Store.delete_e
 claim never uses Clock.now except [days.by_clock]
 
 // Every change but `expire` sets room aside before it starts.
-claim never uses store.open_to_expire except [store.open, commands.expire]
+claim never uses store.lock except [store.open, commands.expire]
 
 // Files are changed only through an open folder, as a path may come to mean another store. The one
 // exception clears away abandoned saves, which harms no store.
@@ -53,7 +53,7 @@ claim never uses files except [
 
 // No filter is made without being read back, and no log is sealed except where it's proved whole.
 claim never uses sealed_filter.create except [building.create_verified]
-claim never uses store.Store.replace_log except [store.Store.seal_log, store.Recording.add]
+claim never uses store.Store.seal except [store.Store.seal_log, store.Recording.add]
 
 // Filters are merged only where the limit is proved to be kept.
 claim never uses building.merge except [store.Store.merge]

@@ -4,7 +4,7 @@
 //
 // Don't use a Store again after a change has failed, as either manifest may be on the disk. The one
 // place that does, `merge_if_possible`, looks first to see which.
-part recording
+part store/filters, store/logging, store/recording
 
 import file_changes
 import file_trees
@@ -52,12 +52,12 @@ pub fn create(path: Path, settings: Settings) {
   save_manifest(folder, Manifest { settings, key })
 }
 
-// Waits until no other command is changing the store. It has to be the one in `seen`, if any.
+// Locks the store, and makes it ready for a change. It has to be the one in `seen`, if any.
 pub fn open(path: Path, seen: read Sighting? = none) -> Store {
   claim if succeeds { spare.set_aside returned _ }
   claim if succeeds and seen is some(earlier) { result.manifest.key == earlier.manifest.key }
 
-  var store = open_to_expire(path)
+  var store = lock(path)
   if seen is some(earlier) { earlier.refuse_other(store.folder, store.manifest) }
   store.make_ready()
   store
@@ -76,8 +76,8 @@ fn Store.make_ready(edit self) {
   spare.set_aside(@folder)
 }
 
-// Like `open`, but it needs no room on the disk.
-pub fn open_to_expire(path: Path) -> Store {
+// Waits until no other command is changing the store. It needs no room on the disk.
+pub fn lock(path: Path) -> Store {
   folder = io.Folder.open_to_edit(path) catch io.Error { reason: :missing, .. } {
     fail Refusal.no_store
   }
@@ -90,21 +90,6 @@ pub fn open_to_expire(path: Path) -> Store {
 
 fn save_manifest(folder: io.Folder, manifest: Manifest) {
   folder.save("manifest", manifest.encode())
-}
-
-// Seals the log, and merges each season into as few filters as the limit allows.
-pub fn Store.compact(edit self) {
-  @refuse_if_replaced()
-  @seal_log()
-  @merge_all(:similar)  // These come first, as after any other seal.
-  @merge_all(:any_sizes)
-}
-
-// Rewrites each sealed filter at a new load, which later filters get too. They're committed one at
-// a time, so that the disk needs room for only one copy.
-pub fn Store.resize(edit self, load: Load) {
-  @commit(Manifest { ..@manifest, settings: Settings { ..@manifest.settings, load } })
-  for index in 0..@manifest.filters.size { @resize_filter(index) }
 }
 
 // If a file that the store no longer needs is still there, it returns the failure to delete one.
@@ -126,201 +111,6 @@ pub fn Store.delete_expired(edit self, today: Date) -> io.Error? {
 // Whether it's a save of the store's own, and not that of another program in the same folder.
 fn is_unfinished_save(name: Str) -> Bool {
   file_trees.is_unfinished(name) and (name.starts_with(".manifest.") or name.contains(".filter."))
-}
-
-// Whether `filter` is what the listed log was found to hold.
-spec fn Store.has_replayed(self, filter: OpenFilter) -> Bool {
-  if @manifest.log is some(log) {
-    any hash_log.replay(from, name, extent) returned replayed {
-      identical(from, @folder)
-        and name == log.name()
-        and extent == log.extent
-        and identical(replayed.filter, filter)
-    }
-  } else {
-    filter.is_empty()
-  }
-}
-
-fn Store.open_filter(self, take known: Replayed = Replayed {}) -> OpenFilter {
-  log = @manifest.log else return OpenFilter.new()
-  hash_log.replay(@folder, log.name(), log.extent, known).filter
-}
-
-// It commits even if no hash is new, as the last command may have died before its commit was
-// durable.
-fn Store.append(edit self, hashes: [Hash], season: Season) {
-  proved require @manifest.can_log(season)
-  claim @manifest.can_log(season)
-
-  // The hashes go on the end of their season's log, and the manifest then counts them.
-  claim if succeeds { Store.commit returned _ }
-  claim before Store.commit(store, committed) {
-    committed.filters == store.manifest.filters
-      and if hashes.is_empty() {
-        committed.log == store.manifest.log
-      } else {
-        committed.log is some(log)
-          and log.season == season
-          and any hash_log.append(into, name, from, added) returned to {
-            identical(into, store.folder)
-              and name == log.name()
-              and from == (store.manifest.log?.extent else Extent {})
-              and added == hashes
-              and to == log.extent
-          }
-      }
-  }
-
-  var next = copy @manifest
-  if not hashes.is_empty() {
-    var log = @manifest.log else LogFile { id: next.take_id(), season }
-    log.extent = hash_log.append(@folder, log.name(), log.extent, hashes)
-    next.log = log
-  }
-
-  @commit(next)
-}
-
-fn Store.seal_log(edit self) {
-  // What's sealed is just what the log held, in the log's own season.
-  claim before Store.replace_log(store, filter, season) {
-    store.manifest.log?.season == season and store.has_replayed(filter)
-  }
-
-  if @manifest.log is some(log) { @replace_log(@open_filter(), log.season) }
-}
-
-// Seals `filter`, and makes the merges that this sets off in its season.
-fn Store.seal(edit self, filter: OpenFilter, season: Season) {
-  proved require @manifest.can_log(season)
-  claim if succeeds {
-    @manifest.log is none
-      and any Store.replace_log(_, sealed, of) returned _ {
-        identical(sealed, filter) and of == season
-      }
-  }
-
-  claim @manifest.can_log(season)
-
-  @replace_log(filter, season)
-  @merge_all(:similar, season)
-}
-
-// The sealed filter takes the log's place, so `filter` has to hold all that the log does.
-fn Store.replace_log(edit self, filter: OpenFilter, season: Season) {
-  proved require @manifest.can_log(season)
-  claim @manifest.can_log(season)
-
-  // Every filter stays listed, beside the one that was built from `filter`.
-  claim if succeeds { Store.commit returned _ and @manifest.log is none }
-  claim before Store.commit(store, committed) {
-    committed.filters.last() is some(made)
-      and store.manifest.replaces([], made, committed)
-      and made.season == season
-      and any building.seal(source, width, _, into, name) returned header {
-        identical(source, filter)
-          and width == store.manifest.width_to_seal(filter.count)
-          and store.is_at(made, into, name, header)
-      }
-  }
-
-  var next = copy @manifest
-  id = next.take_id()
-  width = next.width_to_seal(filter.count)
-  header = building.seal(filter, width, next.settings.load, @folder, filter_name(id))
-  next.filters.push(FilterFile { id, season, header })
-  next.log = none
-  @commit(next)
-}
-
-fn Store.merge_all(edit self, sizes: Sizes, season: Season? = none) {
-  claim @manifest.log == old @manifest.log
-
-  while merge_plan.next(@manifest, sizes, season) is some(merge) { @merge(merge) }
-}
-
-// Merges a season that the command doesn't need, so the store can still be used if a merge fails.
-fn Store.merge_if_possible(edit self, season: Season) {
-  claim @manifest.log == old @manifest.log
-
-  @merge_all(:similar, season) catch failure {
-    // If the merge got as far as replacing the manifest, it's the sync of that which failed.
-    if load_manifest(@folder) != @manifest { fail failure }
-    @make_ready()
-  }
-}
-
-fn Store.merge(edit self, merge: Merge) {
-  proved require merge_plan.is_allowed(@manifest, merge)
-  claim @manifest.log == old @manifest.log
-
-  // No pair changes its season, and what's committed is within the limit.
-  claim before Store.commit(_, committed) {
-    committed.filters.last() is some(merged)
-      and merged.season == merge.smaller.season
-      and merged.season == merge.larger.season
-      and committed.rate() <= (old self).manifest.limit()
-  }
-
-  // Just the two filters that were read make way, for the one that was built from them.
-  claim before Store.commit(store, committed) {
-    committed.filters.last() is some(made)
-      and store.manifest.replaces([merge.smaller, merge.larger], made, committed)
-      and committed.log == store.manifest.log
-      and any building.merge(first, second, _, into, name) returned header {
-        store.is_opened(merge.smaller, first)
-          and store.is_opened(merge.larger, second)
-          and store.is_at(made, into, name, header)
-      }
-  }
-
-  Merge { smaller, larger } = merge
-  var next = copy @manifest
-  id = next.take_id()
-  header =
-    building.merge(@sealed(smaller), @sealed(larger), next.settings.load, @folder, filter_name(id))
-  next.remove(smaller)
-  next.remove(larger)
-  made = FilterFile { id, season: larger.season, header }
-  next.filters.push(made)
-  proof merge_plan.stays_within_limit(@manifest, merge, made, next)
-  @commit(next)
-}
-
-fn Store.resize_filter(edit self, index: Size) {
-  require index < @manifest.filters.size
-
-  // Just the filter that was read makes way, for the one that was built from it, in its season.
-  spec used = (old self).manifest.filters[index]
-  claim before Store.commit(store, committed) {
-    committed.filters.get(index) is some(made)
-      and store.manifest.replaces([used], made, committed)
-      and committed.log == store.manifest.log
-      and made.season == used.season
-      and any building.resize(source, _, into, name) returned header {
-        store.is_opened(used, source) and store.is_at(made, into, name, header)
-      }
-  }
-
-  var next = copy @manifest
-  id = next.take_id()
-  file = @manifest.filters[index]
-  header = building.resize(@sealed(file), next.settings.load, @folder, filter_name(id))
-  next.filters[index] = FilterFile { ..file, id, header }
-  @commit(next)
-}
-
-spec fn Store.is_opened(self, file: FilterFile, filter: SealedFilter) -> Bool {
-  filter.is_file(@folder, file.name(), file.header)
-}
-
-spec fn Store.is_at(self, file: FilterFile, folder: io.Folder, name: Str, header: Header) -> Bool {
-  identical(folder, @folder) and file.name() == name and file.header == header
-}
-
-fn Store.sealed(self, file: FilterFile) -> SealedFilter {
-  sealed_filter.open(@folder, file.name(), file.header)
 }
 
 // A leftover that can't be removed may have a name that the next id would need, so that's skipped.

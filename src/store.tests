@@ -226,7 +226,7 @@ test "a store sets aside at most 1 MB" {
 }
 
 fn expire_in_spring() {
-  var store = open_to_expire("db")
+  var store = lock("db")
   undeleted = store.delete_expired(spring)
   expect undeleted is none
 }
@@ -352,7 +352,7 @@ test "a disk error on deleting one file stops no change, and leaves no other fil
   create("db", small)
   record_numbers([1, 2, 3, 4, 5])
   FileControl.remove_in.answer_next(:failed(:other))
-  var store = open_to_expire("db")
+  var store = lock("db")
   expect store.delete_expired(spring) == io.Error { path: "db/1.filter", reason: :other }
   drop(store)
   expect io.list_names("db") == spare.names + ["1.filter", "manifest"]

@@ -31,7 +31,7 @@ pub fn Store.start_recording(
     @merge_if_possible(other)
   }
 
-  filter = @open_filter(known)
+  filter = @replay_log(known)
   Recording { store: self, season, logged: proof_only(filter), filter, unlogged: [] }
 }
 
@@ -40,12 +40,15 @@ pub fn Recording.add(edit self, hash: Hash) {
   claim @season == old @season and @store.manifest.key == old @store.manifest.key
 
   // The hash joins the open filter, or is sealed with all that the filter and the log held.
-  claim before Store.seal(_, sealed, season) {
+  claim before Store.seal_and_merge(_, sealed, season) {
     season == old @season and sealed.is_extension_of(old @filter, hash)
   }
 
-  claim if succeeds and Store.seal returned _ { @store.manifest.log is none and @logged.is_empty() }
-  claim if succeeds and not Store.seal returned _ {
+  claim if succeeds and Store.seal_and_merge returned _ {
+    @store.manifest.log is none and @logged.is_empty()
+  }
+
+  claim if succeeds and not Store.seal_and_merge returned _ {
     @filter.is_extension_of(old @filter, hash)
       and identical(@logged, old @logged)
       and @store.manifest == old @store.manifest
@@ -63,7 +66,7 @@ pub fn Recording.add(edit self, hash: Hash) {
   if @filter.count < seal_at { return }
 
   @store.refuse_if_replaced()
-  @store.seal(@filter, @season)
+  @store.seal_and_merge(@filter, @season)
   @filter = OpenFilter.new(seal_at)
   @logged = proof_only(@filter)
   @unlogged.clear()
