@@ -20,9 +20,26 @@ import ./spare
 import ./store
 import ./tolerance { Tolerance }
 
-// Only a commit replaces a manifest or removes a file, and it has rules of its own.
-claim never uses store.save_manifest except [store.create, store.Store.replace_manifest]
-claim never uses io.Folder.remove except [store.Store.replace_manifest]
+// Only these replace a manifest or remove a file, and they have rules of their own.
+claim never uses store.save_manifest except [
+  store.create,
+  store.Store.replace_manifest,
+  store.Store.replace_manifest_using_spare,
+]
+
+claim never uses spare.give_up except [store.Store.replace_manifest_using_spare]
+
+claim never uses io.Folder.remove except [
+  store.Store.remove_leftovers,
+  store.Store.replace_manifest_using_spare,
+]
+
+// Each of these claims that the manifest is safely on the disk before any leftover is removed.
+claim never uses store.Store.remove_leftovers except [
+  store.Store.commit,
+  store.Store.make_ready,
+  store.Store.delete_expired,
+]
 
 // There's no other way to expire a season than the one that `run` has a rule for.
 claim never uses manifests.Manifest.without_expired except [store.Store.delete_expired]

@@ -1,5 +1,7 @@
 // Files that do nothing but take up room. No season may be deleted until a new manifest is saved,
-// so on a full disk `expire` gives up one of these to make way for it.
+// so on a full disk `expire` gives up one of these to make way for it. Any other change does so
+// only in `Store.make_ready`, to clear away a filter that was never committed, and then puts it
+// back.
 import io
 
 // There are several, so that `expire` can be run again if another program takes what it gave up.
