@@ -35,26 +35,27 @@ pub fn record(folder: Path, input: Path?, today: Date) {
     after PairReader.next(_) returned some(pair) { store.Recording.add(hash: pair.hash) returned _ }
   }
 
-  var recording = store.open(folder).start_recording(seasons.of(today)), count = 0
+  var recording = store.open(folder).start_recording(seasons.of(today))
   var reader = PairReader.new(input, recording.store.manifest.key)
-  at_start = recording.store.manifest
   {
     while reader.next() is some(pair) {
       invariant reader.key == recording.store.manifest.key
       invariant every PairReader.next(earlier) returned _ { earlier.key == reader.key }
 
       recording.add(pair.hash)
-      count += 1
     }
 
     recording.finish()
   } catch failure {
     // Any pairs that were committed before the failure stay recorded.
-    if recording.store.manifest != at_start { _ = warn_if_expired(at_start, seasons.of(today)) }
+    if recording.receipt is some(receipt) {
+      _ = warn_if_expired(recording.store.manifest, receipt.season)
+    }
+
     fail failure
   }
 
-  manifest = recording.store.manifest
+  (manifest, count) = (recording.store.manifest, recording.count)
   drop(recording)  // Printing may block, and other commands needn't wait for that.
   if count > 0 { _ = warn_if_expired(manifest, seasons.of(today)) }
   say("recorded {count.with_noun("pair")}")

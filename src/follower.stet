@@ -1,35 +1,28 @@
 // Follows one store for as long as a `serve` runs. Between calls it holds no lock and has no log or
 // filter open, so it holds up no other command, and what `expire` deletes is given back at once.
-import tasks
 import time { Date }
 import ./days
 import ./fingerprints { Hash }
 import ./hash_log { Replayed }
+import ./pacing { Pace }
 import ./refusals { Refusal }
-import ./seasons { Season }
+import ./seasons
 import ./sightings { Sighting }
 import ./snapshot
-import ./store
+import ./store { Receipt, Recording }
 import ./store_folder { load_manifest, open_to_read }
 import ./tolerance { Tolerance }
-
-// Writers that wait for the lock only try it now and then. So a follower that always has more to
-// record leaves it free for a tenth as long as it held it, or until they've all had time to try.
-const longest_rest = 100ms
 
 pub type Follower {
   path: Path,
   pub readonly today: Date?,  // if it's none, each call goes by the clock
   pub readonly seen: Sighting,
   log: Replayed = Replayed {},
-  rests_until: MonotonicTime = MonotonicTime.distant_past(),
+  pace: Pace = Pace.new(),
 }
   claim every method {
     @today == old @today and @seen.manifest.key == old @seen.manifest.key
   }
-
-// The first `count` hashes are safely on the disk, in this season.
-pub data Receipt { count: Size, season: Season }
 
 pub fn Follower.new(path: Path, today: Date?) -> Follower {
   folder = open_to_read(path)
@@ -74,51 +67,52 @@ pub fn Follower.record(edit self, hashes: [Hash], edit receipt: Receipt?) {
   claim never uses Stdout
 
   // The receipt's hashes were given to this store in today's season, and on success are committed.
-  claim before store.Recording.finish(_) { store.Recording.add never failed }
-  claim store.Recording.add.calls.size <= hashes.size
-  claim before store.Recording.add(_, hash) {
-    hashes.get(store.Recording.add.calls.size) == hash and store.Recording.finish never called
+  claim before Recording.finish(_) { Recording.add never failed }
+  claim Recording.add.calls.size <= hashes.size
+  claim before Recording.add(_, hash) {
+    hashes.get(Recording.add.calls.size) == hash and Recording.finish never called
   }
 
-  claim if receipt is some(given) { given.count == store.Recording.add.calls.size }
+  claim if receipt is some(given) { given.count == Recording.add.calls.size }
   claim if succeeds {
     receipt is some(given)
-      and any store.Recording.finish(finished) returned _ { finished.season == given.season }
+      and any Recording.finish(finished) returned _ { finished.season == given.season }
   }
 
   claim before store.Store.start_recording(opened, season, _) {
     opened.manifest.key == old @seen.manifest.key and days.means_season(old @today, season)
   }
 
-  rest = @rests_until - Clock.monotonic()
-  if rest > 0s { _ = tasks.sleep(rest) }
-
+  @pace.rest()
   @look_again()
   opened = store.open(@path, @seen)
   began = Clock.monotonic()
   season = seasons.of(days.to_record(@today))  // The wait may have outlasted a season.
-  var recording = opened.start_recording(season, replace(edit @log, Replayed {})), count = 0
-  at_start = recording.store.manifest
-  {
-    while count < hashes.size and recording.store.manifest.next_id == at_start.next_id {
-      invariant count == store.Recording.add.calls.size and recording.season == season
-
-      count += 1
-      recording.add(hashes[count - 1])
-    }
-
-    recording.finish()
-  } catch failure {
-    if recording.store.manifest != at_start { receipt = Receipt { count, season } }
-    @seen.manifest = recording.store.manifest
+  var recording = opened.start_recording(season, replace(edit @log, Replayed {}))
+  record_until_sealed(edit recording, hashes) catch failure {
+    @take_note(recording, edit receipt)
     fail failure
   }
 
-  receipt = Receipt { count, season }
-  @seen.manifest = recording.store.manifest
+  @take_note(recording, edit receipt)
   @log = recording.into_log()
-  ended = Clock.monotonic()
-  @rests_until = ended + min((ended - began) / 10, longest_rest)
+  @pace.end_turn(began)
+}
+
+// A seal commits, and so gives a receipt. The turn ends there, so that those passes are answered
+// and other writers get a turn before the next seal and its merges.
+fn record_until_sealed(edit recording: Recording, hashes: [Hash]) {
+  while recording.count < hashes.size and recording.receipt is none {
+    recording.add(hashes[recording.count])
+  }
+
+  recording.finish()
+}
+
+// Notes what a turn has committed, whether it succeeded or not.
+fn Follower.take_note(edit self, recording: Recording, edit receipt: Receipt?) {
+  receipt = recording.receipt
+  @seen.manifest = recording.store.manifest
 }
 
 // This comes first, so that another store's log is never taken for more of this one's.

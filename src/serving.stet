@@ -1,9 +1,10 @@
 // The `serve` command. It answers all that has arrived before it reads any more.
 import io
 import time { Date }
-import ./follower { Follower, Receipt }
+import ./follower { Follower }
 import ./request_reader { RequestReader }
 import ./requests { Offer, Request }
+import ./store { Receipt }
 import ./tolerance { Tolerance }
 import ./warnings { warn_if_expired, warn_if_outgrown }
 

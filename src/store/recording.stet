@@ -2,12 +2,17 @@
 // filter when that fills up, or else into the log when the recording is finished.
 part of store
 
+// The first `count` hashes of a recording are safely on the disk, in this season.
+pub data Receipt { count: Size, season: Season }
+
 pub type Recording {
   pub readonly store: Store,
   pub readonly season: Season,
   pub readonly filter: OpenFilter,
   logged: ProofOnly<OpenFilter>,  // what the store's log holds
   unlogged: List<Hash>,
+  pub readonly count: Size = 0,           // how many hashes it has been given, with any repeats
+  pub readonly receipt: Receipt? = none,  // for its latest commit, even if it then failed
 }
   // The open filter has all that the log does, and nothing else that isn't waiting to be logged.
   claim every hash: Hash {
@@ -61,12 +66,19 @@ pub fn Recording.add(edit self, hash: Hash) {
 
   claim if succeeds { Store.merge never failed }
 
+  @count += 1
   if @filter.add(hash) { @unlogged.push(hash) }
   seal_at = @store.manifest.settings.seal_at
   if @filter.count < seal_at { return }
 
   @store.refuse_if_replaced()
-  @store.seal_and_merge(@filter, @season)
+  earlier = @store.manifest
+  @store.seal_and_merge(@filter, @season) catch failure {
+    @note_commit_since(earlier)
+    fail failure
+  }
+
+  @note_commit()
   @filter = OpenFilter.new(seal_at)
   @logged = proof_only(@filter)
   @unlogged.clear()
@@ -84,9 +96,23 @@ pub fn Recording.finish(edit self) {
   }
 
   @store.refuse_if_replaced()
-  @store.append(@unlogged, @season)
+  earlier = @store.manifest
+  @store.append(@unlogged, @season) catch failure {
+    @note_commit_since(earlier)
+    fail failure
+  }
+
+  @note_commit()
   @logged = proof_only(@filter)
   @unlogged.clear()
+}
+
+// Each commit has every hash that has been given so far.
+fn Recording.note_commit(edit self) { @receipt = Receipt { count: @count, season: @season } }
+
+// A change can fail after its commit has taken effect, as it clears away files or merges.
+fn Recording.note_commit_since(edit self, earlier: Manifest) {
+  if @store.manifest != earlier { @note_commit() }
 }
 
 // Ends a finished recording's turn, and leaves what the next one can go on from.
