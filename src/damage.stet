@@ -1,5 +1,6 @@
 // The failure for a file of the store that isn't as it was written. Such a file may have held any
-// pair, so no answer can be given without it.
+// pair, so it stops the command. Only `--keep-going` goes on, by hiding whatever a damaged filter
+// can't be asked about.
 pub data Damaged { file: Text }
 
 Damaged is Shown {

@@ -5,7 +5,7 @@ import time { Date }
 import ./damage { Damaged }
 import ./fingerprints { Hash }
 import ./hash_log { Replayed }
-import ./manifests { FilterFile, Manifest }
+import ./manifests { FilterFile, LogFile, Manifest }
 import ./readout
 import ./refusals { Refusal }
 import ./sealed_filter { SealedFilter }
@@ -14,10 +14,6 @@ import ./store_folder { load_manifest }
 import ./tolerance { Tolerance }
 
 pub type Snapshot { pub readonly manifest: Manifest, log: Replayed, sealed: List<SealedFilter> }
-
-// A commit has unlisted and removed a file since the manifest was read. That's no damage, and it's
-// the only reason to try again: beside a busy writer, the manifest has always changed.
-data Outdated {}
 
 // Opens the seasons that haven't expired by `today`. Of the log, it reads just what `known` lacks.
 pub fn as_of(
@@ -103,6 +99,8 @@ spec fn is_verified(filter: SealedFilter) -> Bool {
   any readout.verify(read) returned _ { read.identity() == filter.identity() }
 }
 
+// A commit may unlist and remove a file once the manifest has been read. That's no damage, and it's
+// the only reason to try again: beside a busy writer, the manifest has always changed.
 fn of_seasons(
   folder: io.Folder,
   edit tolerance: Tolerance,
@@ -111,59 +109,61 @@ fn of_seasons(
 ) -> Snapshot {
   loop {
     manifest = load_manifest(folder)
-    log = replace(edit known, Replayed {})
-    return open_files(
-      folder,
-      manifest,
-      edit tolerance,
-      log,
-      season => is_wanted(manifest, season),
-    ) catch Outdated(_) {
-      // A writer may get ahead of every try, which mustn't keep a lost filter from being found.
-      for file in manifest.filters.filter(listed => is_wanted(manifest, listed.season)) {
-        _ = open_filter(folder, file, edit tolerance) catch Outdated(_) { continue }
-      }
 
-      continue
-    }
+    // The first try uses `known` up, so another reads the whole log. That's rare, while keeping it
+    // would mean copying the open filter for every offer.
+    log = replace(edit known, Replayed {})
+    return open_files(folder, manifest, edit tolerance, log, season => is_wanted(manifest, season))
+      else continue
   }
 }
 
+// Returns none if one of the files has since been unlisted. It still tries all the others, so that
+// a lost filter is found even if a writer gets ahead of every try.
 fn open_files(
   folder: io.Folder,
   manifest: Manifest,
   edit tolerance: Tolerance,
   take known: Replayed,
   is_wanted: fn(Season) -> Bool,
-) -> Snapshot {
-  var replayed = Replayed {}
-  if manifest.log is some(log) and is_wanted(log.season) {
-    replayed = hash_log.replay(folder, log.name(), log.extent, known) catch io.Error(e) {
-      if e.reason is :missing and load_manifest(folder).log?.id != log.id { fail Outdated {} }
-      fail e
-    }
+) -> Snapshot? {
+  log: Replayed? = if manifest.log is some(file) and is_wanted(file.season) {
+    replay_log(folder, file, known)
+  } else {
+    Replayed {}
   }
 
-  sealed =
-    open_filters(folder, manifest.filters.filter(file => is_wanted(file.season)), edit tolerance)
-  Snapshot { manifest, log: replayed, sealed }
+  files = manifest.filters.filter(file => is_wanted(file.season))
+  sealed = open_each_sealed(folder, files, edit tolerance)
+  Snapshot { manifest, log: try log, sealed: try sealed }
 }
 
-fn open_filters(
+// Returns none if the log has been unlisted.
+fn replay_log(folder: io.Folder, file: LogFile, take known: Replayed) -> Replayed? {
+  hash_log.replay(folder, file.name(), file.extent, known) catch io.Error(e) {
+    if e.reason is :missing and load_manifest(folder).log?.id != file.id { return none }
+    fail e
+  }
+}
+
+// Tries every filter, and returns none if any has been unlisted.
+fn open_each_sealed(
   folder: io.Folder,
   files: [FilterFile],
   edit tolerance: Tolerance,
-) -> List<SealedFilter> {
-  claim if succeeds { are_opened(result, folder, files) }
+) -> List<SealedFilter>? {
+  claim if succeeds and result is some(filters) { are_opened(filters, folder, files) }
 
-  files.map(file => open_filter(folder, file, edit tolerance))
+  opened = files.filter_map(file => open_sealed(folder, file, edit tolerance))
+  if opened.size == files.size { opened } else { none }
 }
 
-fn open_filter(folder: io.Folder, file: FilterFile, edit tolerance: Tolerance) -> SealedFilter {
-  claim if succeeds { result.is_file(folder, file.name(), file.header) }
+// Returns none if the filter has been unlisted.
+fn open_sealed(folder: io.Folder, file: FilterFile, edit tolerance: Tolerance) -> SealedFilter? {
+  claim if succeeds and result is some(filter) { filter.is_file(folder, file.name(), file.header) }
 
   // It goes past a file only with a warning, and warns only of one that failed to open.
-  claim if succeeds and SealedFilter.open_file failed {
+  claim if succeeds and result is not none and SealedFilter.open_file failed {
     tolerance.keeps_going and tolerance.has_warned()
   }
 
@@ -184,7 +184,7 @@ fn open_filter(folder: io.Folder, file: FilterFile, edit tolerance: Tolerance) -
   }
 
   // It sends the reader back to try again only if the file has been unlisted.
-  claim if fails Outdated(_) {
+  claim if succeeds and result is none {
     any load_manifest(_) returned now { not now.filters.has(file) }
   }
 
@@ -192,7 +192,7 @@ fn open_filter(folder: io.Folder, file: FilterFile, edit tolerance: Tolerance) -
   filter.open_file(folder) catch failure {
     if failure is io.Error { reason: :missing, .. }
         and not load_manifest(folder).filters.has(file) {
-      fail Outdated {}
+      return none
     }
 
     tolerance.excuse(file.name(), () => fail failure)

@@ -15,8 +15,9 @@ fn make_store() -> Manifest {
   saved_manifest()
 }
 
-fn found_by(manifest: Manifest, numbers: [Int], edit tolerance: Tolerance) -> List<Bool> {
-  var view = open_files(open_to_read("db"), manifest, edit tolerance, Replayed {}, _ => true)
+// Returns none if the manifest is out of date, so that a reader would try again.
+fn found_by(manifest: Manifest, numbers: [Int], edit tolerance: Tolerance) -> List<Bool>? {
+  var view = try open_files(open_to_read("db"), manifest, edit tolerance, Replayed {}, _ => true)
   view.has_each(hashes_of(numbers), edit tolerance)
 }
 
@@ -32,6 +33,7 @@ test "only a filter that's gone or on a failing disk is gone past, and only if t
 
   outcome: List<Bool>? = {
     var view = open_files(folder, manifest, edit tolerance, Replayed {}, _ => true)
+      else panic("nothing has been unlisted")
     view.has_each(hashes_of([1, 2, 3]), edit tolerance)
   } catch io.Error(e) {
     expect e.reason == reason and e.path.contains("1.filter")
@@ -47,7 +49,7 @@ test "a filter that was merged away isn't taken for a lost one" {
   earlier = make_store()
   record_numbers([3, 4])
   var tolerance = Tolerance.new(keeps_going: true)
-  expect found_by(earlier, [5], edit tolerance) fails Outdated {}
+  expect found_by(earlier, [5], edit tolerance) is none
   expect not tolerance.has_warned()
 }
 

@@ -9,8 +9,11 @@ pub fn Tolerance.new(keeps_going: Bool) -> Tolerance { Tolerance { keeps_going }
 
 pub fn Tolerance.has_warned(self) -> Bool { not @warned_of.is_empty() }
 
-// `raise` fails as a read of the named filter did. This passes the failure on, unless the command
-// is to go on. The caller then has to hide whatever the filter may have held.
+// Passes on the failure to read the named filter, unless the command is to go on. The caller then
+// has to hide whatever the filter may have held.
+//
+// The failure may be of either type, and no parameter can have two. So it comes as a function that
+// fails with it, as in `() => fail failure`.
 pub fn Tolerance.excuse(edit self, name: Str, raise: fn() fails Damaged | io.Error) {
   // A file is warned of just the first time that it's excused.
   claim every other: Text {
