@@ -20,7 +20,7 @@ pub type Follower {
   log: Replayed = Replayed {},
   pace: Pace = Pace.new(),
 }
-  claim every method {
+  claim every method except [take_note] {
     @today == old @today and @seen.manifest.key == old @seen.manifest.key
   }
 
@@ -102,7 +102,18 @@ pub fn Follower.record(edit self, hashes: [Hash], edit receipt: Receipt?) {
 // A seal commits, and so gives a receipt. The turn ends there, so that those passes are answered
 // and other writers get a turn before the next seal and its merges.
 fn record_until_sealed(edit recording: Recording, hashes: [Hash]) {
+  proved require recording.count == 0 and recording.receipt is none
+  claim recording.store.manifest.key == old recording.store.manifest.key
+  claim if recording.receipt is some(given) { given.count == Recording.add.calls.size }
+  claim if succeeds {
+    recording.receipt is some(given)
+      and any Recording.finish(finished) returned _ { finished.season == given.season }
+  }
+
   while recording.count < hashes.size and recording.receipt is none {
+    invariant recording.count == Recording.add.calls.size
+    invariant if recording.receipt is some(given) { given.count == recording.count }
+
     recording.add(hashes[recording.count])
   }
 

@@ -27,6 +27,7 @@ pub fn Store.start_recording(
   take known: Replayed = Replayed {},
 ) -> Recording {
   claim if succeeds { result.store.manifest.key == old @manifest.key }
+  claim if succeeds { result.count == 0 and result.receipt is none }
   claim if succeeds {
     result.season == season and result.store.has_replayed(result.logged)
   }
@@ -43,6 +44,11 @@ pub fn Store.start_recording(
 // If this fails, some hashes may have been recorded, and it does no harm to record those again.
 pub fn Recording.add(edit self, hash: Hash) {
   claim @season == old @season and @store.manifest.key == old @store.manifest.key
+  claim @count == old @count + 1
+
+  // A new receipt counts every hash so far, and only a seal gives one.
+  claim @receipt == old @receipt
+    or (@receipt == Receipt { count: @count, season: @season } and Store.seal called)
 
   // The hash joins the open filter, or is sealed with all that the filter and the log held.
   claim before Store.seal_and_merge(_, sealed, season) {
@@ -86,6 +92,9 @@ pub fn Recording.add(edit self, hash: Hash) {
 
 // Every hash that was added is durable when this returns.
 pub fn Recording.finish(edit self) {
+  claim @receipt == Receipt { count: @count, season: @season }
+    or (fails and @receipt == old @receipt)
+
   // Whatever the open filter has is in the log by now, in the recording's season.
   claim if succeeds {
     any Store.append(_, appended, season) returned _ {
