@@ -112,6 +112,9 @@ fn record_until_sealed(edit recording: Recording, hashes: [Hash]) {
 
   while recording.count < hashes.size and recording.receipt is none {
     invariant recording.count == Recording.add.calls.size
+    invariant recording.store.manifest.key == old recording.store.manifest.key
+
+    // No hash is added after a receipt, so it's never out of date.
     invariant if recording.receipt is some(given) { given.count == recording.count }
 
     recording.add(hashes[recording.count])

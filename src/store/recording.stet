@@ -92,6 +92,7 @@ pub fn Recording.add(edit self, hash: Hash) {
 
 // Every hash that was added is durable when this returns.
 pub fn Recording.finish(edit self) {
+  claim @store.manifest.key == old @store.manifest.key
   claim @receipt == Receipt { count: @count, season: @season }
     or (fails and @receipt == old @receipt)
 
