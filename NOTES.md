@@ -26,7 +26,6 @@ These are the ones that neither SPEC.md nor README.md gives.
 - `record` counts repeats in what it prints.
 
 ### Seasons and the clock
-- A season is a calendar quarter in UTC. A store keeps four by default, counting the current one.
 - Recording a pair again in a later season hides it until that season expires.
 - All of a `record`'s pairs belong to the season in which the command started. So that's when a clock before 2027 is refused, even if there's no input. A request to `serve` goes by the clock when it's taken up, which for a pass is when its turn to write comes.
 - A `record` that has committed any pair, even a repeat, warns if by the clock its season has expired when it ends or fails. That comes before any other message, and changes neither its output nor its exit code.
@@ -54,7 +53,7 @@ These are the ones that neither SPEC.md nor README.md gives.
 - `init`, `record`, `compact`, `resize` and a pass set aside the room for `expire` before they write, and exit with 3 if it doesn't fit. They borrow that room only to clear away a filter that was never committed, and put it back before they go on. `expire` succeeds even if only some of the room fits afterward.
 
 ### Damage
-- There's no repair for a damaged file. Commands that need it fail until the store is restored from a copy, or, for a log or a filter, until its season has expired and been deleted.
+- Commands that need a damaged file fail until the store is restored from a copy, or, for a log or a filter, until its season has expired and been deleted.
 - `serve` tests the part of the log that it has already read only if the file was replaced, cut or written over. So it may not notice damage to a log that has also grown. Its answers stay right, and `check` and `verify` report the damage.
 - With `--keep-going`, a filter of the wrong size is used as far as its blocks are still intact and in their places, and one filter's damage doesn't keep the others from being asked. Each offer, or batch of a `check`, tries the filter afresh.
 - For that option, a filter is missing if the manifest still lists it, and it's gone or a folder, a pipe or a device has its name. Any error that the system can't tell from a failing disk counts as a bad sector. A link or a lack of permission stops the command.
